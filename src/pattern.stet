@@ -1,5 +1,9 @@
 // Interval patterns: the degrees that a scale or an arpeggio passes through in each octave.
 import ./degree { Degree, Distance, semitones_of, semitones_in, steps_in, tonic }
+import ./key { Mode }
+
+// `mode` gives the key signature. With none, every sharp and flat is written by its note.
+pub data Pattern { name: Text, up: Degrees, down: Degrees, mode: Mode? }
 
 // One octave of a pattern in one direction, always listed from the tonic upward.
 pub type Degrees { pub readonly items: List<Degree> }
@@ -60,12 +64,16 @@ pub spec fn rung_semitones(degrees: Degrees, rung: Int) -> Int {
     + semitones_of(degrees.items[rung.floor_mod(degrees.items.size)])
 }
 
+pub spec fn top_rung(degrees: Degrees, span: Distance) -> Int {
+  span.octaves * degrees.items.size + (degrees.items.find(span.degree) else 0)
+}
+
 // Returns how far above the tonic each rung is, up to and including `span`. Returns none if the
 // pattern has no note there to turn round on.
 pub fn Degrees.climb(self, span: Distance) -> List<Distance>? {
   claim (result is not none) == @items.has(span.degree)
   claim if result is some(rungs) {
-    rungs.size > 0 and rungs[rungs.size - 1] == span and every i, rung in rungs {
+    rungs.size == top_rung(self, span) + 1 and rungs.last() == span and every i, rung in rungs {
       steps_in(rung) == rung_steps(self, i)
         and semitones_in(rung) == rung_semitones(self, i)
         and 0 <= semitones_in(rung) <= semitones_in(span)

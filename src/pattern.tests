@@ -1,11 +1,7 @@
-fn one(text: Str) -> Degree {
-  degree.parse_degree(text) else panic("{text} isn't a degree")
-}
-
-pub fn degrees(text: Str) -> Degrees { Degrees(text.words().map(word => one(word))) }
+import ./samples { degree_of, degrees }
 
 fn climbed(text: Str, octaves: degree.Octaves, top: Str) -> List<Int>? {
-  rungs = try degrees(text).climb(Distance { octaves, degree: one(top) })
+  rungs = try degrees(text).climb(Distance { octaves, degree: degree_of(top) })
   rungs.map(rung => rung.interval().semitones)
 }
 
@@ -28,6 +24,6 @@ test "a pattern rises from the tonic, within an octave" {
 }
 
 test "seven notes can't share a letter" {
-  expect degrees("1 b3 3 4 5 6 b7") fails Flaw.wrong_letter(one("b3"), one("#2"))
+  expect degrees("1 b3 3 4 5 6 b7") fails Flaw.wrong_letter(degree_of("b3"), degree_of("#2"))
   expect degrees("1 #2 3 4 5 6 b7").items.size == 7
 }

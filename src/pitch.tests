@@ -1,4 +1,4 @@
-pub fn at(text: Str) -> Pitch { parse_pitch(text) else panic("{text} isn't a pitch") }
+import ./samples { at }
 
 fn moved(text: Str, steps: Int, semitones: Int) -> Text {
   at(text).plus(Interval { steps, semitones }).text()
