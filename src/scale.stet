@@ -19,6 +19,8 @@ pub fn Scale.new(tonic: Note, pattern: Pattern, span: Distance) -> Scale? {
 
 pub fn Scale.signature(self) -> Signature { (@pattern.mode?.signature(@tonic)) else 0 }
 
+pub fn Scale.top_from(self, start: Pitch) -> Pitch { start.plus(@span.interval()) }
+
 // Whether `notes` go from the tonic through every rung of the pattern to the top of the span, and
 // through every rung back again, each with the spelling that its degree gives it.
 pub spec fn is_in_full(scale: Scale, notes: [Pitch]) -> Bool {

@@ -1,0 +1,77 @@
+// A scale placed on an instrument: in an octave that fits the range, at written and sounding pitch.
+import ./degree { Distance, semitones_in, steps_in }
+import ./pitch { Interval, Pitch, height_of, is_apart }
+import ./scale { Scale, is_in_full }
+
+// The lowest and highest written notes that may be asked for.
+pub data Range { low: Pitch, high: Pitch }
+
+pub fn Range.text(self) -> Text { "{@low.text()} to {@high.text()}" }
+
+// How far an instrument sounds from what's written.
+pub data Transposition { distance: Distance, is_lower: Bool }
+
+pub const as_written = Transposition { distance: Distance { octaves: 0 }, is_lower: false }
+
+pub fn Transposition.sounding(self, written: Pitch) -> Pitch {
+  claim sounds_as(written, result, self)
+
+  up = @distance.interval()
+  written.plus(if @is_lower { Interval { steps: -up.steps, semitones: -up.semitones } } else { up })
+}
+
+pub spec fn sounds_as(written: Pitch, sounding: Pitch, transposition: Transposition) -> Bool {
+  (lower, higher) = if transposition.is_lower { (sounding, written) } else { (written, sounding) }
+  is_apart(lower, higher, steps_in(transposition.distance), semitones_in(transposition.distance))
+}
+
+pub spec fn is_within(note: Pitch, range: Range) -> Bool {
+  height_of(range.low) <= height_of(note) <= height_of(range.high)
+}
+
+// Whether the scale's first note and its top note would both be in range, starting in this octave.
+pub spec fn fits_from(scale: Scale, octave: Int, range: Range) -> Bool {
+  start = height_of(Pitch { note: scale.tonic, octave: 0 }) + 12 * octave
+  height_of(range.low) <= start and start + semitones_in(scale.span) <= height_of(range.high)
+}
+
+pub type Exercise {
+  pub readonly scale: Scale,
+  pub readonly range: Range,
+  pub readonly transposition: Transposition,
+  pub readonly written: List<Pitch>,
+  pub readonly sounding: List<Pitch>,
+}
+  claim is_in_full(@scale, @written)
+  claim every note in @written { is_within(note, @range) }
+  claim @sounding.size == @written.size
+  claim every i, note in @written { sounds_as(note, @sounding[i], @transposition) }
+
+// Returns the lowest tonic that isn't below the range.
+pub fn lowest_start(scale: Scale, range: Range) -> Pitch {
+  in_octave_zero = Pitch { note: scale.tonic, octave: 0 }
+  Pitch { note: scale.tonic, octave: (range.low.height() - in_octave_zero.height()).ceil_div(12) }
+}
+
+// Starts the scale in the lowest octave that holds all of it. Returns none if no octave does.
+pub fn place(scale: Scale, range: Range, transposition: Transposition) -> Exercise? {
+  claim if result is none {
+    every octave: Int { not fits_from(scale, octave, range) }
+  }
+
+  claim if result is some(placed) {
+    placed.scale == scale
+      and placed.range == range
+      and placed.transposition == transposition
+      and every octave: Int {
+        if fits_from(scale, octave, range) { placed.written[0].octave <= octave }
+      }
+  }
+
+  start = lowest_start(scale, range)
+  if scale.top_from(start).height() > range.high.height() { return none }
+
+  written = scale.notes(start.octave)
+  sounding = written.map(note => transposition.sounding(note))
+  Exercise { scale, range, transposition, written, sounding }
+}

@@ -1,0 +1,50 @@
+import ./degree { Octaves }
+import ./samples { at, degree_of, names, note, pattern_of }
+
+fn arpeggio(tonic: Str, octaves: Octaves) -> Scale {
+  Scale(note(tonic), pattern_of("1 3 5", "1 3 5"), Distance { octaves }) else panic("no top note")
+}
+
+fn start(tonic: Str, octaves: Octaves, low: Str, high: Str) -> Text? {
+  placed = try place(arpeggio(tonic, octaves), Range { low: at(low), high: at(high) }, as_written)
+  placed.written[0].text()
+}
+
+test "a scale starts on the lowest tonic in range" {
+  expect start("G", 1, "G3", "G6") == "G3"
+  expect start("F#", 1, "G3", "G6") == "F♯4"
+}
+
+test "a scale may touch both ends of the range, but not pass them" {
+  expect start("D", 2, "D4", "D6") == "D4"
+  expect start("D", 2, "D4", "Db6") is none
+  expect start("D", 2, "D#4", "D6") is none
+}
+
+test "a wide enough range isn't enough, if the tonic lies badly in it" {
+  expect start("B", 2, "C4", "A6") is none
+}
+
+test "the range goes by sound and not by spelling" {
+  expect start("Cb", 1, "B3", "B4") == "C♭4"
+  expect start("Cb", 1, "C4", "C5") is none
+  expect start("B#", 1, "C4", "C5") == "B♯3"
+}
+
+fn sounded(tonic: Str, octaves: Octaves, degree: Str, is_lower: Bool) -> Text? {
+  transposition = Transposition {
+    distance: Distance { octaves, degree: degree_of(degree) },
+    is_lower,
+  }
+
+  placed = try place(arpeggio(tonic, 1), Range { low: at("C4"), high: at("C7") }, transposition)
+  names(placed.sounding[..4])
+}
+
+test "sounding pitches keep the interval's spelling" {
+  expect sounded("D", 0, "2", true) == "C4 E4 G4 C5"  // Clarinet in B flat
+  expect sounded("Gb", 0, "2", true) == "F♭4 A♭4 C♭5 F♭5"
+  expect sounded("C", 0, "b3", false) == "E♭4 G4 B♭4 E♭5"  // Clarinet in E flat
+  expect sounded("C", 1, "6", true) == "E♭2 G2 B♭2 E♭3"    // Baritone saxophone
+  expect sounded("C", 1, "1", false) == "C5 E5 G5 C6"      // Piccolo
+}
