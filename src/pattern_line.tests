@@ -1,0 +1,47 @@
+import ./samples { degrees }
+
+fn read_line(text: Str) -> Pattern {
+  var line = Words(text)
+  read_pattern(edit line)
+}
+
+fn mistake(text: Str) -> Text {
+  _ = read_line(text) catch e { return e.message }
+  "none"
+}
+
+test "a pattern has a name, degrees and perhaps a kind of key" {
+  blues = degrees("1 b3 4 b5 5 b7")
+  expect read_line("minor blues: 1 b3 4 ♭5 5 b7 8, minor key")
+    == Pattern { name: "minor blues", up: blues, down: blues, mode: :minor }
+  expect read_line("fifths: 1 5").mode is none
+}
+
+test "the way down is written as it's played" {
+  expect read_line("x: 1 2 5, major key, down 8 b7 4 1").down == degrees("1 4 b7")
+  expect standard_patterns().get("melodic minor")?.down == degrees("1 2 b3 4 5 b6 b7")
+}
+
+test "seven steps are spelled with one letter each" {
+  expect read_line("x: T T S T T T S").up == degrees("1 2 3 4 5 6 7")
+  expect read_line("x: W H W W W H W").up == degrees("1 2 b3 4 5 6 b7")
+  expect read_line("x: T S T+S S S T+S S").up == degrees("1 2 b3 #4 5 b6 7")
+}
+
+test "a faulty pattern is explained" {
+  expect mistake(": 1 3") == "expected the pattern's name, but found \":\""
+  expect mistake("x: 1 3 9") == "expected a degree such as 1, b3 or #4, but found \"9\""
+  expect mistake("x: 1 5 3") == "3 has to be above the degree below it"
+  expect mistake("x: 1 5 #7") == "♯7 has to be below the octave"
+  expect mistake("x: 1 3 5, down 5 3")
+    == "a pattern starts on 1 going up, and ends on 1 coming down"
+  expect mistake("x: 1 b3 3 4 5 6 b7").ends_with("uses every letter: write ♭3 as ♯2")
+  expect mistake("x: 1 5, down 7 b7 6 5 4 3 1").ends_with("uses every letter: write 3 as ♯♯2")
+  expect mistake("x: T T T T T T").starts_with("steps only spell a seven-note scale")
+  expect mistake("x: T T T T T T T") == "the steps add up to 14 semitones, but an octave has 12"
+  expect mistake("x: S S S S T T+S T+S")
+    == "degree 5 would be more than a tone from the major scale's"
+  expect mistake("x: 1 5, happy key")
+    .starts_with("expected \"down\" or a kind of key (major, minor,")
+  expect mistake("x: 1 5, major key,") == "expected the end of the line, but found \",\""
+}
