@@ -1,5 +1,6 @@
 // A scale or an arpeggio as the syllabus sets it, and the notes that it's made of.
 import ./degree { Distance, semitones_in }
+import ./distances
 import ./key { Signature }
 import ./pattern { Degrees, Pattern, rung_semitones, rung_steps, top_rung }
 import ./pitch { Note, Pitch, height_of, is_apart, step_of }
@@ -16,6 +17,10 @@ pub fn Scale.new(tonic: Note, pattern: Pattern, span: Distance) -> Scale? {
   if not (pattern.up.items.has(span.degree) and pattern.down.items.has(span.degree)) { return none }
   Scale { tonic, pattern, span }
 }
+
+pub fn Scale.name(self) -> Text { "{@tonic.text()} {@pattern.name}" }
+
+pub fn Scale.title(self) -> Text { "{@name()}, {distances.describe(@span)}" }
 
 pub fn Scale.signature(self) -> Signature { (@pattern.mode?.signature(@tonic)) else 0 }
 

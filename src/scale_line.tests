@@ -1,0 +1,56 @@
+fn read_line(text: Str) -> List<Scale> {
+  var line = Words(text)
+  read_scales(edit line, pattern_line.standard_patterns())
+}
+
+fn tonics(text: Str) -> Text { read_line(text).map(scale => scale.tonic.text()).join(" ") }
+
+fn mistake(text: Str) -> Text {
+  _ = read_line(text) catch e { return e.message }
+  "none"
+}
+
+test "the spec's line" {
+  expect read_line("all major keys up to three sharps, two octaves").map(scale => scale.title())
+    == [
+      "C major, two octaves",
+      "G major, two octaves",
+      "D major, two octaves",
+      "A major, two octaves",
+    ]
+}
+
+test "a limit may count sharps, flats or both" {
+  expect tonics("all major keys up to one flat, one octave") == "C F"
+  expect tonics("All major arpeggios up to 2 sharps and flats, one octave") == "C G D F B♭"
+  expect tonics("all major scales up to two flats and one sharp, one octave") == "C G F B♭"
+  expect tonics("all harmonic minors up to three sharps or one flat, one octave") == "A E B F♯ D"
+  expect tonics("all dominant sevenths up to one sharp, one octave") == "G D"
+}
+
+test "with no limit there are twelve keys" {
+  expect tonics("all melodic minor keys, one octave") == "A E B F♯ C♯ G♯ D G C F B♭ E♭"
+  expect tonics("all chromatic scales, one octave") == "C G D A E B F♯ F B♭ E♭ A♭ D♭"
+}
+
+test "tonics may be named" {
+  expect tonics("A, Bb, and F♯ Major, a twelfth") == "A B♭ F♯"
+  expect read_line("A minor arpeggio, to a twelfth")[0].title() == "A minor arpeggio, a twelfth"
+}
+
+test "a faulty line is explained" {
+  expect mistake("C major")
+    == "expected a comma and a length, as in \", two octaves\", but the line ends"
+  expect mistake("C, H major, one octave") == "expected a note such as C, F# or Bb, but found \"H\""
+  expect mistake("A minor, one octave")
+    .starts_with("no pattern is called \"minor\". There are: major, natural minor,")
+  expect mistake("C major, one octave, slurred") == "expected the end of the line, but found \",\""
+  expect mistake("all major keys up to 8 sharps, one octave")
+    == "a key signature has at most seven sharps or flats"
+  expect mistake("all major keys up to 2 sharps and 1 sharp, one octave")
+    == "expected \"flats\", but found \"sharp\""
+  expect mistake("all chromatic keys up to 2 sharps, one octave")
+    .starts_with("chromatic has no key signature")
+  expect mistake("B diminished seventh, a twelfth")
+    .starts_with("diminished seventh can't turn round at a twelfth")
+}
