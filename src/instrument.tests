@@ -1,0 +1,68 @@
+import ./samples { at }
+
+fn described(lines: [Str]) -> Instrument {
+  var cello = Instrument("Cello")
+  for text in lines {
+    var line = Words(text)
+    cello.read_line(edit line)
+  }
+
+  cello
+}
+
+fn mistake(lines: [Str]) -> Text {
+  _ = described(lines) catch e { return e.message }
+  "none"
+}
+
+fn range(low: Str, high: Str) -> Range { Range { low: at(low), high: at(high) } }
+
+test "each grade has its own range" {
+  cello = described([
+    "not offered at grade 1",
+    "range at grades 2 to 4: C2 to D4",
+    "range at grade 5: C2 to F#4",
+  ])
+  expect cello.stage_at(each(0, 6)) is none
+  expect cello.stage_at(1) is some(Stage { range: none, .. })
+  expect cello.stage_at(each(2, 3, 4))?.range == range("C2", "D4")
+  expect cello.stage_at(5)?.range == range("C2", "F#4")
+}
+
+test "a transposition reads back as it's described" {
+  text = each("as written", "a major second lower", "a minor third higher", "two octaves lower")
+  expect described(["sounds {text}"]).transposition.map(read => describe_transposition(read))
+    == text
+}
+
+test "later grades read more clefs" {
+  cello = described(["clefs bass, tenor from grade 5 and treble from grade 7"])
+  expect cello.clefs_at(4, range("C2", "C6")) == [:bass]
+  expect cello.clefs_at(5, range("C2", "C6")) == [:bass, :tenor]
+  expect cello.clefs_at(7, range("C2", "C6")) == [:bass, :tenor, :treble]
+}
+
+test "with no clefs named, the range decides" {
+  expect described([]).clefs_at(1, range("C2", "G4")) == [:bass, :treble]
+  expect described([]).clefs_at(1, range("G3", "G5")) == [:treble, :bass]
+}
+
+test "a slug keeps what tells instruments apart, and can't leave its folder" {
+  expect slug(each("Clarinet in B♭", "clarinet in Bb")) == "clarinet-in-bb"
+  expect slug("Horn in F#") == "horn-in-f-sharp"
+  expect slug("../Flûte (alto)/") == "flûte-alto"
+}
+
+test "a faulty line is explained" {
+  expect mistake(["sounds a fifth"]) == "expected \"lower\" or \"higher\", but the line ends"
+  expect mistake(["sounds as written", "sounds a fifth lower"])
+    == "Cello already has a \"sounds\" line"
+  expect mistake(["range at grade 1: C4 to C3"]) == "give the lower note first"
+  expect mistake(["range at grade 1: C to C3"]).starts_with("expected a pitch such as C4")
+  expect mistake(["range at grades 3 to 1: C3 to C4"]) == "give the lower grade first"
+  expect mistake(["range at grades 1 to 3: C3 to C4", "not offered at grades 3 to 5"])
+    == "Cello already has a line for grade 3"
+  expect mistake(["clefs bass", "clefs tenor"]) == "Cello already has a \"clefs\" line"
+  expect mistake(["clefs tenor from grade 5"]).starts_with("the first clef is the usual one")
+  expect mistake(["clef soprano"]) == "expected treble, alto, tenor or bass, but found \"soprano\""
+}
