@@ -1,0 +1,231 @@
+// Reads a whole syllabus, and works out what it asks of each instrument at each grade.
+import unicode
+import ./clef { Clefs }
+import ./exercise { Range, Transposition }
+import ./instrument { Instrument }
+import ./pattern_line { Patterns }
+import ./scale { Scale }
+import ./words { Mistake, Words }
+import ./scale_line
+
+pub data Syllabus { title: Text, courses: List<Course> }
+
+// One instrument's part of the syllabus, with its grades in rising order.
+pub data Course { instrument: Text, transposition: Transposition, grades: List<Grade> }
+pub data Grade { number: Int, range: Range, clefs: Clefs, requirements: List<Requirement> }
+pub data Requirement { scale: Scale, line: Int }
+
+pub data Problem { line: Int, message: Text }
+pub data Faulty { problems: List<Problem> }
+
+// A heading such as "grade 2 for Flute, Oboe", and the scales that are set below it.
+data Block { line: Int, grade: Int, audience: Audience, requirements: List<Requirement> = [] }
+
+type Audience = all_but(List<Text>) | only(List<Text>)
+
+// What a line belongs to. The lines under a faulty heading are `skipped`.
+type Section = preamble | instrument(slug: Text) | block(index: Size) | skipped
+
+data Declared { line: Int, instrument: Instrument }
+
+type Draft {
+  patterns: Patterns = pattern_line.standard_patterns(),
+  own_patterns: Set<Text> = Set(),
+  title: Text? = none,
+  instruments: Map<Text, Declared> = Map(),  // by slug
+  blocks: List<Block> = [],
+  section: Section = :preamble,
+  problems: List<Problem> = [],
+}
+
+// Reads the patterns first, so that they may stand anywhere. Each stage reports all that it finds,
+// but the next one doesn't run, since it would only report the same mistakes in a confusing way.
+pub fn parse(text: Str) -> Syllabus {
+  var draft = Draft {}
+  draft.read_lines(text, are_patterns: true)
+  draft.stop_if_faulty()
+  draft.read_lines(text, are_patterns: false)
+  draft.stop_if_faulty()
+  draft.check_headings()
+  draft.stop_if_faulty()
+  courses = draft.instruments.values().filter_map(declared => draft.course(declared))
+  draft.stop_if_faulty()
+  Syllabus { title: draft.title else "Scale syllabus", courses }
+}
+
+fn Draft.report(edit self, line: Int, message: Str) { @problems.push(Problem { line, message }) }
+
+fn Draft.stop_if_faulty(self) {
+  if not @problems.is_empty() {
+    fail Faulty { problems: @problems.sorted_by(problem => problem.line) }
+  }
+}
+
+fn Draft.read_lines(edit self, text: Str, are_patterns: Bool) {
+  for index, raw in text.trim_prefix("\u{feff}").lines() {
+    content = unicode.trim(raw)
+    var line = Words(content)
+    if line.is_at_end() or content.starts_with("#") or line.is_at("pattern") != are_patterns {
+      continue
+    }
+
+    if content.chars.any(c => c.is_unsafe_to_print() and c != '\t') {
+      @report(index + 1, "the line has a control character in it")
+      continue
+    }
+
+    @read_line(edit line, content, index + 1) catch e { @report(index + 1, e.message) }
+  }
+}
+
+fn Draft.read_line(edit self, edit line: Words, content: Str, number: Int) {
+  if line.eat("pattern") {
+    defined = pattern_line.read_pattern(edit line)
+    name = unicode.name_key(defined.name)
+    if not @own_patterns.add(name) {
+      fail Mistake { message: "{defined.name} is already defined" }
+    }
+
+    @patterns[name] = defined
+  } else if line.eat("title") {
+    if @title is not none { fail Mistake { message: "the syllabus already has a title" } }
+    if line.is_at_end() { fail line.expected("the title") }
+    @title = unicode.trim(content["title".size..].trim_prefix(":"))
+  } else if line.eat("instrument") {
+    @section = :skipped
+    @section = :instrument(@declare_instrument(edit line, number))
+  } else if line.eat("grade") {
+    @section = :skipped
+    @blocks.push(read_heading(edit line, number))
+    @section = :block(@blocks.size - 1)
+  } else {
+    @read_in_section(edit line, number)
+  }
+}
+
+fn Draft.read_in_section(edit self, edit line: Words, number: Int) {
+  match @section {
+    :preamble => fail line.expected("\"title\", \"pattern\", \"instrument\" or \"grade\"")
+    :skipped => {}
+    :instrument(slug) => {
+      edit declared = @instruments.get(slug) else panic("the section's instrument was declared")
+      declared.instrument.read_line(edit line)
+    }
+    :block(index) => {
+      if not scale_line.is_scale_line(line) {
+        fail line.expected("\"all\", a note such as F# or a heading")
+      }
+
+      for scale in scale_line.read_scales(edit line, @patterns) {
+        @blocks[index].requirements.push(Requirement { scale, line: number })
+      }
+    }
+  }
+}
+
+fn Draft.declare_instrument(edit self, edit line: Words, number: Int) -> Text {
+  name = read_instrument_name(edit line)
+  line.finish()
+  slug = instrument.slug(name)
+  if @instruments.get(slug) is some(other) {
+    fail Mistake {
+      message: "line {other.line} already has an instrument called {other.instrument.name}",
+    }
+  }
+
+  @instruments[slug] = Declared { line: number, instrument: Instrument(name) }
+  slug
+}
+
+fn read_instrument_name(edit line: Words) -> Text {
+  name = line.eat_until([",", ":"])
+  if instrument.slug(name).is_empty() { fail Mistake { message: "expected an instrument's name" } }
+  name
+}
+
+fn read_heading(edit line: Words, number: Int) -> Block {
+  grade = instrument.read_grade_number(edit line)
+  audience: Audience = if line.eat("for") {
+    :only(read_instrument_names(edit line))
+  } else if line.eat("except for") or line.eat("except") {
+    :all_but(read_instrument_names(edit line))
+  } else {
+    :all_but([])
+  }
+
+  line.finish()
+  Block { line: number, grade, audience }
+}
+
+fn read_instrument_names(edit line: Words) -> List<Text> {
+  var names: List<Text> = [read_instrument_name(edit line)]
+  while line.eat(",") { names.push(read_instrument_name(edit line)) }
+  names
+}
+
+fn Audience.includes(self, name: Str) -> Bool {
+  :all_but(names) | :only(names) = self
+  names.any(other => instrument.slug(other) == instrument.slug(name)) == (self is :only(_))
+}
+
+fn Draft.check_headings(edit self) {
+  if @instruments.is_empty() { @report(1, "the syllabus has no \"instrument\" heading") }
+  for block in copy @blocks {
+    if block.requirements.is_empty() { @report(block.line, "no scales are set under this heading") }
+    :all_but(names) | :only(names) = block.audience
+    for name in names {
+      if not @instruments.has(instrument.slug(name)) {
+        @report(block.line, "no instrument is called \"{name}\". Put commas between names")
+      }
+    }
+  }
+}
+
+// These two return none if there's no book to make, and report why unless the syllabus means it.
+fn Draft.course(edit self, declared: Declared) -> Course? {
+  name = declared.instrument.name
+  numbers = Set.of(@blocks.filter(block => block.audience.includes(name)).map(block => block.grade))
+  known_problems = @problems.size
+  grades = numbers.keys().sorted().filter_map(number => @grade(declared, number))
+  if grades.is_empty() and @problems.size == known_problems {
+    @report(declared.line, "no grade sets any scales for {name}")
+  }
+
+  transposition = declared.instrument.transposition else {
+    @report(
+      declared.line,
+      "{name} needs a line such as \"sounds as written\" or \"sounds a major second lower\"",
+    )
+    return none
+  }
+
+  Course { instrument: name, transposition, grades }
+}
+
+fn Draft.grade(edit self, declared: Declared, number: Int) -> Grade? {
+  name = declared.instrument.name
+  blocks = @blocks.filter(block => block.grade == number and block.audience.includes(name))
+  stage = declared.instrument.stage_at(number) else {
+    @report(
+      declared.line,
+      "{name} needs a line \"range at grade {number}: …\" or \"not offered at grade {number}\"",
+    )
+    return none
+  }
+
+  range = stage.range else {
+    for block in blocks {
+      if block.audience is :only(_) {
+        @report(block.line, "{name} isn't offered at grade {number}")
+      }
+    }
+
+    return none
+  }
+
+  // A scale that several lines set is played once.
+  var seen = Set<Text>()
+  requirements =
+    blocks.flat_map(block => block.requirements).filter(set => seen.add(set.scale.title()))
+  Grade { number, range, clefs: declared.instrument.clefs_at(number, range), requirements }
+}
