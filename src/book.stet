@@ -1,0 +1,57 @@
+// What one instrument plays at one grade, and what it was set but can't reach.
+import ./exercise { Exercise, Range, fits_from, is_within, sounds_as }
+import ./scale { Scale, is_in_full }
+import ./syllabus { Course, Grade, Requirement }
+
+pub type Book {
+  pub readonly instrument: Text,
+  pub readonly transposition: exercise.Transposition,
+  pub readonly grade: Grade,
+  pub readonly exercises: List<Exercise>,
+  pub readonly misfits: List<Requirement>,
+}
+  // Every note lies within the grade's range, and sounds at the instrument's interval from it.
+  claim every placed in @exercises {
+    is_in_full(placed.scale, placed.written) and every i, note in placed.written {
+      is_within(note, @grade.range) and sounds_as(note, placed.sounding[i], @transposition)
+    }
+  }
+  // Each scale that's set is there or is reported, and nothing else is.
+  claim every set in @grade.requirements {
+    @misfits.has(set) or any placed in @exercises { placed.scale == set.scale }
+  }
+  claim @exercises.size + @misfits.size == @grade.requirements.size
+  // A scale is reported only if it fits in no octave.
+  claim every set in @misfits {
+    every octave: Int { not fits_from(set.scale, octave, @grade.range) }
+  }
+
+pub fn Book.new(course: Course, grade: Grade) -> Book {
+  claim result.grade == grade and result.transposition == course.transposition
+
+  var exercises = List<Exercise>(), misfits = List<Requirement>()
+  for set in grade.requirements {
+    match exercise.place(set.scale, grade.range, course.transposition) {
+      some(placed) => exercises.push(placed)
+      none => misfits.push(set)
+    }
+  }
+
+  Book {
+    instrument: course.instrument,
+    transposition: course.transposition,
+    grade,
+    exercises,
+    misfits,
+  }
+}
+
+pub fn books_of(course: Course) -> List<Book> { course.grades.map(grade => Book(course, grade)) }
+
+pub fn Book.title(self) -> Text { "{@instrument}, grade {@grade.number}" }
+
+// Names the note that's out of reach, so that the writer can see how much range is missing.
+pub fn Book.explain_misfit(self, scale: Scale) -> Text {
+  start = exercise.lowest_start(scale, @grade.range)
+  "{scale.title()} doesn't fit {@grade.range.text()}: from {start.text()} it would reach {scale.top_from(start).text()}"
+}
