@@ -50,6 +50,8 @@ pub fn books_of(course: Course) -> List<Book> { course.grades.map(grade => Book(
 
 pub fn Book.title(self) -> Text { "{@instrument}, grade {@grade.number}" }
 
+pub fn Book.is_transposing(self) -> Bool { @transposition != exercise.as_written }
+
 // Names the note that's out of reach, so that the writer can see how much range is missing.
 pub fn Book.explain_misfit(self, scale: Scale) -> Text {
   start = exercise.lowest_start(scale, @grade.range)

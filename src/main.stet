@@ -2,13 +2,25 @@
 import cli
 import io
 import ./book { Book }
+import ./instrument { slug }
 import ./syllabus { Syllabus }
+import ./listing
 
 // Expands a music syllabus into scales and arpeggios for each instrument and grade.
 type Command =
-  | check(syllabus: cli.File)  // report mistakes, and scales that don't fit
+  | check(syllabus: cli.File)            // report mistakes, and scales that don't fit
+  | show(syllabus: cli.File, Selection)  // print the notes of each scale
+
+data Selection {
+  instrument: Text?,  // only this instrument
+  grade: Int?,        // only this grade
+}
 
 Command is cli.Cli
+
+Selection is cli.Cli {
+  instrument as "-i --instrument NAME", grade as "-g --grade N"
+}
 
 const some_misfit: u8 = 1
 const bad_input: u8 = 2
@@ -55,10 +67,34 @@ fn check(file: cli.File) -> Int {
   misfits
 }
 
+fn Selection.includes(self, one: Book) -> Bool {
+  if @grade is some(number) and number != one.grade.number { return false }
+  name = @instrument else return true
+  slug(name) == slug(one.instrument)
+}
+
+fn show(file: cli.File, selection: Selection) -> Int {
+  var misfits = 0, shown = 0
+  for course in read_syllabus(file).courses {
+    for one in book.books_of(course).filter(one => selection.includes(one)) {
+      Console.print(listing.listing(one))
+      misfits += report_misfits(file, one)
+      shown += 1
+    }
+  }
+
+  if shown == 0 {
+    fail stop(bad_input, "no book matches. The check command lists them all")
+  }
+
+  misfits
+}
+
 fn main() -> u8 {
   command = cli.read<Command>("scalebooks") catch e { return cli.report(e) }
   misfits = match command {
     :check(file) => check(file)
+    :show(file, selection) => show(file, selection)
   } catch stopped {
     return stopped.exit_code
   }

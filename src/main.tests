@@ -52,6 +52,35 @@ test "a faulty or missing syllabus exits with 2" with scenarios {
   })
 }
 
+test "show prints written and sounding notes in beats" with scenarios {
+  stdout = """
+    Clarinet in B♭, grade 1 (range E3 to C6, sounds a major second lower)
+
+    1. F major arpeggio, one octave (treble clef)
+       written   | F3 A3 C4    | F4 C4 A3    | F3
+       sounding  | E♭3 G3 B♭3  | E♭4 B♭3 G3  | E♭3
+
+
+    """
+  with_syllabus(winds, () => {
+    expect run_command("show in -i clarinet-in-bb -g 1") == CommandResult { stdout }
+  })
+}
+
+test "show reports only the misfits of the books that it shows" with scenarios {
+  with_syllabus(winds, () => {
+    all = run_command("show in")
+    expect all.exit_code == 1 and all.stderr == misfit
+    expect all.stdout.count("D major, two octaves") == 1
+    expect run_command("show in --instrument flute")
+      is CommandResult { exit_code: 0, stderr: "", .. }
+    expect run_command(each("show in -i oboe", "show in -g 3")) == CommandResult {
+      exit_code: 2,
+      stderr: "scalebooks: no book matches. The check command lists them all\n",
+    }
+  })
+}
+
 const example: Str = embed "../examples/riverside.txt"
 
 // Replaces one word of the example with another of its words, or with any text.

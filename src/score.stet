@@ -20,6 +20,11 @@ pub fn notes_per_beat(exercise: Exercise) -> BeatSize {
   if moves % 4 == 0 { 4 } else if moves % 3 == 0 { 3 } else if moves % 2 == 0 { 2 } else { 1 }
 }
 
+// Names an exercise's written or sounding notes, with a text for each beat.
+pub fn beat_names(notes: [Pitch], exercise: Exercise) -> List<Text> {
+  notes.chunks(notes_per_beat(exercise)).map(beat => beat.map(note => note.text()).join(" "))
+}
+
 // Scales have no bar lines, and readers differ on how long an accidental then lasts. So a note goes
 // without one only if it agrees with the signature, with the last note on its line or space, and
 // with the last note of its letter.
