@@ -1,7 +1,12 @@
 // Helpers that let the tests write notes and patterns as a musician would.
 import ./degree
+import ./exercise
 import ./pattern { Degrees, Pattern }
+import ./pattern_line
 import ./pitch { Note, Pitch }
+import ./scale_line
+import ./score { Score }
+import ./words { Words }
 
 pub fn note(text: Str) -> Note { pitch.parse_note(text) else panic("{text} isn't a note") }
 
@@ -17,4 +22,15 @@ pub fn degrees(text: Str) -> Degrees { Degrees(text.words().map(word => degree_o
 
 pub fn pattern_of(up: Str, down: Str) -> Pattern {
   Pattern { name: "sample", up: degrees(up), down: degrees(down), mode: none }
+}
+
+// Scores the first scale that a syllabus line sets, starting no lower than `low`.
+pub fn score_of(text: Str, low: Str) -> Score {
+  var line = Words(text)
+  scales = scale_line.read_scales(edit line, pattern_line.standard_patterns())
+  range = exercise.Range { low: at(low), high: at("B9") }
+  Score(exercise.place(scales[0], range, exercise.as_written) else panic("too high"), [
+    :treble,
+    :bass,
+  ])
 }
