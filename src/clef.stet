@@ -1,12 +1,15 @@
 // Clefs, and the choice among those that a player reads.
+import ./key { Signature }
 import ./pitch { Pitch }
 
-// `bottom_line` is the step of the note on the lowest line: E4, F3, D3 and G2.
-pub table Clef | bottom_line: Int {
-  treble       | 30
-  alto         | 24
-  tenor        | 22
-  bass         | 18
+// `bottom_line` is the step of the note on the lowest line: E4, F3, D3 and G2. `line` is the
+// position that the clef marks, and the last two are the lowest positions that a key signature
+// uses.
+pub table Clef | bottom_line: Int | line: Int | lowest_sharp: Int | lowest_flat: Int {
+  treble       | 30               | 2         | 3                 | 1
+  alto         | 24               | 4         | 2                 | 0
+  tenor        | 22               | 6         | 2                 | 2
+  bass         | 18               | 6         | 1                 | -1
 }
 
 // The clefs that a player reads, with the most familiar one first.
@@ -20,7 +23,16 @@ const easy_ledger_lines = 3
 
 pub fn Clef.position(self, pitch: Pitch) -> Int { pitch.step() - @bottom_line }
 
-fn ledger_lines(position: Int) -> Int { max(0, max(-position, position - top_line) / 2) }
+// Returns the positions of a signature's sharps or flats, from left to right.
+pub fn Clef.signature_positions(self, signature: Signature) -> List<Int> {
+  lowest = if signature > 0 { @lowest_sharp } else { @lowest_flat }
+  List.filled_by(signature.abs(), i => {
+    letter = key.order_of_sharps[if signature > 0 { i } else { 6 - i }]
+    lowest + (Int(letter) - @bottom_line - lowest).floor_mod(7)
+  })
+}
+
+pub fn ledger_lines(position: Int) -> Int { max(0, max(-position, position - top_line) / 2) }
 
 fn Clef.most_ledger_lines(self, notes: [Pitch]) -> Int {
   var most = 0

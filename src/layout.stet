@@ -10,7 +10,7 @@ const closing_gap = 10
 const tightest_note = 22
 const widest_note = 44
 
-pub table Sign | glyph: Str {
+pub table Sign | glyph: Literal {
   flat         | "#flat"
   natural      | "#natural"
   sharp        | "#sharp"
@@ -51,7 +51,7 @@ fn stretched(score: Score, beats: [Beat]) -> Line {
 }
 
 fn spaced(score: Score, beats: [Beat], note_width: Int) -> Line {
-  var x = clef_width + sign_width * score.signature.abs(), result = List<SpacedBeat>()
+  var x = clef_width + sign_width * score.signature.abs() + beat_gap, result = List<SpacedBeat>()
   for i, beat in beats {
     x += beat_gap
     var clef_x: Int? = none
