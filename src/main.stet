@@ -1,15 +1,17 @@
-// The command: reads a syllabus, and reports on it.
+// The command: reads a syllabus, and reports on it or writes its books.
 import cli
 import io
 import ./book { Book }
+import ./folder { Document }
 import ./instrument { slug }
 import ./syllabus { Syllabus }
 import ./listing
 
 // Expands a music syllabus into scales and arpeggios for each instrument and grade.
 type Command =
-  | check(syllabus: cli.File)            // report mistakes, and scales that don't fit
-  | show(syllabus: cli.File, Selection)  // print the notes of each scale
+  | check(syllabus: cli.File)                    // report mistakes, and scales that don't fit
+  | show(syllabus: cli.File, Selection)          // print the notes of each scale
+  | write(syllabus: cli.File, folder: cli.File)  // write the books and cards, as HTML
 
 data Selection {
   instrument: Text?,  // only this instrument
@@ -24,6 +26,7 @@ Selection is cli.Cli {
 
 const some_misfit: u8 = 1
 const bad_input: u8 = 2
+const write_failed: u8 = 3
 
 // The run can't go on, and the reason has been printed.
 type Stop { exit_code: u8 }
@@ -90,11 +93,54 @@ fn show(file: cli.File, selection: Selection) -> Int {
   misfits
 }
 
+fn write(file: cli.File, out: cli.File) -> Int {
+  parsed = read_syllabus(file)
+  var misfits = 0, book_count = 0
+  for course in parsed.courses {
+    books = book.books_of(course)
+    for one in books { misfits += report_misfits(file, one) }
+    for document in folder.instrument_documents(parsed.title, books) { save(document, out, file) }
+    book_count += books.size
+  }
+
+  index = folder.index(parsed)
+  save(index, out, file)
+  Console.print(
+    "Wrote {book_count.with_noun("book", "books")}. Open {out.text().trim_suffix("/")}/{index.name}"
+  )
+  misfits
+}
+
+// A page can be made again from the syllabus, so it isn't synced. The syllabus is never replaced.
+fn save(document: Document, out: cli.File, source: cli.File) {
+  path = out.path().inside(document.name) else panic("a page's name stays in its folder")
+  parent: Path = if document.name.cut('/') is (name, some(_)) {
+    "{out.path()}/{name}"
+  } else {
+    out.path()
+  }
+
+  {
+    if io.is_same_file(path, source.path()) {
+      fail stop(
+        write_failed,
+        "{document.name} would replace the syllabus, so choose another folder",
+      )
+    }
+
+    io.make_folders(parent, durable: false)
+    io.save(path, document.html.text(), durable: false)
+  } catch io.Error(e) {
+    fail stop(write_failed, "{e}")
+  }
+}
+
 fn main() -> u8 {
   command = cli.read<Command>("scalebooks") catch e { return cli.report(e) }
   misfits = match command {
     :check(file) => check(file)
     :show(file, selection) => show(file, selection)
+    :write(file, out) => write(file, out)
   } catch stopped {
     return stopped.exit_code
   }

@@ -81,6 +81,52 @@ test "show reports only the misfits of the books that it shows" with scenarios {
   })
 }
 
+fn page(name: Str) -> Text {
+  scenarios.read_file(name) else panic("{name} wasn't written")
+}
+
+test "write makes every book, even if a scale doesn't fit" with scenarios {
+  with_syllabus(winds, () => {
+    expect run_command("write in out/2027") == CommandResult {
+      exit_code: 1,
+      stdout: "Wrote 4 books. Open out/2027/index.html\n",
+      stderr: misfit,
+    }
+
+    for name in [
+      "flute/grade-1", "flute/grade-2", "clarinet-in-bb/grade-1", "clarinet-in-bb/grade-2",
+    ] {
+      expect page("out/2027/{name}-book.html").contains("class='staff'")
+      expect page("out/2027/{name}-cards.html").contains("Sounding")
+      expect page("out/2027/index.html").contains("'{name}-book.html'")
+      expect page("out/2027/index.html").contains("'{name}-cards.html'")
+    }
+  })
+}
+
+test "a faulty syllabus leaves the books as they were" with scenarios {
+  with_syllabus(winds, () => {
+    _ = run_command("write in out")
+    before = page("out/flute/grade-1-book.html")
+    scenarios.write_file("in", winds.replace("F major", "G major") + "\nnonsense")
+    expect run_command("write in out").exit_code == 2
+    expect page("out/flute/grade-1-book.html") == before
+  })
+}
+
+test "write exits with 3 if it can't save, and never replaces the syllabus" with scenarios {
+  with_syllabus(winds, () => {
+    expect run_command("write in in").exit_code == 3
+    expect page("in") == winds
+
+    scenarios.write_file("index.html", winds)
+    refused = run_command("write index.html .")
+    expect refused.exit_code == 3
+      and refused.stderr.contains("index.html would replace the syllabus")
+    expect page("index.html") == winds
+  })
+}
+
 const example: Str = embed "../examples/riverside.txt"
 
 // Replaces one word of the example with another of its words, or with any text.

@@ -1,0 +1,47 @@
+// The files that make up the output folder: a folder of pages for each instrument, and an index.
+import markup
+import ./book { Book }
+import ./instrument { slug }
+import ./pages
+import ./syllabus { Syllabus }
+
+// `name` is relative to the output folder.
+pub data Document { name: Text, html: Html }
+
+fn book_name(instrument: Str, grade: Int) -> Text { "{slug(instrument)}/grade-{grade}-book.html" }
+
+fn cards_name(instrument: Str, grade: Int) -> Text { "{slug(instrument)}/grade-{grade}-cards.html" }
+
+// `books` are those of one instrument.
+pub fn instrument_documents(title: Str, books: [Book]) -> List<Document> {
+  var documents = List<Document>()
+  for one in books {
+    (instrument, grade) = (one.instrument, one.grade.number)
+    documents.push(Document {
+      name: book_name(instrument, grade),
+      html: pages.candidate_book(title, one),
+    })
+
+    documents.push(Document {
+      name: cards_name(instrument, grade),
+      html: pages.examiner_cards(title, one),
+    })
+  }
+
+  documents
+}
+
+pub fn index(syllabus: Syllabus) -> Document {
+  var sections = List<Html>()
+  for course in syllabus.courses {
+    items: List<Html> = course.grades.map(grade => {
+      (book, cards) =
+        (book_name(course.instrument, grade.number), cards_name(course.instrument, grade.number))
+      "<li>Grade {grade.number}: <a href='{book}'>candidate's book</a>, <a href='{cards}'>examiner's cards</a></li>\n"
+    })
+
+    sections.push("<section><h2>{course.instrument}</h2><ul>\n{items}</ul></section>\n")
+  }
+
+  Document { name: "index.html", html: pages.page(syllabus.title, "Scale books", "", "{sections}") }
+}
