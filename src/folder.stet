@@ -12,11 +12,13 @@ fn book_name(instrument: Str, grade: Int) -> Text { "{slug(instrument)}/grade-{g
 
 fn cards_name(instrument: Str, grade: Int) -> Text { "{slug(instrument)}/grade-{grade}-cards.html" }
 
-// `books` are those of one instrument.
-pub fn instrument_documents(title: Str, books: [Book]) -> List<Document> {
+fn additions_name(instrument: Str) -> Text { "{slug(instrument)}/additions.html" }
+
+// `books` are those of one instrument, in rising order.
+pub fn instrument_documents(title: Str, instrument: Str, books: [Book]) -> List<Document> {
   var documents = List<Document>()
   for one in books {
-    (instrument, grade) = (one.instrument, one.grade.number)
+    grade = one.grade.number
     documents.push(Document {
       name: book_name(instrument, grade),
       html: pages.candidate_book(title, one),
@@ -27,6 +29,11 @@ pub fn instrument_documents(title: Str, books: [Book]) -> List<Document> {
       html: pages.examiner_cards(title, one),
     })
   }
+
+  documents.push(Document {
+    name: additions_name(instrument),
+    html: pages.additions_list(title, instrument, books),
+  })
 
   documents
 }
@@ -40,7 +47,11 @@ pub fn index(syllabus: Syllabus) -> Document {
       "<li>Grade {grade.number}: <a href='{book}'>candidate's book</a>, <a href='{cards}'>examiner's cards</a></li>\n"
     })
 
-    sections.push("<section><h2>{course.instrument}</h2><ul>\n{items}</ul></section>\n")
+    sections.push("""
+      <section><h2>{course.instrument}</h2><ul>
+      {items}<li><a href='{additions_name(course.instrument)}'>What each grade adds</a></li></ul></section>
+
+      """)
   }
 
   Document { name: "index.html", html: pages.page(syllabus.title, "Scale books", "", "{sections}") }

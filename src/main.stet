@@ -11,7 +11,7 @@ import ./listing
 type Command =
   | check(syllabus: cli.File)                    // report mistakes, and scales that don't fit
   | show(syllabus: cli.File, Selection)          // print the notes of each scale
-  | write(syllabus: cli.File, folder: cli.File)  // write the books and cards, as HTML
+  | write(syllabus: cli.File, folder: cli.File)  // write books, cards and lists, as HTML
 
 data Selection {
   instrument: Text?,  // only this instrument
@@ -99,7 +99,10 @@ fn write(file: cli.File, out: cli.File) -> Int {
   for course in parsed.courses {
     books = book.books_of(course)
     for one in books { misfits += report_misfits(file, one) }
-    for document in folder.instrument_documents(parsed.title, books) { save(document, out, file) }
+    for document in folder.instrument_documents(parsed.title, course.instrument, books) {
+      save(document, out, file)
+    }
+
     book_count += books.size
   }
 

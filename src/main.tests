@@ -104,6 +104,23 @@ test "write makes every book, even if a scale doesn't fit" with scenarios {
   })
 }
 
+test "write lists what each grade adds" with scenarios {
+  with_syllabus(winds.replace("F major arpeggio", "F and G major"), () => {
+    _ = run_command("write in out")
+    expect page("out/index.html").contains("'flute/additions.html'")
+    expect page("out/flute/additions.html").contains("""
+      <h2>Grade 2</h2><p>Range: C4 to A6 (was D4 to D6)</p>
+      <ul>
+      <li>C major, two octaves</li>
+      <li>G major, two octaves (was one octave)</li>
+      <li>D major, two octaves</li>
+      <li>A major, two octaves</li>
+      </ul><p>No longer asked for: F major, one octave.</p>
+      """)
+    expect page("out/clarinet-in-bb/additions.html").contains("from D4 it would reach D6")
+  })
+}
+
 test "a faulty syllabus leaves the books as they were" with scenarios {
   with_syllabus(winds, () => {
     _ = run_command("write in out")

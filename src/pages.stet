@@ -1,6 +1,8 @@
-// The printable pages: candidates' books and examiners' prompt cards.
+// The printable pages: candidates' books, examiners' prompt cards and lists of additions.
 import markup
+import ./additions { Addition, Changes }
 import ./book { Book }
+import ./distances
 import ./exercise { Exercise }
 import ./instrument
 import ./pitch { Pitch }
@@ -64,8 +66,42 @@ fn beats(notes: [Pitch], placed: Exercise) -> List<Html> {
   score.beat_names(notes, placed).map(names => "<span class='beat'>{names}</span> ")
 }
 
+// `books` are one instrument's, in rising order.
+pub fn additions_list(syllabus_title: Str, instrument_name: Str, books: [Book]) -> Html {
+  var sections = List<Html>()
+  for i, changes in additions.by_grade(books) {
+    range = "Range: {books[i].grade.range.text()}"
+    was = if i > 0 and books[i - 1].grade.range != books[i].grade.range {
+      " (was {books[i - 1].grade.range.text()})"
+    } else {
+      ""
+    }
+
+    sections.push("""
+      <section><h2>Grade {books[i].grade.number}</h2><p>{range}{was}</p>
+      {changes_lists(changes)}{misfit_notice(books[i])}</section>
+
+      """)
+  }
+
+  page(syllabus_title, instrument_name, "What each grade adds to the one before", "{sections}")
+}
+
+fn changes_lists(changes: Changes) -> Html {
+  items: List<Html> = changes.added.map(addition => "<li>{describe_addition(addition)}</li>\n")
+  added: Html = if items.is_empty() { "<p>Nothing new.</p>" } else { "<ul>\n{items}</ul>" }
+  if changes.dropped.is_empty() { return added }
+  "{added}<p>No longer asked for: {changes.dropped.map(scale => scale.title()).join("; ")}.</p>"
+}
+
+fn describe_addition(addition: Addition) -> Text {
+  if addition.replaces.is_empty() { return addition.scale.title() }
+  lengths = addition.replaces.map(scale => distances.describe(scale.span)).join(" or ")
+  "{addition.scale.title()} (was {lengths})"
+}
+
 // Whoever holds the page should know that the syllabus asked for more.
-pub fn misfit_notice(book: Book) -> Html {
+fn misfit_notice(book: Book) -> Html {
   if book.misfits.is_empty() { return "" }
   items: List<Html> = book.misfits.map(set => "<li>{book.explain_misfit(set.scale)}.</li>\n")
   "<section class='misfits'><h2>Set, but left out</h2><ul>\n{items}</ul></section>\n"
