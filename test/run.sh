@@ -23,6 +23,13 @@ example=$(dirname "$0")/../examples/riverside.txt
 expect_exit 0 "$PROGRAM" check "$example"
 expect_text out 'Cello, grade 5: 25 of 25 fit'
 
+expect_exit 0 "$PROGRAM" show "$example" --instrument 'Clarinet in Bb' --grade 1
+expect_text out 'E♭3 F3'
+
+expect_exit 0 "$PROGRAM" write "$example" books/2027
+expect_text out 'Wrote 24 books'
+expect_text books/2027/horn-in-f/additions.html 'G major, a twelfth (was one octave)'
+
 sed 's/E3 to E6/E3 to C6/' "$example" > narrow.txt
 expect_exit 1 "$PROGRAM" check narrow.txt
 expect_text err "Clarinet in B♭, grade 3: D major, two octaves doesn't fit E3 to C6"

@@ -1,0 +1,185 @@
+#!/usr/bin/env python3
+"""Writes the books for a large syllabus, reads every staff, card and list back as a musician would,
+and compares them with a model. The model spells by the line of fifths and tries every octave, so
+it shares no method with the program."""
+import os
+import re
+import subprocess
+from itertools import product
+
+LETTERS = "CDEFGAB"
+FIFTHS = "FCGDAEB"
+WHITE_KEYS = dict(zip(LETTERS, [0, 2, 4, 5, 7, 9, 11]))
+
+# An interval is (fifths, semitones).
+INTERVALS = dict(
+    P1=(0, 0), m2=(-5, 1), M2=(2, 2), m3=(-3, 3), M3=(4, 4), P4=(-1, 5), A4=(6, 6), d5=(-6, 6),
+    P5=(1, 7), m6=(-4, 8), M6=(3, 9), d7=(-9, 9), m7=(-2, 10), M7=(5, 11))
+
+# Each has its way up, its way down if that differs, and its signature on C.
+PATTERNS = {
+    "major": ("P1 M2 M3 P4 P5 M6 M7", None, 0),
+    "natural minor": ("P1 M2 m3 P4 P5 m6 m7", None, -3),
+    "harmonic minor": ("P1 M2 m3 P4 P5 m6 M7", None, -3),
+    "melodic minor": ("P1 M2 m3 P4 P5 M6 M7", "P1 M2 m3 P4 P5 m6 m7", -3),
+    "major arpeggio": ("P1 M3 P5", None, 0),
+    "minor arpeggio": ("P1 m3 P5", None, -3),
+    "dominant seventh": ("P1 M3 P5 m7", None, -1),
+    "diminished seventh": ("P1 m3 d5 d7", None, None),
+    "chromatic": ("P1 m2 M2 m3 M3 P4 A4 P5 m6 M6 m7 M7", None, None),
+    "gypsy minor": ("P1 M2 m3 A4 P5 m6 M7", None, -3),
+}
+SPANS = {"one octave": 12, "a twelfth": 19, "two octaves": 24, "four octaves": 48, "nine octaves": 108}
+GRADES = {1: ["one octave"], 2: ["one octave", "a twelfth"], 3: list(SPANS)[1:]}
+
+# Each has what it sounds, the same as an interval, its clefs and its range at each grade.
+INSTRUMENTS = {
+    "clarinet": ("a major second lower", (-2, -2), "treble", ["E3 C5", "E3 D6", "E3 G6"]),
+    "cornet": ("a minor third higher", (-3, 3), "treble", ["C4 F5", "Bb3 A5", "F#3 C6"]),
+    "baritone": ("a major thirteenth lower", (-3, -21), "treble", ["Cb4 B#4", "B3 D6", "A3 F#6"]),
+    "viola": ("as written", (0, 0), "alto, treble", ["C3 E5", "C3 A5", "C3 E7"]),
+    "bass": ("an octave lower", (0, -12), "bass, tenor, treble", ["E2 D4", "E2 G4", "E2 G6"]),
+    "organ": ("two octaves higher", (0, 24), "treble, bass", ["C0 C2", "C8 B9", "C0 B9"]),
+}
+TONICS = range(-15, 20)  # From F double flat to B double sharp, counted in fifths from C.
+
+
+def name(fifths):
+    sharps = (fifths + 1) // 7
+    return FIFTHS[(fifths + 1) % 7] + "♯" * sharps + "♭" * -sharps
+
+
+def height_in_octave_zero(note):
+    return WHITE_KEYS[note[0]] + note.count("#") + note.count("♯") - note.count("b") - note.count("♭")
+
+
+def pitch(fifths, height):
+    return f"{name(fifths)}{(height - height_in_octave_zero(name(fifths))) // 12}"
+
+
+def scales_at(grade):
+    return [(tonic, pattern, span) for pattern, span, tonic in product(PATTERNS, GRADES[grade], TONICS)
+            if (pattern, span) != ("diminished seventh", "a twelfth")]
+
+
+def title(tonic, pattern, span):
+    return f"{name(tonic)} {pattern}, {span}"
+
+
+def model(tonic, pattern, span, bounds):
+    """Returns the notes as (fifths, height), or None if no octave fits."""
+    low, high = (height_in_octave_zero(note[:-1]) + 12 * int(note[-1]) for note in bounds.split())
+    up, down, _ = PATTERNS[pattern]
+
+    def climb(intervals, start):
+        return [(tonic + fifths, start + 12 * octave + semitones)
+                for octave in range(10) for fifths, semitones in map(INTERVALS.get, intervals.split())
+                if 12 * octave + semitones <= SPANS[span]]
+
+    for octave in range(-2, 11):
+        start = height_in_octave_zero(name(tonic)) + 12 * octave
+        notes = climb(up, start) + climb(down or up, start)[-2::-1]
+        if all(low <= height <= high for _, height in notes):
+            return notes
+    return None
+
+
+def read_staff(svg, expected_signature):
+    """Reads one line of music from where its marks are. An accidental lasts to the end of the line."""
+    rules = [tuple(map(int, rule)) for rule in re.findall(r"<line x1='(\d+)' y1='(-?\d+)' x2='(\d+)'", svg)]
+    assert sorted(y for left, y, _ in rules if left == 0) == [-40, -30, -20, -10, 0]
+    ledgers = {}
+    for left, y, right in rules[5:]:
+        ledgers.setdefault((left + right) // 2, set()).add(y)
+
+    top, height = map(int, re.search(r"viewBox='0 (-?\d+) 900 (\d+)'", svg).groups())
+    marks = sorted((int(x), int(y), glyph) for glyph, x, y in re.findall(r"#([\w-]+)' x='(\d+)' y='(-?\d+)'", svg))
+    signs = {"flat": -1, "natural": 0, "sharp": 1, "double-sharp": 2}
+    clefs = {"treble": 4 * 7 + 4, "c-clef": 4 * 7, "bass": 3 * 7 + 3}  # G4, C4 and F3
+    signature, in_force, pending, notes = {}, {}, [], []
+    for i, (x, y, glyph) in enumerate(marks):
+        assert 0 < x < 900 and top < y < top + height
+        if glyph in clefs:
+            step_at_zero = clefs[glyph] + y // 5
+            continue
+
+        step = step_at_zero - y // 5
+        letter = LETTERS[step % 7]
+        if i <= abs(expected_signature):
+            signature[letter] = signs[glyph]
+        elif glyph != "head":
+            pending.append((y, signs[glyph]))
+        else:
+            assert ledgers.get(x, set()) == {*range(10, y + 1, 10), *range(-50, y - 1, -10)}
+            assert all(sign_y == y for sign_y, _ in pending)
+            if pending:
+                in_force[step], pending = sum(sharps for _, sharps in pending), []
+            sharps = in_force.get(step, signature.get(letter, 0))
+            notes.append(f"{letter}{'♯' * sharps}{'♭' * -sharps}{step // 7}")
+
+    order, sign = (FIFTHS, 1) if expected_signature > 0 else (FIFTHS[::-1], -1)
+    assert list(signature.items()) == [(letter, sign) for letter in order[:abs(expected_signature)]]
+    assert re.findall(r">([A-G][♯♭]*)</text>", svg) == [note.rstrip("-0123456789") for note in notes]
+    return notes
+
+
+def card_notes(card, label):
+    beats = [beat.split() for beat in re.findall(r"'beat'>(.*?)<", re.search(f"{label}</dt>.*", card)[0])]
+    assert len(beats[-1]) == 1 and len({len(beat) for beat in beats[:-1]}) == 1
+    return [note for beat in beats for note in beat]
+
+
+def read(path):
+    with open(path, encoding="utf-8") as file:
+        return file.read()
+
+
+def sections(path):
+    return re.findall(r"<section>(.*?)</section>", read(path), re.S)
+
+
+def write_syllabus():
+    with open("syllabus.txt", "w", encoding="utf-8") as file:
+        print("pattern gypsy minor: T S T+S S S T+S S, minor key", file=file)
+        for instrument, (sounds, _, clefs, ranges) in INSTRUMENTS.items():
+            print(f"instrument {instrument}\nsounds {sounds}\nclefs {clefs}", file=file)
+            for grade, bounds in zip(GRADES, ranges):
+                print(f"range at grade {grade}: {bounds.replace(' ', ' to ')}", file=file)
+        for grade in GRADES:
+            print(f"grade {grade}", *(title(*scale) for scale in scales_at(grade)), sep="\n", file=file)
+
+
+def check_instrument(instrument, reported):
+    _, (fifths_off, semitones_off), _, ranges = INSTRUMENTS[instrument]
+    lists = sections(f"out/{instrument}/additions.html")
+    before = set()
+    for grade, bounds, additions in zip(GRADES, ranges, lists, strict=True):
+        expected = {scale: model(*scale, bounds) for scale in scales_at(grade)}
+        fitting = [scale for scale, notes in expected.items() if notes]
+        misfits = re.findall(f"{instrument}, grade {grade}: (.*) doesn't fit", reported)
+        assert misfits == [title(*scale) for scale, notes in expected.items() if not notes]
+
+        book, cards = (sections(f"out/{instrument}/grade-{grade}-{kind}.html") for kind in ["book", "cards"])
+        for scale, music, card in zip(fitting, book, cards, strict=True):
+            where = (instrument, grade, title(*scale))
+            on_c = PATTERNS[scale[1]][2]
+            signature = 0 if on_c is None or abs(scale[0] + on_c) > 7 else scale[0] + on_c
+            written = [pitch(*note) for note in expected[scale]]
+            sounding = [pitch(fifths + fifths_off, height + semitones_off) for fifths, height in expected[scale]]
+            drawn = [note for svg in re.findall("<svg.*?</svg>", music) for note in read_staff(svg, signature)]
+            assert f". {title(*scale)}</h2>" in music and f"“{title(*scale)}, please" in card, where
+            assert drawn == written == card_notes(card, "Written"), where
+            assert card_notes(card, "Sounding") == sounding, where
+
+        added = re.findall(r"<li>(.*?)(?: \(was .*\))?</li>", additions.split("Set, but left out")[0])
+        assert added == [title(*scale) for scale in fitting if scale not in before], (instrument, grade)
+        before = set(fitting)
+
+
+write_syllabus()
+run = subprocess.run([os.environ["PROGRAM"], "write", "syllabus.txt", "out"], capture_output=True, encoding="utf-8")
+assert run.returncode == 1 and run.stdout == "Wrote 18 books. Open out/index.html\n", run.stderr[-500:]
+for each in INSTRUMENTS:
+    check_instrument(each, run.stderr)
+for link in re.findall("href='(.*?)'", read("out/index.html")):
+    assert os.path.isfile(f"out/{link}"), link
