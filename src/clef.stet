@@ -40,16 +40,25 @@ fn Clef.most_ledger_lines(self, notes: [Pitch]) -> Int {
   most
 }
 
-// Returns the most familiar clef in which all of the notes are easy to read.
-pub fn easy_clef(clefs: Clefs, notes: [Pitch]) -> Clef? {
+fn Clef.is_easy(self, notes: [Pitch]) -> Bool { @most_ledger_lines(notes) <= easy_ledger_lines }
+
+// Returns the most familiar clef in which a whole scale is easy to read. One that makes the first
+// note harder than the usual clef does won't do: no cellist reads the bottom D in the tenor clef.
+pub fn clef_throughout(clefs: Clefs, notes: [Pitch]) -> Clef? {
   claim if result is some(chosen) { clefs.has(chosen) }
 
-  clefs[try clefs.find_where(clef => clef.most_ledger_lines(notes) <= easy_ledger_lines)]
+  usual = clefs[0].most_ledger_lines(notes[..1])
+  clefs[
+    try clefs.find_where(
+      clef => clef.is_easy(notes) and clef.most_ledger_lines(notes[..1]) <= usual
+    )
+  ]
 }
 
+// Returns the most familiar clef that's easy to read, or else the one with fewest ledger lines.
 pub fn best_clef(clefs: Clefs, notes: [Pitch]) -> Clef {
   claim clefs.has(result)
 
-  if easy_clef(clefs, notes) is some(easy) { return easy }
+  if clefs.first_where(clef => clef.is_easy(notes)) is some(easy) { return easy }
   clefs.min_by(clef => clef.most_ledger_lines(notes)) else panic("there's at least one clef")
 }

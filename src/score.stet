@@ -36,11 +36,11 @@ fn needs_accidental(pitch: Pitch, before: [Pitch], signature: Signature) -> Bool
   expected.any(sharps => sharps != pitch.note.sharps)
 }
 
-// Keeps to one clef if any is easy to read throughout, and otherwise chooses one for each beat.
+// Keeps to one clef if any suits the whole scale, and otherwise chooses one for each beat.
 pub fn Score.new(exercise: Exercise, clefs: Clefs) -> Score {
   notes = exercise.written
   signature = exercise.scale.signature()
-  only_clef = clef.easy_clef(clefs, notes)
+  only_clef = clef.clef_throughout(clefs, notes)
   size = notes_per_beat(exercise)
 
   var beats = List<Beat>()

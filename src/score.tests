@@ -46,6 +46,11 @@ test "a scale stays in the most familiar clef that's easy to read" {
   expect clefs_for("C4", 2, cello) == [:treble]
 }
 
+test "a low start stays in the usual clef, though another could hold the whole scale" {
+  expect clefs_for("D2", 3, [:bass, :tenor, :treble]) == [:bass, :tenor, :bass]
+  expect clefs_for("A3", 2, [:alto, :treble]) == [:alto, :treble, :alto]
+}
+
 test "the clef changes in a scale that's too wide for one, if the player reads another" {
   expect clefs_for("C2", 4, [:treble, :bass]) == [:bass, :treble, :bass]
   expect clefs_for("C2", 4, [:treble]) == [:treble]
