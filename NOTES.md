@@ -5,6 +5,7 @@
 - Does a grade inherit the scales of the grade before? It doesn't: each grade is stated in full, and what it adds is worked out by comparing it with the instrument's grade before.
 - Which octave should a scale start in, when several fit? The lowest, as exam boards usually ask.
 - Should a scale that can't fit stop the books? It doesn't: it's reported and left out, and the rest is written.
+- Is a scale that's dropped at one grade and set again later an addition? It is, since only the grade before is compared.
 
 ## Rules that must always hold
 1. I'm never asked to play a note outside my grade's range.
@@ -13,3 +14,21 @@
 4. The examiner's sounding pitches differ from my written ones by exactly my instrument's stated interval.
 5. The staff, read as a musician reads it, gives exactly the notes of the scale, in order.
 6. A grade's list of additions has every scale that wasn't in my book for the grade before, and no other.
+
+## Other rules
+- A range goes by sound, so C♭4 is within a range that starts at B3.
+- "All keys" take F♯ major rather than G♭, and E♭ minor rather than D♯. A pattern with no key signature takes the major keys' tonics.
+- The note that's named is always the starting note: "G dominant seventh" is G B D F, with the signature of C major.
+- Spelling is never simplified. C diminished seventh has B♭♭, written G♭ major sounds as F♭ major on a B♭ clarinet, and the standard chromatic scale has the harmonic spelling in both directions.
+- A key that would need more than seven sharps or flats is drawn with no signature.
+- A seven-note pattern that repeats a degree's number is refused, and the message gives the spelling to use.
+- A scale that's set twice in a grade appears once. At another length it's another scale, and counts as an addition.
+- A scale that doesn't fit is also named in the book, on the cards and in the list. It counts as added at the first grade where it fits.
+- Notes go four, three, two or one to a beat, whichever is the first to put the closing tonic on a beat. Three-note arpeggios try threes first.
+- A scale stays in the first listed clef that needs at most three ledger lines, and that makes its first note no harder than the usual clef does. If there's none, each beat gets the first clef that needs at most three, or else the one that needs fewest.
+- With no `clefs` line, a player reads treble and bass, and bass is the usual one if the range is mostly below middle C.
+- There are no bar lines. Every note that differs from the signature has an accidental, and so does one that cancels an earlier accidental.
+- Pitches have the octaves 0 to 9, so a distance has at most ten octaves. Grades are whole numbers.
+- Instruments' names ignore capitals and punctuation, and can't hold a comma or a colon.
+- If the syllabus has a mistake, nothing is written. Mistakes in patterns are reported first, then those in other lines, and then what's missing.
+- `write` replaces its own pages and removes nothing, so the book of a grade that's been dropped stays in the folder, though not in the index. It never replaces the syllabus.
