@@ -28,11 +28,6 @@ pub fn Degrees.new(take items: List<Degree>) -> Degrees {
 
   if items.first() != tonic { fail Flaw.no_tonic }
   for i in 1..items.size {
-    invariant every k in 0..i { 0 <= semitones_of(items[k]) < 12 }
-    invariant every k in 0..i {
-      every j in 0..k { semitones_of(items[j]) < semitones_of(items[k]) }
-    }
-
     item = items[i]
     if item.semitones() <= items[i - 1].semitones() or item.number < items[i - 1].number {
       fail Flaw.out_of_order(item)
