@@ -1,6 +1,7 @@
 // Distances in words, such as "two octaves", "a twelfth" and "an octave and a major sixth".
 import ./degree { Degree, Distance, Octaves }
 import ./pitch { Accidental }
+import ./wording { distance_stated, interval_stated, steps_named }
 import ./words { Mistake, Words }
 
 // The first of these is one step wide.
@@ -41,6 +42,12 @@ fn describe_interval(steps: Int, sharps: Accidental) -> Text {
 }
 
 pub fn read_distance(edit line: Words) -> Distance {
+  claim if distance_stated(old line, 0) is some(stated) {
+    succeeds and stated.is_size_of(result) and line.is_past(old line, stated.word_count)
+  } else {
+    fails
+  }
+
   var ahead = copy line
   count = if eat_article(edit ahead) { 1 } else { ahead.eat_with(words.parse_count) else 1 }
   if not (ahead.eat("octave") or ahead.eat("octaves")) { return read_interval(edit line) }
@@ -58,6 +65,12 @@ fn eat_article(edit line: Words) -> Bool { line.eat("a") or line.eat("an") }
 
 // Reads one such as "a fifth" or "a minor 3rd".
 fn read_interval(edit line: Words) -> Distance {
+  claim if interval_stated(old line, 0) is some(stated) {
+    succeeds and stated.is_size_of(result) and line.is_past(old line, stated.word_count)
+  } else {
+    fails
+  }
+
   _ = eat_article(edit line)
   stated = read_quality(edit line)
   steps = line.eat_with(parse_ordinal) else fail line.expected(
@@ -78,8 +91,26 @@ fn read_interval(edit line: Words) -> Distance {
 }
 
 fn read_quality(edit line: Words) -> Text? {
-  for is_perfect in [true, false] {
-    for sharps in -2..=2 {
+  spec first = (old line).word(0)
+  spec second = (old line).word(1)
+  claim if first is "perfect" | "major" | "minor" | "augmented" | "diminished" {
+    result is some(named) and named.bytes == first and line.is_past(old line, 1)
+  } else if first == "doubly" and second == "augmented" {
+    result == "doubly augmented" and line.is_past(old line, 2)
+  } else if first == "doubly" and second == "diminished" {
+    result == "doubly diminished" and line.is_past(old line, 2)
+  } else {
+    result is none and line.is_past(old line, 0)
+  }
+
+  for done, is_perfect in [true, false] {
+    invariant identical(line, old line)
+    invariant if done > 0 { has_no_quality(line, true, 3) }
+    invariant if done > 1 { has_no_quality(line, false, 3) }
+
+    for sharps in -2..3 {
+      invariant identical(line, old line) and has_no_quality(line, is_perfect, sharps)
+
       if line.eat(quality(is_perfect, sharps)) { return quality(is_perfect, sharps) }
     }
   }
@@ -87,9 +118,17 @@ fn read_quality(edit line: Words) -> Text? {
   none
 }
 
+spec fn has_no_quality(line: Words, is_perfect: Bool, below: Int) -> Bool {
+  every sharps in -2..=2 {
+    sharps >= below or not line.is_at(quality(is_perfect, sharps))
+  }
+}
+
 // Returns the number of steps in an interval such as "sixth" or "6th". An eighth is only ever
 // written as an octave.
 fn parse_ordinal(word: Str) -> Int? {
+  claim result == steps_named(words.lowered(word))
+
   lower = word.lower_ascii()
   for i, ordinal in ordinals {
     short = "{i + 2}{ordinal.last_bytes(2)}"

@@ -4,6 +4,7 @@ import ./clef { Clef, Clefs }
 import ./distances
 import ./exercise { Range, Transposition }
 import ./pitch { Pitch }
+import ./wording { shift_stated, sounds_line }
 import ./words { Mistake, Words }
 
 // `range` is none at grades where the instrument isn't offered.
@@ -47,6 +48,15 @@ pub fn Instrument.clefs_at(self, grade: Int, range: Range) -> Clefs {
 }
 
 pub fn Instrument.read_line(edit self, edit line: Words) {
+  // The transposition is the one that the "sounds" line states, and no other line changes it.
+  claim if (old line).word(0) != "sounds" {
+    @transposition == old @transposition
+  } else if old @transposition is none and sounds_line(old line) is some(stated) {
+    succeeds and @transposition is some(read) and stated.is_shift_of(read)
+  } else {
+    fails
+  }
+
   if line.eat("sounds") {
     if @transposition is not none {
       fail Mistake { message: "{@name} already has a \"sounds\" line" }
@@ -85,6 +95,12 @@ fn Instrument.add_stage(edit self, stage: Stage) {
 }
 
 fn read_transposition(edit line: Words) -> Transposition {
+  claim if shift_stated(old line, 0) is some(stated) {
+    succeeds and stated.is_shift_of(result) and line.is_past(old line, stated.word_count)
+  } else {
+    fails
+  }
+
   if line.eat("as written") { return exercise.as_written }
   distance = distances.read_distance(edit line)
   is_lower = line.eat("lower")

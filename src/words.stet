@@ -6,6 +6,26 @@ pub data Mistake { message: Text }
 
 pub type Words { items: List<Text>, next: Size = 0 }
 
+// The word that's this far ahead, as it was typed. It's empty past the end of the line.
+pub spec fn Words.typed(self, ahead: Int) -> Str {
+  if 0 <= @next + ahead < @items.size { @items[@next + ahead] } else { "" }
+}
+
+// The same, in small letters.
+pub spec fn Words.word(self, ahead: Int) -> [u8] { lowered(@typed(ahead)) }
+
+pub spec fn lowered(word: Str) -> [u8] {
+  opaque
+  word.bytes.map(c => c.lower_ascii())
+}
+
+pub spec fn Words.left(self) -> Int { @items.size - @next }
+
+// Whether this is the same line as `before`, `count` words further on.
+pub spec fn Words.is_past(self, before: Words, count: Int) -> Bool {
+  @items == before.items and @next == before.next + count
+}
+
 pub fn Words.new(line: Str) -> Words {
   spaced = line.replace(",", " , ").replace(":", " : ")
   parts = unicode.split_where(spaced, c => c.is_space() or c == '\u{a0}')
@@ -18,6 +38,9 @@ pub fn Words.is_at_end(self) -> Bool { @next == @items.size }
 
 // Whether the words of `phrase` come next, in capitals or not.
 pub fn Words.is_at(self, phrase: Str) -> Bool {
+  claim result
+    == every i, wanted in phrase.word_list() { @word(i) == wanted.map(c => c.lower_ascii()) }
+
   for i, wanted in phrase.words().list() {
     word = @items.get(@next + i) else return false
     if not word.equals_no_case_ascii(wanted) { return false }
@@ -27,6 +50,9 @@ pub fn Words.is_at(self, phrase: Str) -> Bool {
 }
 
 pub fn Words.eat(edit self, phrase: Str) -> Bool {
+  claim result == (old self).is_at(phrase)
+  claim @is_past(old self, if result { phrase.word_list().size } else { 0 })
+
   if not @is_at(phrase) { return false }
   @next += phrase.words().count()
   true
@@ -66,8 +92,28 @@ pub const counts = [
   "no", "one", "two", "three", "four", "five", "six", "seven", "eight", "nine", "ten",
 ]
 
+pub spec fn number_named(word: Str) -> Int? {
+  opaque
+  match lowered(word) {
+    "no" => 0
+    "one" => 1
+    "two" => 2
+    "three" => 3
+    "four" => 4
+    "five" => 5
+    "six" => 6
+    "seven" => 7
+    "eight" => 8
+    "nine" => 9
+    "ten" => 10
+    else => word.parse_digits(10)
+  }
+}
+
 // Reads a number in digits, or a word up to "ten".
 pub fn parse_count(word: Str) -> Int? {
+  claim result == number_named(word)
+
   counts.find_where(count => word.equals_no_case_ascii(count))
     else Int.of(try word.parse_digits(10))
 }
