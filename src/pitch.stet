@@ -93,15 +93,50 @@ pub table parse_accidental(text: Str) -> Accidental? {
   else                       => none
 }
 
+// The claims read notes and pitches by these two functions, which share nothing with the code.
+pub spec fn note_named(word: [u8]) -> Note? {
+  opaque
+  letter: Letter = match try word.first() {
+    'A' => :a
+    'B' => :b
+    'C' => :c
+    'D' => :d
+    'E' => :e
+    'F' => :f
+    'G' => :g
+    else => return none
+  }
+
+  match word[1..] {
+    "" | "♮" => Note { letter }
+    "#" | "♯" => Note { letter, sharps: 1 }
+    "b" | "♭" => Note { letter, sharps: -1 }
+    "##" | "♯♯" | "x" | "𝄪" => Note { letter, sharps: 2 }
+    "bb" | "♭♭" | "𝄫" => Note { letter, sharps: -2 }
+    else => none
+  }
+}
+
+pub spec fn pitch_named(word: [u8]) -> Pitch? {
+  opaque
+  digit = try word.last()
+  if digit is not '0'..='9' { return none }
+  Pitch { note: try note_named(word[..word.size - 1]), octave: Int(digit) - 48 }
+}
+
 // Reads a note such as C, F# or B♭. The letter is a capital, which tells it from "a" and from a
 // flat.
 pub fn parse_note(text: Str) -> Note? {
+  claim result == note_named(text)
+
   letter = try Letter.all.first_where(letter => text.starts_with(letter.text))
   Note { letter, sharps: try parse_accidental(text[1..]) }
 }
 
 // Reads a pitch such as C4 or F#3.
 pub fn parse_pitch(text: Str) -> Pitch? {
+  claim result == pitch_named(text)
+
   octave = try (try text.bytes.last()).to_digit(10)
   Pitch { note: try parse_note(text[..text.size - 1]), octave }
 }

@@ -1,11 +1,12 @@
 // Reads a line that sets scales, as in "all major keys up to three sharps, two octaves".
 import unicode
 import ./distances
-import ./key { Mode, Signature }
+import ./key { Mode, Signature, are_all_keys, are_keys_up_to }
 import ./pattern { Pattern }
 import ./pattern_line { Patterns }
 import ./pitch { Note }
 import ./scale { Scale }
+import ./wording { is_at_limit, limit_stated, name_end, notes_listed, sets_scales }
 import ./words { Mistake, Words }
 
 pub fn is_scale_line(line: Words) -> Bool {
@@ -13,25 +14,52 @@ pub fn is_scale_line(line: Words) -> Bool {
 }
 
 pub fn read_scales(edit line: Words, patterns: Patterns) -> List<Scale> {
+  claim if succeeds { sets_scales(old line, result) }
+
   named = if line.eat("all") { none } else { read_tonics(edit line) }
+  proof wording.means_the_same(old line, line)
   pattern = read_pattern_name(edit line, patterns)
+  proof wording.means_the_same(old line, line)
   tonics = named else read_key_limit(edit line, pattern)
   if not line.eat(",") {
     fail line.expected("a comma and a length, as in \", two octaves\"")
   }
 
   _ = line.eat("to")
+  proof wording.means_the_same(old line, line)
   span = distances.read_distance(edit line)
   line.finish()
 
-  tonics.map(tonic => Scale(tonic, pattern, span) else fail Mistake {
+  scales = tonics.map(tonic => Scale(tonic, pattern, span) else fail Mistake {
     message: "{pattern.name} can't turn round at {distances.describe(span)}, since it doesn't have {span.degree.text()} both going up and coming down",
   })
+
+  prove scales.size > 0
+  prove every scale in scales { scale.pattern == pattern and scale.span == span }
+  prove identical(scales.map(scale => scale.tonic), tonics)
+  scales
 }
 
 fn read_tonics(edit line: Words) -> List<Note> {
+  claim if notes_listed(old line, 0) is some(listed) {
+    succeeds and result == listed.notes and line.is_past(old line, listed.end)
+  } else {
+    fails
+  }
+
   var tonics = List<Note>()
   loop {
+    spec done = (old line).left() - line.left()
+
+    invariant line.is_past(old line, done) and done >= 0
+    invariant if notes_listed(old line, done) is some(rest) {
+      notes_listed(old line, 0) is some(whole)
+        and whole.notes == tonics + rest.notes
+        and whole.end == rest.end
+    } else {
+      notes_listed(old line, 0) is none
+    }
+
     tonics.push(
       line.eat_with(pitch.parse_note) else fail line.expected("a note such as C, F# or Bb")
     )
@@ -43,7 +71,17 @@ fn read_tonics(edit line: Words) -> List<Note> {
 const name_endings = ["", "s", " key", " keys", " scale", " scales"]
 
 fn read_pattern_name(edit line: Words, patterns: Patterns) -> Pattern {
+  claim line.is_past(old line, name_end(old line, 0))
+
   name = line.eat_until([",", "up to"])
+  prove every at in 0..=(old line).left() {
+    (old line).has_phrase(at, ",") == ((old line).word(at) == ",")
+      and (old line).has_phrase(at, "up to") == is_at_limit(old line, at)
+  }
+
+  prove line.has_phrase(0, ",") == (line.word(0) == ",")
+  prove line.has_phrase(0, "up to") == is_at_limit(line, 0)
+  prove line.is_past(old line, name_end(old line, 0))
   if name.is_empty() { fail line.expected("a pattern's name, such as \"major\"") }
 
   typed = unicode.name_key(name)
@@ -59,6 +97,17 @@ fn read_pattern_name(edit line: Words, patterns: Patterns) -> Pattern {
 
 // Reads what follows "all major keys", which may be nothing.
 fn read_key_limit(edit line: Words, pattern: Pattern) -> List<Note> {
+  claim if not is_at_limit(old line, 0) {
+    succeeds and are_all_keys(result, pattern.mode else Mode.major) and line.is_past(old line, 0)
+  } else if pattern.mode is some(mode) and limit_stated(old line, 0) is some(limit) {
+    succeeds
+      and result.size > 0
+      and are_keys_up_to(result, mode, limit.sharps, limit.flats)
+      and line.is_past(old line, limit.word_count)
+  } else {
+    fails
+  }
+
   if not line.eat("up to") { return (pattern.mode else Mode.major).twelve_tonics() }
 
   mode = pattern.mode else fail Mistake {
@@ -83,12 +132,29 @@ fn read_key_limit(edit line: Words, pattern: Pattern) -> List<Note> {
   }
 }
 
-fn eat_sharps(edit line: Words) -> Bool { line.eat("sharp") or line.eat("sharps") }
+fn eat_sharps(edit line: Words) -> Bool {
+  claim result == ((old line).word(0) is "sharp" | "sharps") and line.is_past(old line, Int(result))
 
-fn eat_flats(edit line: Words) -> Bool { line.eat("flat") or line.eat("flats") }
+  line.eat("sharp") or line.eat("sharps")
+}
+
+fn eat_flats(edit line: Words) -> Bool {
+  claim result == ((old line).word(0) is "flat" | "flats") and line.is_past(old line, Int(result))
+
+  line.eat("flat") or line.eat("flats")
+}
 
 // Returns none if no number comes next.
 fn read_signature_size(edit line: Words) -> Signature? {
+  claim match words.number_named((old line).typed(0)) {
+    none => succeeds and result is none and line.is_past(old line, 0)
+    some(count) => if count > 7 {
+      fails
+    } else {
+      succeeds and result == count and count >= 0 and line.is_past(old line, 1)
+    }
+  }
+
   count = try line.eat_with(words.parse_count)
   Signature.of(count)
     else fail Mistake { message: "a key signature has at most seven sharps or flats" }

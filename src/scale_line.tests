@@ -49,6 +49,13 @@ test "a faulty line is explained" {
     == "a key signature has at most seven sharps or flats"
   expect mistake("all major keys up to 2 sharps and 1 sharp, one octave")
     == "expected \"flats\", but found \"sharp\""
+  expect mistake("all major keys up to 2 flats or 1 flat, one octave")
+    == "expected \"sharps\", but found \"flat\""
+  expect mistake("all major keys up to sharps, one octave")
+    == "expected a number of sharps or flats, but found \"sharps\""
+  expect mistake("all major keys up to 2, one octave")
+    == "expected \"sharps\" or \"flats\", but found \",\""
+  expect mistake("all, one octave").starts_with("expected a pattern's name")
   expect mistake("all chromatic keys up to 2 sharps, one octave")
     .starts_with("chromatic has no key signature")
   expect mistake("B diminished seventh, a twelfth")

@@ -2,7 +2,9 @@
 // them, so it has its own tables and calls none of that code.
 import ./degree { Distance, semitones_in, steps_in }
 import ./exercise { Transposition, sounds_as }
-import ./pitch { Pitch, is_apart }
+import ./key { Mode, are_all_keys, are_keys_up_to }
+import ./pitch { Note, Pitch, is_apart, note_named }
+import ./scale { Scale }
 import ./words { Words, number_named }
 
 // The size that a phrase states, and how many words it takes to say it.
@@ -89,6 +91,7 @@ pub spec fn interval_stated(line: Words, from: Int) -> Stated? {
 
 // The same, or one such as "two octaves" or "an octave and a major sixth".
 pub spec fn distance_stated(line: Words, from: Int) -> Stated? {
+  opaque
   count: Int? = if is_article(line.word(from)) { 1 } else { number_named(line.typed(from)) }
   at = if count is none { from } else { from + 1 }
   if line.word(at) is not "octave" | "octaves" { return interval_stated(line, from) }
@@ -134,4 +137,102 @@ pub spec fn Stated.is_shift_of(self, transposition: Transposition) -> Bool {
 pub spec fn sounds_line(line: Words) -> Stated? {
   stated = try shift_stated(line, 1)
   if line.word(0) == "sounds" and line.left() == 1 + stated.word_count { stated } else { none }
+}
+
+pub spec data KeyLimit { sharps: Int, flats: Int, word_count: Int }
+
+// A phrase such as "up to three sharps", "up to two flats or one sharp" or "up to two sharps and
+// flats". A kind that isn't named isn't included.
+pub spec fn limit_stated(line: Words, from: Int) -> KeyLimit? {
+  opaque
+  first = try number_named(line.typed(from + 2))
+  var second = 0, word_count = 4, second_kind: [u8]? = none
+  if line.word(from + 4) is "and" | "or" {
+    own_count = number_named(line.typed(from + 5))
+    second = own_count else first
+    word_count = if own_count is none { 6 } else { 7 }
+    second_kind = line.word(from + word_count - 1)
+  }
+
+  if first > 7 or second > 7 { return none }
+  match (line.word(from + 3), second_kind) {
+    ("sharp" | "sharps", none | some("flat" | "flats")) => KeyLimit {
+      sharps: first,
+      flats: second,
+      word_count,
+    }
+    ("flat" | "flats", none | some("sharp" | "sharps")) => KeyLimit {
+      sharps: second,
+      flats: first,
+      word_count,
+    }
+    else => none
+  }
+}
+
+pub spec fn is_at_limit(line: Words, at: Int) -> Bool {
+  line.word(at) == "up" and line.word(at + 1) == "to"
+}
+
+// The notes of a list such as "C, F# and Bb", and where the list ends.
+pub spec data NoteList { notes: List<Note>, end: Int }
+
+pub spec fn notes_listed(line: Words, from: Int) -> NoteList? {
+  decreases line.left() - from
+
+  if from >= line.left() { return none }
+  note = try note_named(line.typed(from))
+  if line.separator_size(from + 1) == 0 { return NoteList { notes: [note], end: from + 1 } }
+  rest = try notes_listed(line, from + 1 + line.separator_size(from + 1))
+  NoteList { notes: [note] + rest.notes, end: rest.end }
+}
+
+// A pattern's name runs up to a comma or a limit on the keys.
+pub spec fn name_end(line: Words, from: Int) -> Int {
+  decreases line.left() - from
+  claim from <= result <= max(from, line.left())
+  claim result >= line.left() or line.word(result) == "," or is_at_limit(line, result)
+  claim every at in from..result { line.word(at) != "," and not is_at_limit(line, at) }
+
+  if from >= line.left() or line.word(from) == "," or is_at_limit(line, from) { return from }
+  name_end(line, from + 1)
+}
+
+// Whether `scales` have exactly the keys and the length that a whole line states, and all have the
+// same pattern. This doesn't say which pattern a name stands for.
+pub spec fn sets_scales(line: Words, scales: [Scale]) -> Bool {
+  opaque
+  if scales.size == 0 { return false }
+  pattern = scales[0].pattern
+  tonics = scales.map(scale => scale.tonic)
+  var comma = name_end(line, 1)
+  if line.word(0) != "all" {
+    listed = notes_listed(line, 0) else return false
+    if tonics != listed.notes { return false }
+    comma = name_end(line, listed.end)
+  } else if is_at_limit(line, comma) {
+    limit = limit_stated(line, comma) else return false
+    mode = pattern.mode else return false
+    if not are_keys_up_to(tonics, mode, limit.sharps, limit.flats) { return false }
+    comma += limit.word_count
+  } else if not are_all_keys(tonics, pattern.mode else Mode.major) {
+    return false
+  }
+
+  from = if line.word(comma + 1) == "to" { comma + 2 } else { comma + 1 }
+  length = distance_stated(line, from) else return false
+  from + length.word_count == line.left()
+    and every scale in scales { scale.pattern == pattern and length.is_size_of(scale.span) }
+}
+
+// A phrase means the same once the words before it have been read.
+pub proof fn means_the_same(whole: Words, rest: Words) {
+  require rest.is_further(whole)
+
+  spec done = whole.left() - rest.left()
+  claim distance_stated(rest, 0) == distance_stated(whole, done)
+  claim limit_stated(rest, 0) == limit_stated(whole, done)
+  claim done + name_end(rest, 0) == name_end(whole, done) by {
+    prove every at in 0..=rest.left() { rest.word(at) == whole.word(done + at) }
+  }
 }

@@ -5,6 +5,7 @@ import unicode
 pub data Mistake { message: Text }
 
 pub type Words { items: List<Text>, next: Size = 0 }
+  claim @next <= @items.size
 
 // The word that's this far ahead, as it was typed. It's empty past the end of the line.
 pub spec fn Words.typed(self, ahead: Int) -> Str {
@@ -19,11 +20,19 @@ pub spec fn lowered(word: Str) -> [u8] {
   word.bytes.map(c => c.lower_ascii())
 }
 
+pub spec fn Words.has_phrase(self, ahead: Int, phrase: Str) -> Bool {
+  every i, wanted in phrase.word_list() { @word(ahead + i) == wanted.map(c => c.lower_ascii()) }
+}
+
 pub spec fn Words.left(self) -> Int { @items.size - @next }
 
 // Whether this is the same line as `before`, `count` words further on.
 pub spec fn Words.is_past(self, before: Words, count: Int) -> Bool {
   @items == before.items and @next == before.next + count
+}
+
+pub spec fn Words.is_further(self, before: Words) -> Bool {
+  @items == before.items and @next >= before.next
 }
 
 pub fn Words.new(line: Str) -> Words {
@@ -38,8 +47,7 @@ pub fn Words.is_at_end(self) -> Bool { @next == @items.size }
 
 // Whether the words of `phrase` come next, in capitals or not.
 pub fn Words.is_at(self, phrase: Str) -> Bool {
-  claim result
-    == every i, wanted in phrase.word_list() { @word(i) == wanted.map(c => c.lower_ascii()) }
+  claim result == @has_phrase(0, phrase)
 
   for i, wanted in phrase.words().list() {
     word = @items.get(@next + i) else return false
@@ -66,12 +74,36 @@ pub fn Words.eat_with<T: Owned>(edit self, parse: fn(Str) -> T?) -> T? {
 }
 
 // Moves past the comma or the "and" between two items of a list.
-pub fn Words.eat_separator(edit self) -> Bool { @eat(", and") or @eat(",") or @eat("and") }
+pub fn Words.eat_separator(edit self) -> Bool {
+  claim result == ((old self).separator_size(0) > 0)
+  claim @is_past(old self, (old self).separator_size(0))
+
+  @eat(", and") or @eat(",") or @eat("and")
+}
+
+pub spec fn Words.separator_size(self, from: Int) -> Int {
+  comma = if @word(from) == "," { 1 } else { 0 }
+  if @word(from + comma) == "and" { comma + 1 } else { comma }
+}
 
 // Returns the words up to any of `stops`, or to the end of the line.
 pub fn Words.eat_until(edit self, stops: [Str]) -> Text {
+  claim @is_further(old self)
+  claim @left() == 0 or any stop in stops { @has_phrase(0, stop) }
+  claim every at in 0..(old self).left() - @left() {
+    every stop in stops { not (old self).has_phrase(at, stop) }
+  }
+
   first = @next
-  while not @is_at_end() and not stops.any(stop => @is_at(stop)) { @next += 1 }
+  while not @is_at_end() and not stops.any(stop => @is_at(stop)) {
+    invariant first <= @next <= @items.size and @items == old @items
+    invariant every at in 0..@next - first {
+      every stop in stops { not (old self).has_phrase(at, stop) }
+    }
+
+    @next += 1
+  }
+
   @items[first..@next].join(" ")
 }
 
