@@ -4,20 +4,32 @@ import ./clef { Clef, Clefs }
 import ./distances
 import ./exercise { Range, Transposition }
 import ./pitch { Pitch }
-import ./wording { shift_stated, sounds_line }
+import ./wording { RangeLine, grades_stated, names_clef, range_line, shift_stated, sounds_line }
 import ./words { Mistake, Words }
 
 // `range` is none at grades where the instrument isn't offered.
-pub data Stage { first_grade: Int, last_grade: Int, range: Range? }
+pub data Stage { first_grade: Int, last_grade: Int, range: Range? } where first_grade <= last_grade
 
-data KnownClef { clef: Clef, from_grade: Int }
+pub spec fn Stage.is_as_stated(self, stated: RangeLine) -> Bool {
+  @first_grade == stated.grades.first
+    and @last_grade == stated.grades.last
+    and @range == stated.range
+}
+
+pub data KnownClef { clef: Clef, from_grade: Int }
 
 pub type Instrument {
   pub readonly name: Text,
   pub readonly transposition: Transposition? = none,
-  stages: List<Stage> = [],
-  clefs: List<KnownClef> = [],
+  pub readonly stages: List<Stage> = [],
+  pub readonly clefs: List<KnownClef> = [],
 }
+  // No grade has two ranges.
+  claim every i, stage in @stages {
+    every j in 0..i {
+      stage.last_grade < @stages[j].first_grade or @stages[j].last_grade < stage.first_grade
+    }
+  }
 
 pub fn Instrument.new(name: Str) -> Instrument { Instrument { name } }
 
@@ -30,14 +42,27 @@ pub fn slug(name: Str) -> Text {
 }
 
 pub fn Instrument.stage_at(self, grade: Int) -> Stage? {
-  claim if result is some(stage) { stage.first_grade <= grade <= stage.last_grade }
+  claim if result is some(stage) {
+    @stages.has(stage) and stage.first_grade <= grade <= stage.last_grade
+  }
+
+  claim every stage in @stages {
+    if stage.first_grade <= grade <= stage.last_grade { result == stage }
+  }
 
   try @stages.first_where(stage => stage.first_grade <= grade <= stage.last_grade)
+}
+
+pub spec fn Instrument.reads(self, clef: Clef, grade: Int) -> Bool {
+  if @clefs.size == 0 { return clef is :treble | :bass }
+  any known in @clefs { known.clef == clef and known.from_grade <= grade }
 }
 
 // If the syllabus names no clefs, the player reads treble and bass, and is more at home in the one
 // on the side of middle C where most of the range lies.
 pub fn Instrument.clefs_at(self, grade: Int, range: Range) -> Clefs {
+  claim every clef: Clef { result.has(clef) == @reads(clef, grade) }
+
   if not @clefs.is_empty() {
     return @clefs.filter(known => known.from_grade <= grade).map(known => known.clef)
   }
@@ -57,6 +82,26 @@ pub fn Instrument.read_line(edit self, edit line: Words) {
     fails
   }
 
+  // A line about a range adds just what it states, and no other line changes the ranges.
+  claim if succeeds and (old line).word(0) is "range" | "not" {
+    range_line(old line) is some(stated)
+      and @stages.size == old @stages.size + 1
+      and (old @stages).is_prefix_of(@stages)
+      and @stages[@stages.size - 1].is_as_stated(stated)
+  } else if succeeds {
+    @stages == old @stages
+  }
+
+  claim if succeeds and (old line).word(0) is "clef" | "clefs" {
+    old @clefs.size == 0
+      and @clefs.size > 0
+      and every known in @clefs { names_clef(old line, known.clef, known.from_grade) }
+  } else if succeeds {
+    @clefs == old @clefs
+  }
+
+  claim @name == old @name
+
   if line.eat("sounds") {
     if @transposition is not none {
       fail Mistake { message: "{@name} already has a \"sounds\" line" }
@@ -64,10 +109,12 @@ pub fn Instrument.read_line(edit self, edit line: Words) {
 
     @transposition = read_transposition(edit line)
   } else if line.eat("range at") {
+    proof wording.means_the_same(old line, line)
     (first_grade, last_grade) = read_grades(edit line)
     line.skip(":")
     @add_stage(Stage { first_grade, last_grade, range: read_range(edit line) })
   } else if line.eat("not offered at") {
+    proof wording.means_the_same(old line, line)
     (first_grade, last_grade) = read_grades(edit line)
     @add_stage(Stage { first_grade, last_grade, range: none })
   } else if line.eat("clef") or line.eat("clefs") {
@@ -75,6 +122,7 @@ pub fn Instrument.read_line(edit self, edit line: Words) {
       fail Mistake { message: "{@name} already has a \"clefs\" line" }
     }
 
+    proof wording.means_the_same(old line, line)
     @clefs = read_clefs(edit line)
   } else {
     fail line.expected("\"sounds\", \"range at\", \"not offered at\", \"clefs\" or a heading")
@@ -84,6 +132,8 @@ pub fn Instrument.read_line(edit self, edit line: Words) {
 }
 
 fn Instrument.add_stage(edit self, stage: Stage) {
+  claim if succeeds { @stages == old @stages + [stage] }
+
   for other in @stages {
     shared_grade = max(stage.first_grade, other.first_grade)
     if shared_grade <= min(stage.last_grade, other.last_grade) {
@@ -120,6 +170,14 @@ pub fn read_grade_number(edit line: Words) -> Int {
 
 // Reads "grade 3" or "grades 1 to 3".
 fn read_grades(edit line: Words) -> (Int, Int) {
+  claim if succeeds {
+    grades_stated(old line, 0) is some(stated)
+      and result.0 == stated.first
+      and result.1 == stated.last
+      and result.0 <= result.1
+      and line.is_past(old line, stated.word_count)
+  }
+
   if not line.eat("grades") { line.skip("grade") }
   first = read_grade_number(edit line)
   last = if line.eat("to") { read_grade_number(edit line) } else { first }
@@ -128,6 +186,11 @@ fn read_grades(edit line: Words) -> (Int, Int) {
 }
 
 fn read_range(edit line: Words) -> Range {
+  claim if succeeds {
+    pitch.pitch_named((old line).typed(0)) == result.low
+      and pitch.pitch_named((old line).typed(2)) == result.high
+  }
+
   low = read_pitch(edit line)
   line.skip("to")
   high = read_pitch(edit line)
@@ -141,8 +204,16 @@ fn read_pitch(edit line: Words) -> Pitch {
 
 // Reads "bass, tenor from grade 5". The first clef is read at every grade.
 fn read_clefs(edit line: Words) -> List<KnownClef> {
+  claim if succeeds {
+    result.size > 0 and every known in result { names_clef(old line, known.clef, known.from_grade) }
+  }
+
   var clefs = List<KnownClef>()
   loop {
+    invariant line.is_further(old line)
+    invariant every known in clefs { names_clef(old line, known.clef, known.from_grade) }
+
+    spec at = (old line).left() - line.left()
     named = line.eat_with(word => Clef.from_name(word.lower_ascii()))
       else fail line.expected("treble, alto, tenor or bass")
 
@@ -151,6 +222,7 @@ fn read_clefs(edit line: Words) -> List<KnownClef> {
       fail Mistake { message: "the first clef is the usual one, so it's read at every grade" }
     }
 
+    prove wording.names_clef_at(old line, at, named, from_grade)
     clefs.push(KnownClef { clef: named, from_grade })
     if not line.eat_separator() { return clefs }
   }

@@ -1,9 +1,10 @@
 // What a syllabus's phrases mean to a musician. Only claims use this, to judge the code that reads
 // them, so it has its own tables and calls none of that code.
 import ./degree { Distance, semitones_in, steps_in }
-import ./exercise { Transposition, sounds_as }
+import ./clef { Clef }
+import ./exercise { Range, Transposition, sounds_as }
 import ./key { Mode, are_all_keys, are_keys_up_to }
-import ./pitch { Note, Pitch, is_apart, note_named }
+import ./pitch { Note, Pitch, is_apart, note_named, pitch_named }
 import ./scale { Scale }
 import ./words { Words, number_named }
 
@@ -139,6 +140,46 @@ pub spec fn sounds_line(line: Words) -> Stated? {
   if line.word(0) == "sounds" and line.left() == 1 + stated.word_count { stated } else { none }
 }
 
+pub spec data GradeSpan { first: Int, last: Int, word_count: Int }
+
+// A phrase such as "grade 3" or "grades 1 to 3".
+pub spec fn grades_stated(line: Words, from: Int) -> GradeSpan? {
+  opaque
+  if line.word(from) is not "grade" | "grades" { return none }
+  first = try number_named(line.typed(from + 1))
+  if line.word(from + 2) != "to" { return GradeSpan { first, last: first, word_count: 2 } }
+  last = try number_named(line.typed(from + 3))
+  GradeSpan { first, last, word_count: 4 }
+}
+
+pub spec data RangeLine { grades: GradeSpan, range: Range? }
+
+// What a line such as "range at grades 1 to 3: C2 to D4" or "not offered at grade 1" states.
+pub spec fn range_line(line: Words) -> RangeLine? {
+  opaque
+  if line.word(0) == "not" {
+    return RangeLine { grades: try grades_stated(line, 3), range: none }
+  }
+
+  if line.word(0) != "range" { return none }
+  grades = try grades_stated(line, 2)
+  low = try pitch_named(line.typed(grades.word_count + 3))
+  high = try pitch_named(line.typed(grades.word_count + 5))
+  RangeLine { grades, range: Range { low, high } }
+}
+
+// Whether a line such as "clefs bass, tenor from grade 5" names this clef, from this grade on.
+pub spec fn names_clef(line: Words, clef: Clef, from_grade: Int) -> Bool {
+  any at in 0..line.left() { names_clef_at(line, at, clef, from_grade) }
+}
+
+pub spec fn names_clef_at(line: Words, at: Int, clef: Clef, from_grade: Int) -> Bool {
+  opaque
+  is_later = line.word(at + 1) == "from" and line.word(at + 2) == "grade"
+  line.word(at) == clef.name
+    and if is_later { number_named(line.typed(at + 3)) == from_grade } else { from_grade == 0 }
+}
+
 pub spec data KeyLimit { sharps: Int, flats: Int, word_count: Int }
 
 // A phrase such as "up to three sharps", "up to two flats or one sharp" or "up to two sharps and
@@ -231,6 +272,17 @@ pub proof fn means_the_same(whole: Words, rest: Words) {
 
   spec done = whole.left() - rest.left()
   claim distance_stated(rest, 0) == distance_stated(whole, done)
+  claim grades_stated(rest, 0) == grades_stated(whole, done)
+  claim every clef: Clef {
+    every grade: Int {
+      if names_clef(rest, clef, grade) { names_clef(whole, clef, grade) }
+    }
+  } by {
+    prove every at in 0..rest.left() {
+      names_clef_at(rest, at, clef, grade) == names_clef_at(whole, done + at, clef, grade)
+    }
+  }
+
   claim limit_stated(rest, 0) == limit_stated(whole, done)
   claim done + name_end(rest, 0) == name_end(whole, done) by {
     prove every at in 0..=rest.left() { rest.word(at) == whole.word(done + at) }
