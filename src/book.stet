@@ -20,14 +20,27 @@ pub type Book {
   claim every set in @grade.requirements {
     @misfits.has(set) or any placed in @exercises { placed.scale == set.scale }
   }
+  claim every placed in @exercises {
+    any set in @grade.requirements { set.scale == placed.scale }
+  }
+  claim every set in @misfits { @grade.requirements.has(set) }
   claim @exercises.size + @misfits.size == @grade.requirements.size
-  // A scale is reported only if it fits in no octave.
+  // A scale starts in the lowest octave that fits, and is reported only if it fits in none.
+  claim every placed in @exercises {
+    every octave: Int {
+      if fits_from(placed.scale, octave, @grade.range) { placed.written[0].octave <= octave }
+    }
+  }
   claim every set in @misfits {
     every octave: Int { not fits_from(set.scale, octave, @grade.range) }
   }
 
+pub spec fn Book.is_for(self, course: Course, grade: Grade) -> Bool {
+  @instrument == course.instrument and @transposition == course.transposition and @grade == grade
+}
+
 pub fn Book.new(course: Course, grade: Grade) -> Book {
-  claim result.grade == grade and result.transposition == course.transposition
+  claim result.is_for(course, grade)
 
   var exercises = List<Exercise>(), misfits = List<Requirement>()
   for set in grade.requirements {
@@ -46,7 +59,12 @@ pub fn Book.new(course: Course, grade: Grade) -> Book {
   }
 }
 
-pub fn books_of(course: Course) -> List<Book> { course.grades.map(grade => Book(course, grade)) }
+pub fn books_of(course: Course) -> List<Book> {
+  claim result.size == course.grades.size
+  claim every i, one in result { one.is_for(course, course.grades[i]) }
+
+  course.grades.map(grade => Book(course, grade))
+}
 
 pub fn Book.title(self) -> Text { "{@instrument}, grade {@grade.number}" }
 

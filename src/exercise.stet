@@ -35,6 +35,13 @@ pub spec fn fits_from(scale: Scale, octave: Int, range: Range) -> Bool {
   height_of(range.low) <= start and start + semitones_in(scale.span) <= height_of(range.high)
 }
 
+// So a scale that doesn't fit from any octave can't be played in full within the range at all.
+pub proof fn playable_scales_fit(scale: Scale, notes: [Pitch], range: Range) {
+  require is_in_full(scale, notes), every note in notes { is_within(note, range) }
+
+  claim fits_from(scale, notes[0].octave, range)
+}
+
 pub type Exercise {
   pub readonly scale: Scale,
   pub readonly range: Range,

@@ -41,6 +41,13 @@ pub fn slug(name: Str) -> Text {
   parts.filter(part => not part.is_empty()).join("-")
 }
 
+// With none for `range`, this says that the instrument isn't offered at the grade.
+pub spec fn Instrument.has_range(self, grade: Int, range: Range?) -> Bool {
+  any stage in @stages {
+    stage.first_grade <= grade <= stage.last_grade and stage.range == range
+  }
+}
+
 pub fn Instrument.stage_at(self, grade: Int) -> Stage? {
   claim if result is some(stage) {
     @stages.has(stage) and stage.first_grade <= grade <= stage.last_grade

@@ -1,6 +1,6 @@
 // Reads a whole syllabus, and works out what it asks of each instrument at each grade.
 import unicode
-import ./clef { Clefs }
+import ./clef { Clef, Clefs }
 import ./exercise { Range, Transposition }
 import ./instrument { Instrument }
 import ./pattern_line { Patterns }
@@ -8,10 +8,20 @@ import ./scale { Scale }
 import ./words { Mistake, Words }
 import ./scale_line
 
+part syllabus_rules
+
 pub data Syllabus { title: Text, courses: List<Course> }
 
 // One instrument's part of the syllabus, with its grades in rising order.
-pub data Course { instrument: Text, transposition: Transposition, grades: List<Grade> }
+pub type Course {
+  pub readonly instrument: Text,
+  pub readonly transposition: Transposition,
+  pub readonly grades: List<Grade>,
+}
+  claim every i, grade in @grades {
+    every j in 0..i { @grades[j].number < grade.number }
+  }
+
 pub data Grade { number: Int, range: Range, clefs: Clefs, requirements: List<Requirement> }
 pub data Requirement { scale: Scale, line: Int }
 
@@ -48,7 +58,24 @@ pub fn parse(text: Str) -> Syllabus {
   draft.stop_if_faulty()
   draft.check_headings()
   draft.stop_if_faulty()
-  courses = draft.instruments.values().filter_map(declared => draft.course(declared))
+  expand(draft)
+}
+
+fn expand(take draft: Draft) -> Syllabus {
+  claim if succeeds { result.follows(old draft) }
+
+  var courses = List<Course>()
+  for done, declared in draft.instruments.values() {
+    invariant identical(draft.blocks, old draft.blocks)
+    invariant if draft.problems.size == 0 {
+      courses.size == done and every i, course in courses {
+        course.follows(draft.blocks, (old draft).instruments.values()[i].instrument)
+      }
+    }
+
+    if draft.course(declared) is some(course) { courses.push(course) }
+  }
+
   draft.stop_if_faulty()
   Syllabus { title: draft.title else "Scale syllabus", courses }
 }
@@ -164,6 +191,8 @@ fn read_instrument_names(edit line: Words) -> List<Text> {
 }
 
 fn Audience.includes(self, name: Str) -> Bool {
+  claim result == @covers(name)
+
   :all_but(names) | :only(names) = self
   names.any(other => instrument.slug(other) == instrument.slug(name)) == (self is :only(_))
 }
@@ -183,10 +212,35 @@ fn Draft.check_headings(edit self) {
 
 // These two return none if there's no book to make, and report why unless the syllabus means it.
 fn Draft.course(edit self, declared: Declared) -> Course? {
+  claim identical(@blocks, old @blocks) and @problems.size >= old @problems.size
+  claim if @problems.size == 0 {
+    result is some(course) and course.follows(@blocks, declared.instrument)
+  }
+
   name = declared.instrument.name
-  numbers = Set.of(@blocks.filter(block => block.audience.includes(name)).map(block => block.grade))
+  numbers = grades_set_for(@blocks, name)
   known_problems = @problems.size
-  grades = numbers.keys().sorted().filter_map(number => @grade(declared, number))
+  var grades = List<Grade>()
+  for done, number in numbers {
+    invariant identical(@blocks, old @blocks) and @problems.size >= known_problems
+    invariant every grade in grades { grade.follows(@blocks, declared.instrument) }
+    invariant every grade in grades {
+      every later in numbers[done..] { grade.number < later }
+    }
+
+    invariant every i, grade in grades {
+      every j in 0..i { grades[j].number < grade.number }
+    }
+
+    invariant every earlier in numbers[..done] {
+      @problems.size > 0
+        or declared.instrument.has_range(earlier, none)
+        or any grade in grades { grade.number == earlier }
+    }
+
+    if @grade(declared, number) is some(grade) { grades.push(grade) }
+  }
+
   if grades.is_empty() and @problems.size == known_problems {
     @report(declared.line, "no grade sets any scales for {name}")
   }
@@ -202,7 +256,28 @@ fn Draft.course(edit self, declared: Declared) -> Course? {
   Course { instrument: name, transposition, grades }
 }
 
+fn grades_set_for(blocks: [Block], name: Str) -> List<Int> {
+  claim every block in blocks {
+    if block.audience.covers(name) { result.has(block.grade) }
+  }
+
+  claim every i, number in result {
+    every j in 0..i { result[j] < number }
+  }
+
+  var numbers = blocks.filter(block => block.audience.includes(name)).map(block => block.grade)
+  numbers.sort()
+  numbers.dedup()
+  numbers
+}
+
 fn Draft.grade(edit self, declared: Declared, number: Int) -> Grade? {
+  claim identical(@blocks, old @blocks) and @problems.size >= old @problems.size
+  claim match result {
+    some(grade) => grade.number == number and grade.follows(@blocks, declared.instrument)
+    none => @problems.size > 0 or declared.instrument.has_range(number, none)
+  }
+
   name = declared.instrument.name
   blocks = @blocks.filter(block => block.grade == number and block.audience.includes(name))
   stage = declared.instrument.stage_at(number) else {
@@ -223,9 +298,34 @@ fn Draft.grade(edit self, declared: Declared, number: Int) -> Grade? {
     return none
   }
 
-  // A scale that several lines set is played once.
-  var seen = Set<Text>()
-  requirements =
-    blocks.flat_map(block => block.requirements).filter(set => seen.add(set.scale.title()))
+  requirements = without_repeats(all_requirements(blocks))
   Grade { number, range, clefs: declared.instrument.clefs_at(number, range), requirements }
+}
+
+fn all_requirements(blocks: [Block]) -> List<Requirement> {
+  claim every block in blocks {
+    every set in block.requirements { result.has(set) }
+  }
+
+  claim every set in result {
+    any block in blocks { block.requirements.has(set) }
+  }
+
+  blocks.flat_map(block => block.requirements)
+}
+
+// A scale that several lines set is played once.
+fn without_repeats(requirements: [Requirement]) -> List<Requirement> {
+  claim every set in requirements { has_scale(result, set.scale) }
+  claim every set in result { requirements.has(set) }
+  claim has_no_repeats(result)
+
+  var seen = Set<Scale>(), kept = List<Requirement>()
+  for set in requirements {
+    invariant every scale: Scale { seen.has(scale) == has_scale(kept, scale) }
+
+    if seen.add(set.scale) { kept.push(set) }
+  }
+
+  kept
 }
