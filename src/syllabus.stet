@@ -92,9 +92,7 @@ fn Draft.read_lines(edit self, text: Str, are_patterns: Bool) {
   for index, raw in text.trim_prefix("\u{feff}").lines() {
     content = unicode.trim(raw)
     var line = Words(content)
-    if line.is_at_end() or content.starts_with("#") or line.is_at("pattern") != are_patterns {
-      continue
-    }
+    if line.is_at_end() or is_comment(content) or line.is_at("pattern") != are_patterns { continue }
 
     if content.chars.any(c => c.is_unsafe_to_print() and c != '\t') {
       @report(index + 1, "the line has a control character in it")
@@ -103,6 +101,14 @@ fn Draft.read_lines(edit self, text: Str, are_patterns: Bool) {
 
     @read_line(edit line, content, index + 1) catch e { @report(index + 1, e.message) }
   }
+}
+
+// An editor may start a new line at any of these characters, and a comment mustn't hide that line.
+fn is_comment(content: Str) -> Bool {
+  content.starts_with("#")
+    and not content.chars.any(
+      c => c is '\r' | '\u{b}' | '\u{c}' | '\u{85}' | '\u{2028}' | '\u{2029}'
+    )
 }
 
 fn Draft.read_line(edit self, edit line: Words, content: Str, number: Int) {

@@ -91,3 +91,11 @@ test "nothing that's set goes missing through a slip in a heading" {
     "1: Horn needs a line such as \"sounds as written\" or \"sounds a major second lower\"",
   ]
 }
+
+test "a comment can't hide a scale behind an unusual line break" {
+  text = winds + "grade 2\nC major, one octave\n# New this year"
+  line_break = each("\r", "\u{b}", "\u{c}", "\u{85}", "\u{2028}", "\u{2029}")
+  expect problems("{text}{line_break}G major, one octave")
+    == ["11: the line has a control character in it"]
+  expect problems("{text}\u{200f}{line_break}\n") == []
+}
