@@ -79,7 +79,30 @@ pub fn Instrument.clefs_at(self, grade: Int, range: Range) -> Clefs {
   if is_low { [:bass, :treble] } else { [:treble, :bass] }
 }
 
+// Whether the instrument has the transposition, the range or the clefs that a line states.
+pub spec fn Instrument.obeys(self, line: Words) -> Bool {
+  opaque
+  match line.word(0) {
+    "sounds" => sounds_line(line) is some(stated)
+      and @transposition is some(read)
+      and stated.is_shift_of(read)
+    "range" | "not" => range_line(line) is some(stated)
+      and any stage in @stages { stage.is_as_stated(stated) }
+    "clef" | "clefs" => @clefs.size > 0
+      and every known in @clefs { names_clef(line, known.clef, known.from_grade) }
+    else => false
+  }
+}
+
+pub spec fn Instrument.keeps(self, before: Instrument) -> Bool {
+  @name == before.name and every line: Words {
+    if before.obeys(line) { @obeys(line) }
+  }
+}
+
 pub fn Instrument.read_line(edit self, edit line: Words) {
+  claim if succeeds { @obeys(old line) and @keeps(old self) }
+
   // The transposition is the one that the "sounds" line states, and no other line changes it.
   claim if (old line).word(0) != "sounds" {
     @transposition == old @transposition
@@ -106,8 +129,6 @@ pub fn Instrument.read_line(edit self, edit line: Words) {
   } else if succeeds {
     @clefs == old @clefs
   }
-
-  claim @name == old @name
 
   if line.eat("sounds") {
     if @transposition is not none {

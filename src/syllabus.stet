@@ -5,6 +5,7 @@ import ./exercise { Range, Transposition }
 import ./instrument { Instrument }
 import ./pattern_line { Patterns }
 import ./scale { Scale }
+import ./wording { sets_scales }
 import ./words { Mistake, Words }
 import ./scale_line
 
@@ -36,6 +37,9 @@ type Audience = all_but(List<Text>) | only(List<Text>)
 // What a line belongs to. The lines under a faulty heading are `skipped`.
 type Section = preamble | instrument(slug: Text) | block(index: Size) | skipped
 
+// A blank line or a comment has no words.
+data Line { content: Text, words: Words }
+
 data Declared { line: Int, instrument: Instrument }
 
 type Draft {
@@ -48,17 +52,34 @@ type Draft {
   problems: List<Problem> = [],
 }
 
+pub fn parse(text: Str) -> Syllabus {
+  claim if succeeds {
+    read_draft(split_lines(text)) returns draft and result.follows(draft)
+  }
+
+  expand(read_draft(split_lines(text)))
+}
+
+fn split_lines(text: Str) -> List<Line> {
+  text.trim_prefix("\u{feff}").lines().map(raw => {
+    content = unicode.trim(raw)
+    Line { content, words: Words(if is_comment(content) { "" } else { content }) }
+  })
+}
+
 // Reads the patterns first, so that they may stand anywhere. Each stage reports all that it finds,
 // but the next one doesn't run, since it would only report the same mistakes in a confusing way.
-pub fn parse(text: Str) -> Syllabus {
+fn read_draft(lines: [Line]) -> Draft {
+  claim if succeeds { result.holds(lines, lines.size) }
+
   var draft = Draft {}
-  draft.read_lines(text, are_patterns: true)
+  draft.read_lines(lines, are_patterns: true)
   draft.stop_if_faulty()
-  draft.read_lines(text, are_patterns: false)
+  draft.read_lines(lines, are_patterns: false)
   draft.stop_if_faulty()
   draft.check_headings()
   draft.stop_if_faulty()
-  expand(draft)
+  draft
 }
 
 fn expand(take draft: Draft) -> Syllabus {
@@ -88,18 +109,27 @@ fn Draft.stop_if_faulty(self) {
   }
 }
 
-fn Draft.read_lines(edit self, text: Str, are_patterns: Bool) {
-  for index, raw in text.trim_prefix("\u{feff}").lines() {
-    content = unicode.trim(raw)
-    var line = Words(content)
-    if line.is_at_end() or is_comment(content) or line.is_at("pattern") != are_patterns { continue }
+fn Draft.read_lines(edit self, lines: [Line], are_patterns: Bool) {
+  proved require @has_no_sections()
+  claim if are_patterns {
+    @has_no_sections()
+  } else {
+    @problems.size > 0 or @holds(lines, lines.size)
+  }
 
-    if content.chars.any(c => c.is_unsafe_to_print() and c != '\t') {
+  for index, line in lines {
+    invariant if are_patterns { @has_no_sections() }
+    invariant if not are_patterns and @problems.size == 0 { @holds(lines, index) }
+    invariant if not are_patterns and @problems.size == 0 { @is_under(heading_above(lines, index)) }
+
+    if line.words.is_at_end() or line.words.is_at("pattern") != are_patterns { continue }
+    if line.content.chars.any(c => c.is_unsafe_to_print() and c != '\t') {
       @report(index + 1, "the line has a control character in it")
       continue
     }
 
-    @read_line(edit line, content, index + 1) catch e { @report(index + 1, e.message) }
+    var rest = copy line.words
+    @read_line(edit rest, line.content, index + 1) catch e { @report(index + 1, e.message) }
   }
 }
 
@@ -112,6 +142,15 @@ fn is_comment(content: Str) -> Bool {
 }
 
 fn Draft.read_line(edit self, edit line: Words, content: Str, number: Int) {
+  claim @problems.size == old @problems.size
+  claim if (old line).word(0) is "pattern" | "title" {
+    @has_sections_of(old self)
+  } else if succeeds and is_heading(old line) {
+    @has_opened(old self, old line, number)
+  } else if succeeds and old @section is not :skipped {
+    @has_added(old self, old line)
+  }
+
   if line.eat("pattern") {
     defined = pattern_line.read_pattern(edit line)
     name = unicode.name_key(defined.name)
@@ -137,6 +176,9 @@ fn Draft.read_line(edit self, edit line: Words, content: Str, number: Int) {
 }
 
 fn Draft.read_in_section(edit self, edit line: Words, number: Int) {
+  claim @problems.size == old @problems.size
+  claim if succeeds and old @section is not :skipped { @has_added(old self, old line) }
+
   match @section {
     :preamble => fail line.expected("\"title\", \"pattern\", \"instrument\" or \"grade\"")
     :skipped => {}
@@ -149,9 +191,9 @@ fn Draft.read_in_section(edit self, edit line: Words, number: Int) {
         fail line.expected("\"all\", a note such as F# or a heading")
       }
 
-      for scale in scale_line.read_scales(edit line, @patterns) {
-        @blocks[index].requirements.push(Requirement { scale, line: number })
-      }
+      scales = scale_line.read_scales(edit line, @patterns)
+      @blocks[index].requirements.append(scales.map(scale => Requirement { scale, line: number }))
+      prove @blocks[index].has_all(scales)
     }
   }
 }
@@ -177,6 +219,8 @@ fn read_instrument_name(edit line: Words) -> Text {
 }
 
 fn read_heading(edit line: Words, number: Int) -> Block {
+  claim if succeeds { result.line == number and result.is_headed_by(old line, 0) }
+
   grade = instrument.read_grade_number(edit line)
   audience: Audience = if line.eat("for") {
     :only(read_instrument_names(edit line))
@@ -204,6 +248,8 @@ fn Audience.includes(self, name: Str) -> Bool {
 }
 
 fn Draft.check_headings(edit self) {
+  claim @has_sections_of(old self)
+
   if @instruments.is_empty() { @report(1, "the syllabus has no \"instrument\" heading") }
   for block in copy @blocks {
     if block.requirements.is_empty() { @report(block.line, "no scales are set under this heading") }

@@ -1,6 +1,132 @@
 // The terms that the claims in syllabus.stet use.
 part of syllabus
 
+spec fn is_heading(line: Words) -> Bool { line.word(0) is "instrument" | "grade" }
+
+spec fn belongs_to_heading(line: Words) -> Bool {
+  line.left() > 0 and not is_heading(line) and line.word(0) is not "pattern" | "title"
+}
+
+// The line number of the last heading in the first `count` lines, or 0 if there's none.
+spec fn heading_above(lines: [Line], count: Int) -> Int {
+  decreases count
+
+  if not 0 < count <= lines.size { return 0 }
+  if is_heading(lines[count - 1].words) { count } else { heading_above(lines, count - 1) }
+}
+
+// This has the grade's number and the kind of audience, but doesn't say how names are read.
+spec fn Block.is_headed_by(self, line: Words, from: Int) -> Bool {
+  words.number_named(line.typed(from)) == @grade and match line.word(from + 1) {
+    "for" => @audience is :only(_)
+    "except" => @audience is :all_but(_)
+    else => @audience is :all_but([])
+  }
+}
+
+spec fn Block.has_all(self, scales: [Scale]) -> Bool {
+  every scale in scales { has_scale(@requirements, scale) }
+}
+
+spec fn Block.obeys(self, line: Words) -> Bool {
+  any scales: List<Scale> { sets_scales(line, scales) and @has_all(scales) }
+}
+
+// Whether what a line states is recorded under the heading that has this line number.
+spec fn Draft.obeys(self, line: Words, heading: Int) -> Bool {
+  (any block in @blocks { block.line == heading and block.obeys(line) })
+    or any _, declared in @instruments {
+      declared.line == heading and declared.instrument.obeys(line)
+    }
+}
+
+// Whether the draft holds all that the first `count` lines state, each under its own heading.
+spec fn Draft.holds(self, lines: [Line], count: Int) -> Bool {
+  (every at, line in lines {
+    if at < count and belongs_to_heading(line.words) {
+      @obeys(line.words, heading_above(lines, at))
+    }
+  })
+    and (every block in @blocks {
+      0 < block.line <= min(count, lines.size)
+        and lines[block.line - 1].words.word(0) == "grade"
+        and block.is_headed_by(lines[block.line - 1].words, 1)
+    })
+    and every slug, declared in @instruments {
+      0 < declared.line <= min(count, lines.size)
+        and lines[declared.line - 1].words.word(0) == "instrument"
+        and every other_slug, other in @instruments {
+          other_slug == slug or other.line != declared.line
+        }
+    }
+}
+
+spec fn Draft.has_no_sections(self) -> Bool {
+  @blocks.size == 0 and @instruments.size == 0 and @section is :preamble
+}
+
+spec fn Draft.has_sections_of(self, before: Draft) -> Bool {
+  identical(@blocks, before.blocks)
+    and identical(@instruments, before.instruments)
+    and @section == before.section
+}
+
+// Whether the next line will go under the heading that has this line number.
+spec fn Draft.is_under(self, heading: Int) -> Bool {
+  match @section {
+    :preamble => heading == 0
+    :instrument(slug) => @instruments.get(slug) is some(declared) and declared.line == heading
+    :block(index) => index < @blocks.size and @blocks[index].line == heading
+    :skipped => false
+  }
+}
+
+// Whether a heading has begun a new section, and left the others alone.
+spec fn Draft.has_opened(self, before: Draft, line: Words, number: Int) -> Bool {
+  @is_under(number) and match @section {
+    :instrument(slug) => line.word(0) == "instrument"
+      and identical(@blocks, before.blocks)
+      and not before.instruments.has(slug)
+      and every other: Text {
+        other == slug or identical(@instruments.get(other), before.instruments.get(other))
+      }
+    :block(index) => line.word(0) == "grade"
+      and identical(@instruments, before.instruments)
+      and index == before.blocks.size
+      and identical(@blocks, before.blocks + [@blocks[index]])
+      and @blocks[index].is_headed_by(line, 1)
+    else => false
+  }
+}
+
+// Whether a line has been added to the open section, with nothing lost.
+spec fn Draft.has_added(self, before: Draft, line: Words) -> Bool {
+  @section == before.section and match @section {
+    :instrument(slug) => identical(@blocks, before.blocks)
+      and (every other: Text {
+        other == slug or identical(@instruments.get(other), before.instruments.get(other))
+      })
+      and @instruments.get(slug) is some(now)
+      and before.instruments.get(slug) is some(was)
+      and now.line == was.line
+      and now.instrument.obeys(line)
+      and now.instrument.keeps(was.instrument)
+    :block(index) => identical(@instruments, before.instruments)
+      and index < @blocks.size
+      and @blocks.size == before.blocks.size
+      and @blocks[index].obeys(line)
+      and every at, block in @blocks { block.keeps(before.blocks[at]) }
+    else => false
+  }
+}
+
+spec fn Block.keeps(self, before: Block) -> Bool {
+  @line == before.line
+    and @grade == before.grade
+    and @audience == before.audience
+    and before.requirements.is_prefix_of(@requirements)
+}
+
 spec fn Audience.covers(self, name: Str) -> Bool {
   match self {
     :only(names) => any other in names { instrument.slug(other) == instrument.slug(name) }
