@@ -1,7 +1,7 @@
 // A scale or an arpeggio as the syllabus sets it, and the notes that it's made of.
 import ./degree { Distance, semitones_in }
 import ./distances
-import ./key { Signature }
+import ./key { Signature, has_signature }
 import ./pattern { Degrees, Pattern, rung_semitones, rung_steps, top_rung }
 import ./pitch { Note, Pitch, height_of, is_apart, step_of }
 
@@ -22,7 +22,18 @@ pub fn Scale.name(self) -> Text { "{@tonic.text()} {@pattern.name}" }
 
 pub fn Scale.title(self) -> Text { "{@name()}, {distances.describe(@span)}" }
 
-pub fn Scale.signature(self) -> Signature { (@pattern.mode?.signature(@tonic)) else 0 }
+pub fn Scale.signature(self) -> Signature {
+  claim @is_drawn_with(result)
+
+  (@pattern.mode?.signature(@tonic)) else 0
+}
+
+// A scale is drawn with its key's signature, or with no sharps or flats if it has no such key.
+pub spec fn Scale.is_drawn_with(self, signature: Int) -> Bool {
+  mode = @pattern.mode else return signature == 0
+  has_signature(mode, @tonic, signature)
+    or (signature == 0 and every other in -7..=7 { not has_signature(mode, @tonic, other) })
+}
 
 pub fn Scale.top_from(self, start: Pitch) -> Pitch { start.plus(@span.interval()) }
 
