@@ -1,10 +1,37 @@
 // What a grade adds to an instrument's grade before, and what it no longer asks for.
-import ./book { Book }
+import ./book { Book, are_one_course }
 import ./scale { Scale }
 
 // `replaces` has the same scale at other lengths, which the grade before set and this one doesn't.
 pub data Addition { scale: Scale, replaces: List<Scale> }
 pub data Changes { added: List<Addition>, dropped: List<Scale> }
+
+// Whether these are exactly the changes for a candidate who goes from `before` to `now`.
+pub spec fn Changes.are_between(self, before: [Scale], now: [Scale]) -> Bool {
+  opaque
+  every scale: Scale {
+    is_gone = before.has(scale) and not now.has(scale)
+    (any addition in @added { addition.scale == scale })
+        == (now.has(scale) and not before.has(scale))
+      and (every addition in @added {
+        addition.replaces.has(scale)
+          == (is_gone
+            and scale.tonic == addition.scale.tonic
+            and scale.pattern == addition.scale.pattern)
+      })
+      and @dropped.has(scale)
+        == (is_gone and every addition in @added { not addition.replaces.has(scale) })
+  }
+}
+
+spec fn scales_in(one: Book) -> List<Scale> { one.exercises.map(placed => placed.scale) }
+
+// Whether `earlier` has the highest grade that's below `later`'s.
+spec fn is_book_before(earlier: Book, later: Book, books: [Book]) -> Bool {
+  earlier.grade.number < later.grade.number and every other in books {
+    not earlier.grade.number < other.grade.number < later.grade.number
+  }
+}
 
 // Returns the scales that are new to a candidate who has learned `before`.
 fn missing_from(before: [Scale], now: [Scale]) -> List<Scale> {
@@ -24,21 +51,63 @@ pub fn changes(before: [Scale], now: [Scale]) -> Changes {
   }
 
   claim every addition in result.added { now.has(addition.scale) }
+  claim result.are_between(before, now)
 
   gone = missing_from(now, before)
   new = missing_from(before, now)
-  Changes {
+  found = Changes {
     added: new.map(scale => Addition {
       scale,
       replaces: gone.filter(other => is_same_but_for_length(other, scale)),
     }),
     dropped: gone.filter(other => not new.any(scale => is_same_but_for_length(other, scale))),
   }
+
+  prove every scale: Scale {
+    gone.has(scale) == (before.has(scale) and not now.has(scale))
+  }
+
+  prove every scale: Scale { new.has(scale) == (now.has(scale) and not before.has(scale)) }
+  prove every scale: Scale {
+    (any addition in found.added { addition.scale == scale }) == new.has(scale)
+  }
+
+  prove every addition in found.added {
+    every scale: Scale {
+      addition.replaces.has(scale)
+        == (gone.has(scale) and is_same_but_for_length(scale, addition.scale))
+    }
+  }
+
+  prove every scale: Scale {
+    found.dropped.has(scale)
+      == (gone.has(scale)
+        and every addition in found.added { not is_same_but_for_length(scale, addition.scale) })
+  }
+
+  found
 }
 
 // Compares the books and not the syllabus's lines, so a scale counts as added at the first grade
-// where it fits. `books` are one instrument's, in rising order.
+// where it fits.
 pub fn by_grade(books: [Book]) -> List<Changes> {
+  proved require are_one_course(books)
+  claim result.size == books.size
+  claim every i, one in books {
+    every earlier in books {
+      if is_book_before(earlier, one, books) {
+        result[i].are_between(scales_in(earlier), scales_in(one))
+      }
+    }
+  }
+
+  // At an instrument's first grade, every scale is new.
+  claim every i, one in books {
+    if every other in books { other.grade.number >= one.grade.number } {
+      result[i].are_between([], scales_in(one))
+    }
+  }
+
   scales = books.map(one => one.exercises.map(placed => placed.scale))
   List.filled_by(books.size, i => changes(if i == 0 { [] } else { scales[i - 1] }, scales[i]))
 }

@@ -59,8 +59,17 @@ pub fn Book.new(course: Course, grade: Grade) -> Book {
   }
 }
 
+// Whether these are one instrument's books, with their grades in rising order.
+pub spec fn are_one_course(books: [Book]) -> Bool {
+  every i, one in books {
+    every j in 0..i {
+      books[j].instrument == one.instrument and books[j].grade.number < one.grade.number
+    }
+  }
+}
+
 pub fn books_of(course: Course) -> List<Book> {
-  claim result.size == course.grades.size
+  claim result.size == course.grades.size and are_one_course(result)
   claim every i, one in result { one.is_for(course, course.grades[i]) }
 
   course.grades.map(grade => Book(course, grade))

@@ -1,6 +1,6 @@
 // The files that make up the output folder: a folder of pages for each instrument, and an index.
 import markup
-import ./book { Book }
+import ./book { Book, are_one_course }
 import ./instrument { slug }
 import ./pages
 import ./syllabus { Syllabus }
@@ -14,8 +14,9 @@ fn cards_name(instrument: Str, grade: Int) -> Text { "{slug(instrument)}/grade-{
 
 fn additions_name(instrument: Str) -> Text { "{slug(instrument)}/additions.html" }
 
-// `books` are those of one instrument, in rising order.
 pub fn instrument_documents(title: Str, instrument: Str, books: [Book]) -> List<Document> {
+  proved require are_one_course(books)
+
   var documents = List<Document>()
   for one in books {
     grade = one.grade.number

@@ -1,7 +1,7 @@
 // The printable pages: candidates' books, examiners' prompt cards and lists of additions.
 import markup
 import ./additions { Addition, Changes }
-import ./book { Book }
+import ./book { Book, are_one_course }
 import ./distances
 import ./exercise { Exercise }
 import ./instrument
@@ -66,8 +66,9 @@ fn beats(notes: [Pitch], placed: Exercise) -> List<Html> {
   score.beat_names(notes, placed).map(names => "<span class='beat'>{names}</span> ")
 }
 
-// `books` are one instrument's, in rising order.
 pub fn additions_list(syllabus_title: Str, instrument_name: Str, books: [Book]) -> Html {
+  proved require are_one_course(books)
+
   var sections = List<Html>()
   for i, changes in additions.by_grade(books) {
     range = "Range: {books[i].grade.range.text()}"
