@@ -99,3 +99,122 @@ test "a comment can't hide a scale behind an unusual line break" {
     == ["11: the line has a control character in it"]
   expect problems("{text}\u{200f}{line_break}\n") == []
 }
+
+// Each name is also spelled another way, as a heading might have it. One starts with another, and
+// so do two of the patterns' names.
+table Player | declared: Str    | mentioned: Str   | sounds: Str {
+  horn       | "Horn"           | "HORN"           | "as written"
+  horn_in_f  | "Horn in F"      | "horn-in-f"      | "a fifth lower"
+  clarinet   | "Clarinet in E♭" | "clarinet in Eb" | "a minor third higher"
+}
+
+table SetLine | text: Str                                  | titles: Str {
+  named       | "C and G major, one octave"                | "C major, one octave; G major, one octave"
+  counted     | "all major keys up to one flat, an octave" | "C major, one octave; F major, one octave"
+  longer      | "C Major scale, a twelfth"                 | "C major, a twelfth"
+  arpeggios   | "C major arpeggios, one octave"            | "C major arpeggio, one octave"
+  sharp       | "F# thirds, one octave"                    | "F♯ thirds, one octave"
+  flat        | "Gb thirds, one octave"                    | "G♭ thirds, one octave"
+}
+
+type Level = Int where 9 <= it <= 11
+type Players = List<Player> where it.size <= 3
+type SetLines = List<SetLine> where 1 <= it.size <= 3
+data Heading { grade: Level, is_for: Bool, named: Players, lines: SetLines }
+type Headings = List<Heading> where it.size <= 6
+
+fn range_of(player: Player, grade: Int) -> Text { "C{Int(player)} to D{grade - 5}" }
+
+// The horn's clefs and the horn in F's missing grade mustn't pass to another instrument.
+fn player_lines(player: Player) -> Text {
+  var text = "instrument {player.declared}\nsounds {player.sounds}\n"
+  if player is :horn { text.add("clefs alto, tenor from grade 11\n") }
+  for grade in [12, 9, 11, 10] {
+    text.add(
+      if player is :horn_in_f and grade == 10 {
+        "not offered at grade 10\n"
+      } else {
+        "range at grade {grade}: {range_of(player, grade)}\n"
+      }
+    )
+  }
+
+  text
+}
+
+fn heading_lines(heading: Heading) -> Text {
+  names = heading.named.map(player => player.mentioned).join(", ")
+  audience = if names.is_empty() { "" } else if heading.is_for { "for" } else { "except" }
+  "grade {heading.grade} {audience} {names}\n{heading.lines.map(line => line.text).join("\n\n# and\n")}\n"
+}
+
+fn modeled_titles(headings: [Heading], player: Player, grade: Int) -> List<Text> {
+  var titles = List<Text>()
+  for heading in headings {
+    if heading.grade != grade { continue }
+    if not heading.named.is_empty() and heading.named.has(player) != heading.is_for { continue }
+    for line in heading.lines {
+      for title in line.titles.split_text("; ") { titles.push_unique("{title}") }
+    }
+  }
+
+  titles
+}
+
+test "any headings give each instrument what a plain model does" (
+  headings: Headings,
+  split_at: u8,
+) {
+  parts = headings.map(heading => heading_lines(heading))
+  middle = Int(split_at) % (parts.size + 1)
+  text = [
+    player_lines(:horn),
+    parts[..middle].join(""),
+    "pattern thirds: 1 3 #5\n",
+    player_lines(:horn_in_f),
+    parts[middle..].join(""),
+    "grade 12\nC major, one octave\n",
+    player_lines(:clarinet),
+  ].join("")
+
+  if headings.any(one => one.grade == 10 and one.is_for and one.named.has(:horn_in_f)) {
+    expect problems(text).first() is some(problem)
+      and problem.ends_with("Horn in F isn't offered at grade 10")
+    return
+  }
+
+  courses = parse(text).courses
+  expect courses.map(course => course.instrument) == Player.all.map(player => "{player.declared}")
+  for i, player in Player.all {
+    expect instrument.describe_transposition(courses[i].transposition) == player.sounds
+    var expected = List<(Int, Text, List<Text>)>()
+    for grade in 9..=11 {
+      titles = modeled_titles(headings, player, grade)
+      is_offered = player is not :horn_in_f or grade != 10
+      if is_offered and not titles.is_empty() {
+        expected.push((grade, range_of(player, grade), titles))
+      }
+    }
+
+    expected.push((12, range_of(player, 12), ["C major, one octave"]))
+    expect expected == courses[i].grades.map(
+      grade => (grade.number, grade.range.text(), grade.requirements.map(set => set.scale.title()))
+    )
+    for grade in courses[i].grades {
+      clefs = grade.clefs.map(clef => clef.name).sorted().join(" ")
+      expect clefs
+        == if player is not :horn {
+          "bass treble"
+        } else if grade.number < 11 {
+          "alto"
+        } else {
+          "alto tenor"
+        }
+    }
+  }
+}
+
+test "a heading needs a name after each comma" {
+  expect problems(winds + "grade 2 for Flute,\nC major, one octave")
+    == ["9: expected an instrument's name"]
+}
