@@ -36,3 +36,18 @@ test "both pages report what doesn't fit, and take no markup from the syllabus" 
   expect html.contains("fit C4 to C6: from D4 it would reach D6.</li>")
   expect not html.contains(each("<b>", "<i>", "<u>"))
 }
+
+test "a grade that adds nothing says so, and may still drop a scale" {
+  text = """
+    instrument Oboe
+      sounds as written
+      range at grades 1 to 2: C4 to C6
+    grade 1
+      C major, one octave
+      C major, two octaves
+    grade 2
+      C major, two octaves
+    """
+  html = additions_list("Title", "Oboe", book.books_of(syllabus.parse(text).courses[0])).into_text()
+  expect html.contains("<p>Nothing new.</p><p>No longer asked for: C major, one octave.</p>")
+}

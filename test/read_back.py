@@ -1,7 +1,8 @@
 #!/usr/bin/env python3
 """Writes the books for a large syllabus, reads every staff, card and list back as a musician would,
-and compares them with a model. The model spells by the line of fifths and tries every octave, so
-it shares no method with the program."""
+and compares them and the show command's notes with a model. The model spells by the line of fifths
+and tries every octave, so it shares no method with the program."""
+import html
 import os
 import re
 import subprocess
@@ -39,8 +40,10 @@ INSTRUMENTS = {
     "baritone": ("a major thirteenth lower", (-3, -21), "treble", ["Cb4 B#4", "B3 D6", "A3 F#6"]),
     "viola": ("as written", (0, 0), "alto, treble", ["C3 E5", "C3 A5", "C3 E7"]),
     "bass": ("an octave lower", (0, -12), "bass, tenor, treble", ["E2 D4", "E2 G4", "E2 G6"]),
+    "cello": ("as written", (0, 0), "bass, tenor from grade 2, treble from grade 3", ["C2 A5"] * 3),
     "organ": ("two octaves higher", (0, 24), "treble, bass", ["C0 C2", "C8 B9", "C0 B9"]),
 }
+CLEFS = {("treble", -10): "treble", ("c-clef", -20): "alto", ("c-clef", -30): "tenor", ("bass", -30): "bass"}
 TONICS = range(-15, 20)  # From F double flat to B double sharp, counted in fifths from C.
 
 
@@ -84,8 +87,9 @@ def model(tonic, pattern, span, bounds):
     return None
 
 
-def read_staff(svg, expected_signature):
-    """Reads one line of music from where its marks are. An accidental lasts to the end of the line."""
+def read_staff(svg, expected_signature, known_clefs):
+    """Reads one line of music from where its marks are, and returns its beats. An accidental lasts
+    to the end of the line."""
     rules = [tuple(map(int, rule)) for rule in re.findall(r"<line x1='(\d+)' y1='(-?\d+)' x2='(\d+)'", svg)]
     assert sorted(y for left, y, _ in rules if left == 0) == [-40, -30, -20, -10, 0]
     ledgers = {}
@@ -100,6 +104,7 @@ def read_staff(svg, expected_signature):
     for i, (x, y, glyph) in enumerate(marks):
         assert 0 < x < 900 and top < y < top + height
         if glyph in clefs:
+            assert CLEFS[glyph, y] in known_clefs
             step_at_zero = clefs[glyph] + y // 5
             continue
 
@@ -120,13 +125,50 @@ def read_staff(svg, expected_signature):
     order, sign = (FIFTHS, 1) if expected_signature > 0 else (FIFTHS[::-1], -1)
     assert list(signature.items()) == [(letter, sign) for letter in order[:abs(expected_signature)]]
     assert re.findall(r">([A-G][♯♭]*)</text>", svg) == [note.rstrip("-0123456789") for note in notes]
-    return notes
+
+    # A beam joins the stems of one beat.
+    stems = sorted(map(int, re.findall(r"'stem' x1='(\d+)'", svg)))
+    beams = [(int(x), int(x) + int(run)) for x, run in re.findall(r"'beam' d='M(\d+) -?\d+l(\d+)", svg)]
+    beats = []
+    for x, note in zip(stems, notes, strict=True):
+        if not any(left < x <= right for left, right in beams):
+            beats.append([])
+        beats[-1].append(note)
+    return beats
 
 
-def card_notes(card, label):
-    beats = [beat.split() for beat in re.findall(r"'beat'>(.*?)<", re.search(f"{label}</dt>.*", card)[0])]
-    assert len(beats[-1]) == 1 and len({len(beat) for beat in beats[:-1]}) == 1
-    return [note for beat in beats for note in beat]
+def card_beats(card, label):
+    return [beat.split() for beat in re.findall(r"'beat'>(.*?)<", re.search(f"{label}</dt>.*", card)[0])]
+
+
+def shown_beats(listing, label):
+    return [beat.split() for beat in re.search(f"{label} .*", listing)[0].split("|")[1:]]
+
+
+def in_beats(notes, size):
+    assert len(notes) % size == 1 % size
+    return [notes[first:first + size] for first in range(0, len(notes), size)]
+
+
+def left_out(page):
+    return re.findall("<li>(.*?) doesn't fit", html.unescape(page))
+
+
+def check_additions(section, before, now):
+    """`before` and `now` are dictionaries, whose keys are the scales of two books."""
+    gone = [scale for scale in before if scale not in now]
+    expected, replaced = [], set()
+    for scale in now:
+        if scale not in before:
+            others = [other for other in gone if other[:2] == scale[:2]]
+            was = f" (was {' or '.join(span for _, _, span in others)})" if others else ""
+            expected.append(title(*scale) + was)
+            replaced.update(others)
+
+    assert re.findall("<li>(.*?)</li>", section.split("Set, but left out")[0]) == expected
+    assert ("Nothing new" in section) == (not expected)
+    dropped = "; ".join(title(*scale) for scale in gone if scale not in replaced)
+    assert re.findall(r"No longer asked for: (.*)\.</p>", section) == ([dropped] if dropped else [])
 
 
 def read(path):
@@ -149,36 +191,55 @@ def write_syllabus():
             print(f"grade {grade}", *(title(*scale) for scale in scales_at(grade)), sep="\n", file=file)
 
 
-def check_instrument(instrument, reported):
-    _, (fifths_off, semitones_off), _, ranges = INSTRUMENTS[instrument]
-    lists = sections(f"out/{instrument}/additions.html")
-    before = set()
-    for grade, bounds, additions in zip(GRADES, ranges, lists, strict=True):
-        expected = {scale: model(*scale, bounds) for scale in scales_at(grade)}
-        fitting = [scale for scale, notes in expected.items() if notes]
-        misfits = re.findall(f"{instrument}, grade {grade}: (.*) doesn't fit", reported)
-        assert misfits == [title(*scale) for scale, notes in expected.items() if not notes]
+def run_program(*args):
+    return subprocess.run([os.environ["PROGRAM"], *args], capture_output=True, encoding="utf-8")
 
-        book, cards = (sections(f"out/{instrument}/grade-{grade}-{kind}.html") for kind in ["book", "cards"])
-        for scale, music, card in zip(fitting, book, cards, strict=True):
+
+def check_instrument(instrument, reported):
+    sounds, (fifths_off, semitones_off), clefs, ranges = INSTRUMENTS[instrument]
+    lists = sections(f"out/{instrument}/additions.html")
+    shown = run_program("show", "syllabus.txt", "-i", instrument).stdout.split(f"{instrument}, grade ")[1:]
+    before = {}
+    for grade, bounds, additions, shown_book in zip(GRADES, ranges, lists, shown, strict=True):
+        known_clefs = [clef for clef, first in re.findall(r"(\w+)(?: from grade (\d))?", clefs)
+                       if int(first or 0) <= grade]
+        expected = {scale: model(*scale, bounds) for scale in scales_at(grade)}
+        fitting = {scale: notes for scale, notes in expected.items() if notes}
+        misfits = [title(*scale) for scale in expected if scale not in fitting]
+        paths = [f"out/{instrument}/grade-{grade}-{kind}.html" for kind in ["book", "cards"]]
+        assert re.findall(f"{instrument}, grade {grade}: (.*) doesn't fit", reported) == misfits
+        assert all(left_out(page) == misfits for page in [*map(read, paths), additions])
+        assert f"The instrument sounds {sounds.replace('an octave', 'one octave')}." in read(paths[1])
+
+        rows = zip(fitting, *map(sections, paths), shown_book.strip().split("\n\n")[1:], strict=True)
+        for number, (scale, music, card, listing) in enumerate(rows, 1):
             where = (instrument, grade, title(*scale))
+            assert f"<h2>{number}. {title(*scale)}</h2>" in music, where
+            assert f"no. {number}</p>\n<h2>“{title(*scale)}, please" in card, where
+            assert f"<dd>{name(scale[0] + fifths_off)} {scale[1]}</dd>" in card, where
+            assert listing.startswith(f"{number}. {title(*scale)} ("), where
+
             on_c = PATTERNS[scale[1]][2]
             signature = 0 if on_c is None or abs(scale[0] + on_c) > 7 else scale[0] + on_c
-            written = [pitch(*note) for note in expected[scale]]
-            sounding = [pitch(fifths + fifths_off, height + semitones_off) for fifths, height in expected[scale]]
-            drawn = [note for svg in re.findall("<svg.*?</svg>", music) for note in read_staff(svg, signature)]
-            assert f". {title(*scale)}</h2>" in music and f"“{title(*scale)}, please" in card, where
-            assert drawn == written == card_notes(card, "Written"), where
-            assert card_notes(card, "Sounding") == sounding, where
+            drawn = [beat for svg in re.findall("<svg.*?</svg>", music)
+                     for beat in read_staff(svg, signature, known_clefs)]
+            size = len(drawn[0])
+            written = in_beats([pitch(*note) for note in fitting[scale]], size)
+            sounding = in_beats([pitch(fifths + fifths_off, height + semitones_off)
+                                 for fifths, height in fitting[scale]], size)
+            assert written == drawn == card_beats(card, "Written") == shown_beats(listing, "written"), where
+            assert sounding == card_beats(card, "Sounding"), where
+            assert sounding == shown_beats(listing, "sounding" if semitones_off else "written"), where
 
-        added = re.findall(r"<li>(.*?)(?: \(was .*\))?</li>", additions.split("Set, but left out")[0])
-        assert added == [title(*scale) for scale in fitting if scale not in before], (instrument, grade)
-        before = set(fitting)
+        printed_range = bounds.replace(" ", " to ").replace("b", "♭").replace("#", "♯")
+        assert additions.startswith(f"<h2>Grade {grade}</h2><p>Range: {printed_range}")
+        check_additions(additions, before, fitting)
+        before = fitting
 
 
 write_syllabus()
-run = subprocess.run([os.environ["PROGRAM"], "write", "syllabus.txt", "out"], capture_output=True, encoding="utf-8")
-assert run.returncode == 1 and run.stdout == "Wrote 18 books. Open out/index.html\n", run.stderr[-500:]
+run = run_program("write", "syllabus.txt", "out")
+assert run.returncode == 1 and run.stdout == "Wrote 21 books. Open out/index.html\n", run.stderr[-500:]
 for each in INSTRUMENTS:
     check_instrument(each, run.stderr)
 for link in re.findall("href='(.*?)'", read("out/index.html")):
