@@ -63,15 +63,6 @@ pub fn changes(before: [Scale], now: [Scale]) -> Changes {
     dropped: gone.filter(other => not new.any(scale => is_same_but_for_length(other, scale))),
   }
 
-  prove every scale: Scale {
-    gone.has(scale) == (before.has(scale) and not now.has(scale))
-  }
-
-  prove every scale: Scale { new.has(scale) == (now.has(scale) and not before.has(scale)) }
-  prove every scale: Scale {
-    (any addition in found.added { addition.scale == scale }) == new.has(scale)
-  }
-
   prove every addition in found.added {
     every scale: Scale {
       addition.replaces.has(scale)

@@ -97,9 +97,7 @@ fn spaced(score: Score, beats: [Beat], note_width: Int) -> Line {
     }
 
     var xs = List<Int>()
-    for done, head in beat.heads {
-      invariant xs.size == done
-
+    for head in beat.heads {
       x += sign_width * signs(head).size
       xs.push(x + tightest_note / 2)
       x += note_width

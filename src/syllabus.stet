@@ -87,7 +87,6 @@ fn expand(take draft: Draft) -> Syllabus {
 
   var courses = List<Course>()
   for done, declared in draft.instruments.values() {
-    invariant identical(draft.blocks, old draft.blocks)
     invariant if draft.problems.size == 0 {
       courses.size == done and every i, course in courses {
         course.follows(draft.blocks, (old draft).instruments.values()[i].instrument)
@@ -193,7 +192,6 @@ fn Draft.read_in_section(edit self, edit line: Words, number: Int) {
 
       scales = scale_line.read_scales(edit line, @patterns)
       @blocks[index].requirements.append(scales.map(scale => Requirement { scale, line: number }))
-      prove @blocks[index].has_all(scales)
     }
   }
 }
@@ -274,14 +272,9 @@ fn Draft.course(edit self, declared: Declared) -> Course? {
   known_problems = @problems.size
   var grades = List<Grade>()
   for done, number in numbers {
-    invariant identical(@blocks, old @blocks) and @problems.size >= known_problems
     invariant every grade in grades { grade.follows(@blocks, declared.instrument) }
     invariant every grade in grades {
       every later in numbers[done..] { grade.number < later }
-    }
-
-    invariant every i, grade in grades {
-      every j in 0..i { grades[j].number < grade.number }
     }
 
     invariant every earlier in numbers[..done] {

@@ -277,10 +277,6 @@ pub proof fn means_the_same(whole: Words, rest: Words) {
     every grade: Int {
       if names_clef(rest, clef, grade) { names_clef(whole, clef, grade) }
     }
-  } by {
-    prove every at in 0..rest.left() {
-      names_clef_at(rest, at, clef, grade) == names_clef_at(whole, done + at, clef, grade)
-    }
   }
 
   claim limit_stated(rest, 0) == limit_stated(whole, done)

@@ -95,14 +95,7 @@ pub fn Words.eat_until(edit self, stops: [Str]) -> Text {
   }
 
   first = @next
-  while not @is_at_end() and not stops.any(stop => @is_at(stop)) {
-    invariant first <= @next <= @items.size and @items == old @items
-    invariant every at in 0..@next - first {
-      every stop in stops { not (old self).has_phrase(at, stop) }
-    }
-
-    @next += 1
-  }
+  while not @is_at_end() and not stops.any(stop => @is_at(stop)) { @next += 1 }
 
   @items[first..@next].join(" ")
 }
