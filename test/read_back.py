@@ -154,6 +154,12 @@ def left_out(page):
     return re.findall("<li>(.*?) doesn't fit", html.unescape(page))
 
 
+def check_marks_show(page):
+    """A sign that isn't defined, or a line with no stroke, would leave the staff blank."""
+    assert set(re.findall(r"href=['\"]#([\w-]+)", page)) <= set(re.findall(r' id="([\w-]+)"', page))
+    assert ".staff line { stroke: #000" in page
+
+
 def check_additions(section, before, now):
     """`before` and `now` are dictionaries, whose keys are the scales of two books."""
     gone = [scale for scale in before if scale not in now]
@@ -210,6 +216,7 @@ def check_instrument(instrument, reported):
         assert re.findall(f"{instrument}, grade {grade}: (.*) doesn't fit", reported) == misfits
         assert all(left_out(page) == misfits for page in [*map(read, paths), additions])
         assert f"The instrument sounds {sounds.replace('an octave', 'one octave')}." in read(paths[1])
+        check_marks_show(read(paths[0]))
 
         rows = zip(fitting, *map(sections, paths), shown_book.strip().split("\n\n")[1:], strict=True)
         for number, (scale, music, card, listing) in enumerate(rows, 1):
