@@ -147,7 +147,7 @@ fn Draft.read_line(edit self, edit line: Words, content: Str, number: Int) {
   } else if succeeds and is_heading(old line) {
     @has_opened(old self, old line, number)
   } else if succeeds and old @section is not :skipped {
-    @has_added(old self, old line)
+    @has_added(old self, old line, number)
   }
 
   if line.eat("pattern") {
@@ -176,7 +176,7 @@ fn Draft.read_line(edit self, edit line: Words, content: Str, number: Int) {
 
 fn Draft.read_in_section(edit self, edit line: Words, number: Int) {
   claim @problems.size == old @problems.size
-  claim if succeeds and old @section is not :skipped { @has_added(old self, old line) }
+  claim if succeeds and old @section is not :skipped { @has_added(old self, old line, number) }
 
   match @section {
     :preamble => fail line.expected("\"title\", \"pattern\", \"instrument\" or \"grade\"")
@@ -217,7 +217,9 @@ fn read_instrument_name(edit line: Words) -> Text {
 }
 
 fn read_heading(edit line: Words, number: Int) -> Block {
-  claim if succeeds { result.line == number and result.is_headed_by(old line, 0) }
+  claim if succeeds {
+    result.line == number and result.requirements.size == 0 and result.is_headed_by(old line, 0)
+  }
 
   grade = instrument.read_grade_number(edit line)
   audience: Audience = if line.eat("for") {

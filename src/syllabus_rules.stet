@@ -32,6 +32,20 @@ spec fn Block.obeys(self, line: Words) -> Bool {
   any scales: List<Scale> { sets_scales(line, scales) and @has_all(scales) }
 }
 
+spec fn is_set_by(line: Words, scale: Scale) -> Bool {
+  opaque
+  any scales: List<Scale> { sets_scales(line, scales) and scales.has(scale) }
+}
+
+// Whether each of the block's scales is set by the line that it names, under the block's heading.
+spec fn Block.has_nothing_extra(self, lines: [Line]) -> Bool {
+  every set in @requirements {
+    0 < set.line <= lines.size
+      and heading_above(lines, set.line - 1) == @line
+      and is_set_by(lines[set.line - 1].words, set.scale)
+  }
+}
+
 // Whether what a line states is recorded under the heading that has this line number.
 spec fn Draft.obeys(self, line: Words, heading: Int) -> Bool {
   (any block in @blocks { block.line == heading and block.obeys(line) })
@@ -51,6 +65,7 @@ spec fn Draft.holds(self, lines: [Line], count: Int) -> Bool {
       0 < block.line <= min(count, lines.size)
         and lines[block.line - 1].words.word(0) == "grade"
         and block.is_headed_by(lines[block.line - 1].words, 1)
+        and block.has_nothing_extra(lines)
     })
     and every slug, declared in @instruments {
       0 < declared.line <= min(count, lines.size)
@@ -95,12 +110,13 @@ spec fn Draft.has_opened(self, before: Draft, line: Words, number: Int) -> Bool 
       and index == before.blocks.size
       and identical(@blocks, before.blocks + [@blocks[index]])
       and @blocks[index].is_headed_by(line, 1)
+      and @blocks[index].requirements.size == 0
     else => false
   }
 }
 
-// Whether a line has been added to the open section, with nothing lost.
-spec fn Draft.has_added(self, before: Draft, line: Words) -> Bool {
+// Whether a line has been added to the open section, with nothing lost and nothing else added.
+spec fn Draft.has_added(self, before: Draft, line: Words, number: Int) -> Bool {
   @section == before.section and match @section {
     :instrument(slug) => identical(@blocks, before.blocks)
       and (every other: Text {
@@ -115,7 +131,12 @@ spec fn Draft.has_added(self, before: Draft, line: Words) -> Bool {
       and index < @blocks.size
       and @blocks.size == before.blocks.size
       and @blocks[index].obeys(line)
-      and every at, block in @blocks { block.keeps(before.blocks[at]) }
+      and @blocks[index].keeps(before.blocks[index])
+      and (every at, block in @blocks { at == index or identical(block, before.blocks[at]) })
+      and every at, set in @blocks[index].requirements {
+        at < before.blocks[index].requirements.size
+          or (set.line == number and is_set_by(line, set.scale))
+      }
     else => false
   }
 }
