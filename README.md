@@ -51,11 +51,28 @@ It exits with 1 if a scale doesn't fit, with 2 for a faulty syllabus or command 
 
 ## What's proved and what's tested
 
-Proved, for the notes that are worked out once a syllabus has been read:
-- Every note lies within the grade's range.
-- Each scale that's set is there in full, up and down, with each note spelled as its pattern says. Otherwise it's in the list to report, and then no starting octave fits. It starts in the lowest octave that does.
-- In a seven-note scale, no letter comes twice in seven notes in a row on the way up, or on the way down.
-- Each sounding pitch differs from the written one by exactly the instrument's interval, in letters and in semitones.
-- Given two grades' scales, the additions are exactly those that the earlier one lacks.
+The proofs start from the words of each line, and end at the notes, beats and lists that go on a page. [src/wording.stet](src/wording.stet) says what they take a phrase to mean. They're about runs that finish, and don't rule out a crash.
 
-Only tested: reading the syllabus, including which keys a line means; key signatures, clefs and beats; which two books are compared for additions; and everything that's printed, drawn or saved. One test reads some 10,000 drawn scales back from where their marks are, and compares them, their cards and the lists with an independent model.
+**Proved of any syllabus that's accepted:**
+- Every line of scales, every range and every `sounds` line counts under the heading above it, and a line's scales count under no other.
+- A line of scales gives exactly the keys and the length that it states. "Up to three sharps" gives every key with such a signature and no other, and "all keys" gives twelve that sound different.
+- Each instrument has a book for each grade with a heading that covers it, unless it's `not offered` there. The book has that grade's range. It accounts for each scale of those headings once, and for no other.
+- Every note lies within that range.
+- Each of those scales is there in full, up and down, with each note spelled as its pattern says. Otherwise it's in the list to report, and then no starting octave fits. It starts in the lowest octave that does.
+- In a seven-note scale, no letter comes twice in seven notes in a row on the way up, or on the way down.
+- Each sounding pitch differs from the written one by exactly the interval in the `sounds` line, in letters and in semitones.
+- A scale's beats, and the lines that they're broken into, hold exactly its notes in order. Every beat is full but the last, which has the closing tonic alone.
+- The signature is the key's own, or is empty if there's no such key. With the accidentals it gives every note, whether a reader carries an accidental to the same octave or to all octaves, and wherever they forget it. In any clef, a note's place on the staff is its own, and a signature's signs fall on the right letters.
+- A grade's clefs are those that the `clefs` line has allowed by then, or with no such line treble and bass. A score uses only the clefs that it's given.
+- A grade's additions are exactly the scales in its book that weren't in the instrument's book before. A scale that has left the book is given as "was one octave" beside each addition with its tonic and pattern. If there's none, it's "No longer asked for".
+
+**Only tested:**
+- Splitting the file into lines and words, and telling which lines are comments.
+- Names: an instrument's own, those in a heading and when two are the same, and which pattern a name stands for. Generated syllabuses are compared with a plain model for these.
+- Reading a pattern's degrees or steps, and the standard patterns.
+- That a valid syllabus is accepted, and what's said of a faulty one. Acceptance is proved only for a distance, a limit on keys, a list of notes and a `sounds` line.
+- That a new instrument starts with no ranges or clefs, and that no clef in its line is missed.
+- Which of the player's clefs is chosen, how many notes go to a beat, the order and octaves of a signature's signs, and spacing.
+- Everything that's printed, drawn or saved, including that a page is given its own book's scales and clefs, and that a scale which doesn't fit is reported. One test reads over 10,000 drawn scales back from where their marks are. It compares their notes, clefs and beats, the cards, the lists, the reports and the output of `show` with an independent model.
+
+Nothing checks the shapes of the signs, or how a browser lays out a page.
