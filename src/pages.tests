@@ -51,3 +51,21 @@ test "a grade that adds nothing says so, and may still drop a scale" {
   html = additions_list("Title", "Oboe", book.books_of(syllabus.parse(text).courses[0])).into_text()
   expect html.contains("<p>Nothing new.</p><p>No longer asked for: C major, one octave.</p>")
 }
+
+test "a scale that's still set but no longer fits isn't said to be dropped or shortened" {
+  text = """
+    instrument Oboe
+      sounds as written
+      range at grade 1: C4 to D6
+      range at grade 2: D4 to C6
+    grade 1
+      C and D major, two octaves
+    grade 2
+      C and D major, two octaves
+      D major, one octave
+    """
+  html = additions_list("Title", "Oboe", book.books_of(syllabus.parse(text).courses[0])).into_text()
+  expect html.contains("<li>D major, one octave</li>\n</ul><section class='misfits'>")
+  expect html.contains("<li>C major, two octaves doesn")
+  expect html.contains("<li>D major, two octaves doesn")
+}
