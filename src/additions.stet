@@ -99,6 +99,14 @@ pub fn by_grade(books: [Book]) -> List<Changes> {
     }
   }
 
+  // No one is told to stop learning a scale that the syllabus still sets, even if it doesn't fit.
+  claim every i, one in books {
+    every set in one.grade.requirements {
+      not result[i].dropped.has(set.scale)
+        and every addition in result[i].added { not addition.replaces.has(set.scale) }
+    }
+  }
+
   scales = books.map(one => one.exercises.map(placed => placed.scale))
   List.filled_by(books.size, i => changes(if i == 0 { [] } else { scales[i - 1] }, scales[i]))
 }
