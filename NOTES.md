@@ -23,7 +23,7 @@
 - A key that would need more than seven sharps or flats is drawn with no signature.
 - A seven-note pattern that repeats a degree's number is refused, and the message gives the spelling to use.
 - A scale that's set twice in a grade appears once. At another length it's another scale, and counts as an addition.
-- A scale that doesn't fit is also named in the book, on the cards and in the list. It counts as added at the first grade where it fits. If it was in the book before and no longer fits, the list also treats it as dropped.
+- A scale that doesn't fit is also named in the book, on the cards and in the list. It counts as added at the first grade where it fits. While it's still set, the list never says that it's dropped or replaced.
 - Notes go four, three, two or one to a beat, whichever is the first to put the closing tonic on a beat. Three-note arpeggios try threes first.
 - A scale stays in the first listed clef that needs at most three ledger lines, and that makes its first note no harder than the usual clef does. If there's none, each beat gets the first clef that needs at most three, or else the one that needs fewest.
 - With no `clefs` line, a player reads treble and bass, and bass is the usual one if the range is mostly below middle C.

@@ -64,7 +64,7 @@ The proofs start from the words of each line, and end at the notes, beats and li
 - A scale's beats, and the lines that they're broken into, hold exactly its notes in order. Every beat is full but the last, which has the closing tonic alone.
 - The signature is the key's own, or is empty if there's no such key. With the accidentals it gives every note, whether a reader carries an accidental to the same octave or to all octaves, and wherever they forget it. In any clef, a note's place on the staff is its own, and a signature's signs fall on the right letters.
 - A grade's clefs are those that the `clefs` line has allowed by then, or with no such line treble and bass. A score uses only the clefs that it's given.
-- A grade's additions are exactly the scales in its book that weren't in the instrument's book before. A scale that has left the book is given as "was one octave" beside each addition with its tonic and pattern. If there's none, it's "No longer asked for".
+- A grade's additions are exactly the scales in its book that weren't in the instrument's book before. A scale of that book which the grade no longer sets is given as "was one octave" beside each addition with its tonic and pattern. If there's none, it's "No longer asked for". Neither is said of a scale that's still set.
 
 **Only tested:**
 - Splitting the file into lines and words, and telling which lines are comments.

@@ -2,15 +2,17 @@
 import ./book { Book, are_one_course }
 import ./scale { Scale }
 
-// `replaces` has the same scale at other lengths, which the grade before set and this one doesn't.
+// `replaces` has the same scale at other lengths, which the book before had and this grade doesn't
+// set.
 pub data Addition { scale: Scale, replaces: List<Scale> }
 pub data Changes { added: List<Addition>, dropped: List<Scale> }
 
-// Whether these are exactly the changes for a candidate who goes from `before` to `now`.
-pub spec fn Changes.are_between(self, before: [Scale], now: [Scale]) -> Bool {
+// Whether these are exactly the changes for a candidate who goes from `before` to `now`. `asked`
+// has all that the new grade sets, whether or not it fits.
+pub spec fn Changes.are_between(self, before: [Scale], now: [Scale], asked: [Scale]) -> Bool {
   opaque
   every scale: Scale {
-    is_gone = before.has(scale) and not now.has(scale)
+    is_gone = before.has(scale) and not asked.has(scale)
     (any addition in @added { addition.scale == scale })
         == (now.has(scale) and not before.has(scale))
       and (every addition in @added {
@@ -25,6 +27,8 @@ pub spec fn Changes.are_between(self, before: [Scale], now: [Scale]) -> Bool {
 }
 
 spec fn scales_in(one: Book) -> List<Scale> { one.exercises.map(placed => placed.scale) }
+
+spec fn scales_set_for(one: Book) -> List<Scale> { one.grade.requirements.map(set => set.scale) }
 
 // Whether `earlier` has the highest grade that's below `later`'s.
 spec fn is_book_before(earlier: Book, later: Book, books: [Book]) -> Bool {
@@ -45,15 +49,15 @@ fn is_same_but_for_length(a: Scale, b: Scale) -> Bool {
   a.tonic == b.tonic and a.pattern == b.pattern
 }
 
-pub fn changes(before: [Scale], now: [Scale]) -> Changes {
+pub fn changes(before: [Scale], now: [Scale], asked: [Scale]) -> Changes {
   claim every scale in now {
     (any addition in result.added { addition.scale == scale }) == not before.has(scale)
   }
 
   claim every addition in result.added { now.has(addition.scale) }
-  claim result.are_between(before, now)
+  claim result.are_between(before, now, asked)
 
-  gone = missing_from(now, before)
+  gone = missing_from(asked, before)
   new = missing_from(before, now)
   found = Changes {
     added: new.map(scale => Addition {
@@ -79,15 +83,14 @@ pub fn changes(before: [Scale], now: [Scale]) -> Changes {
   found
 }
 
-// Compares the books and not the syllabus's lines, so a scale counts as added at the first grade
-// where it fits.
+// A scale counts as added at the first grade where it fits, and as dropped once it's no longer set.
 pub fn by_grade(books: [Book]) -> List<Changes> {
   proved require are_one_course(books)
   claim result.size == books.size
   claim every i, one in books {
     every earlier in books {
       if is_book_before(earlier, one, books) {
-        result[i].are_between(scales_in(earlier), scales_in(one))
+        result[i].are_between(scales_in(earlier), scales_in(one), scales_set_for(one))
       }
     }
   }
@@ -95,7 +98,7 @@ pub fn by_grade(books: [Book]) -> List<Changes> {
   // At an instrument's first grade, every scale is new.
   claim every i, one in books {
     if every other in books { other.grade.number >= one.grade.number } {
-      result[i].are_between([], scales_in(one))
+      result[i].are_between([], scales_in(one), scales_set_for(one))
     }
   }
 
@@ -108,5 +111,9 @@ pub fn by_grade(books: [Book]) -> List<Changes> {
   }
 
   scales = books.map(one => one.exercises.map(placed => placed.scale))
-  List.filled_by(books.size, i => changes(if i == 0 { [] } else { scales[i - 1] }, scales[i]))
+  asked = books.map(one => one.grade.requirements.map(set => set.scale))
+  List.filled_by(
+    books.size,
+    i => changes(if i == 0 { [] } else { scales[i - 1] }, scales[i], asked[i]),
+  )
 }

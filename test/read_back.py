@@ -38,6 +38,7 @@ INSTRUMENTS = {
     "clarinet": ("a major second lower", (-2, -2), "treble", ["E3 C5", "E3 D6", "E3 G6"]),
     "cornet": ("a minor third higher", (-3, 3), "treble", ["C4 F5", "Bb3 A5", "F#3 C6"]),
     "baritone": ("a major thirteenth lower", (-3, -21), "treble", ["Cb4 B#4", "B3 D6", "A3 F#6"]),
+    "piccolo": ("an octave higher", (0, 12), "treble", ["D4 D6", "G4 C6", "D4 C7"]),
     "viola": ("as written", (0, 0), "alto, treble", ["C3 E5", "C3 A5", "C3 E7"]),
     "bass": ("an octave lower", (0, -12), "bass, tenor, treble", ["E2 D4", "E2 G4", "E2 G6"]),
     "cello": ("as written", (0, 0), "bass, tenor from grade 2, treble from grade 3", ["C2 A5"] * 3),
@@ -160,9 +161,9 @@ def check_marks_show(page):
     assert ".staff line { stroke: #000" in page
 
 
-def check_additions(section, before, now):
-    """`before` and `now` are dictionaries, whose keys are the scales of two books."""
-    gone = [scale for scale in before if scale not in now]
+def check_additions(section, before, now, asked):
+    """These are dictionaries, whose keys are the scales of two books and all that the later grade sets."""
+    gone = [scale for scale in before if scale not in asked]
     expected, replaced = [], set()
     for scale in now:
         if scale not in before:
@@ -240,13 +241,13 @@ def check_instrument(instrument, reported):
 
         printed_range = bounds.replace(" ", " to ").replace("b", "♭").replace("#", "♯")
         assert additions.startswith(f"<h2>Grade {grade}</h2><p>Range: {printed_range}")
-        check_additions(additions, before, fitting)
+        check_additions(additions, before, fitting, expected)
         before = fitting
 
 
 write_syllabus()
 run = run_program("write", "syllabus.txt", "out")
-assert run.returncode == 1 and run.stdout == "Wrote 21 books. Open out/index.html\n", run.stderr[-500:]
+assert run.returncode == 1 and run.stdout == "Wrote 24 books. Open out/index.html\n", run.stderr[-500:]
 for each in INSTRUMENTS:
     check_instrument(each, run.stderr)
 for link in re.findall("href='(.*?)'", read("out/index.html")):
