@@ -218,3 +218,14 @@ test "a heading needs a name after each comma" {
   expect problems(winds + "grade 2 for Flute,\nC major, one octave")
     == ["9: expected an instrument's name"]
 }
+
+test "a heading finds an instrument whichever apostrophe either has" {
+  text = """
+    instrument Oboe d’amore
+      sounds a minor third lower
+      range at grade 1: C4 to C6
+    grade 1 for Oboe d'amore
+      C major, one octave
+    """
+  expect problems(text) == [] and outline(text) == ["Oboe d’amore 1: C major"]
+}
