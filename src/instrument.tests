@@ -53,6 +53,27 @@ test "a slug keeps what tells instruments apart, and can't leave its folder" {
   expect slug("../Flûte (alto)/") == "flûte-alto"
 }
 
+// Returns every character in one of Unicode's general categories.
+fn chars_in(category: Str) -> List<Char> {
+  var chars = List<Char>()
+  for ends in (unicode.category_ranges(category) else panic("no such category")).chunks(2) {
+    for code in ends[0]..=ends[1] { chars.push(Char.of(u32(code)) else panic("not a character")) }
+  }
+
+  chars
+}
+
+test "in any script, punctuation and spaces only part a name's words, unless they mean sharp" {
+  for c in chars_in(each("P", "Z")) {
+    expect slug("Horn in F{c}II")
+      == if c is '#' | '＃' { "horn-in-f-sharp-ii" } else { "horn-in-f-ii" }
+  }
+}
+
+test "in any script, a letter, an accent or a digit tells names apart" {
+  for c in chars_in(each("L", "M", "N")) { expect slug("Horn {c}") != "horn" }
+}
+
 test "a faulty line is explained" {
   expect mistake(["sounds a fifth"]) == "expected \"lower\" or \"higher\", but the line ends"
   expect mistake(["sounds as written", "sounds a fifth lower"])
