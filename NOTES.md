@@ -29,7 +29,7 @@
 - With no `clefs` line, a player reads treble and bass, and bass is the usual one if the range is mostly below middle C.
 - There are no bar lines. Every note that differs from the signature has an accidental, and so does one that cancels an earlier accidental.
 - Pitches have the octaves 0 to 9, so a distance has at most ten octaves. Grades are whole numbers.
-- Instruments' names ignore capitals and punctuation, and can't hold a comma or a colon.
+- Instruments' names ignore capitals, take any punctuation as a space, and can't hold a comma or a colon.
 - Lines end with LF or CR LF. Any other line break within a line is a mistake, even in a comment, where it could hide a scale.
 - If the syllabus has a mistake, nothing is written. Mistakes in patterns are reported first, then those in other lines, and then what's missing.
 - `write` replaces its own pages and removes nothing, so the book of a grade that's been dropped stays in the folder, though not in the index. It never replaces the syllabus.

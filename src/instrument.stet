@@ -36,9 +36,14 @@ pub fn Instrument.new(name: Str) -> Instrument { Instrument { name } }
 // Names an instrument's folder. Names with the same slug are the same instrument, so that
 // "clarinet in Bb" finds "Clarinet in B♭".
 pub fn slug(name: Str) -> Text {
-  plain = unicode.name_key(name).replace("♭", "b").replace("♯", "#").replace("#", " sharp ")
-  parts = unicode.split_where(plain, c => Int(c) < 128 and c is not 'a'..='z' | '0'..='9')
-  parts.filter(part => not part.is_empty()).join("-")
+  flats_spelled = unicode.name_key(name).replace("♭", "b")
+  plain = flats_spelled.replace("♯", "#").replace("＃", "#").replace("#", " sharp ")
+  unicode.split_where(plain, is_between_words).filter(part => not part.is_empty()).join("-")
+}
+
+fn is_between_words(c: Char) -> Bool {
+  if Int(c) < 128 { return c is not 'a'..='z' | '0'..='9' }
+  c.is_space() or unicode.category(c).label.starts_with("P")
 }
 
 // With none for `range`, this says that the instrument isn't offered at the grade.
