@@ -229,3 +229,9 @@ test "a heading finds an instrument whichever apostrophe either has" {
     """
   expect problems(text) == [] and outline(text) == ["Oboe d’amore 1: C major"]
 }
+
+test "a colon after \"title\" is no part of the title" {
+  rest = winds.cut('\n').1 else panic("winds has more than a title")
+  expect parse("title : Winds\n{rest}grade 2\nC major, one octave").title == "Winds"
+  expect problems("title:") == ["1: expected the title, but the line ends"]
+}
