@@ -235,3 +235,29 @@ test "a colon after \"title\" is no part of the title" {
   expect parse("title : Winds\n{rest}grade 2\nC major, one octave").title == "Winds"
   expect problems("title:") == ["1: expected the title, but the line ends"]
 }
+
+table Gap | text: Str {
+  nothing | ""
+  space   | " "
+  tab     | "\t"
+  hard    | "\u{a0}"
+  several | " \u{202f} "
+}
+
+test "spaces around a colon or a comma change nothing on any kind of line" (
+  before: Gap,
+  after: Gap,
+) {
+  text = """
+    title: Winds
+    pattern thirds: 1 3 #5, down b6 3 1, major key
+    instrument Horn
+      sounds a fifth lower
+      clefs treble, bass from grade 2
+      range at grades 1 to 2: C3 to C6
+    grade 2 for Horn, horn
+      C, F and G thirds, one octave
+    """
+  mark = each(":", ",")
+  expect parse(text.replace("{mark} ", "{before.text}{mark}{after.text}")) == parse(text)
+}
