@@ -160,8 +160,9 @@ fn Draft.read_line(edit self, edit line: Words, content: Str, number: Int) {
     @patterns[name] = defined
   } else if line.eat("title") {
     if @title is not none { fail Mistake { message: "the syllabus already has a title" } }
+    _ = line.eat(":")
     if line.is_at_end() { fail line.expected("the title") }
-    @title = unicode.trim(content["title".size..].trim_prefix(":"))
+    @title = unicode.trim(unicode.trim(content["title".size..]).trim_prefix(":"))
   } else if line.eat("instrument") {
     @section = :skipped
     @section = :instrument(@declare_instrument(edit line, number))
