@@ -24,12 +24,16 @@ spec fn Block.is_headed_by(self, line: Words, from: Int) -> Bool {
   }
 }
 
-spec fn Block.has_all(self, scales: [Scale]) -> Bool {
-  every scale in scales { has_scale(@requirements, scale) }
+spec fn Block.has_all(self, scales: [Scale], number: Int) -> Bool {
+  every scale in scales {
+    any set in @requirements { set.scale == scale and set.line == number }
+  }
 }
 
-spec fn Block.obeys(self, line: Words) -> Bool {
-  any scales: List<Scale> { sets_scales(line, scales) and @has_all(scales) }
+// `sets_scales` allows any pattern, so the line's number keeps another line with the same keys and
+// length from standing in for this one.
+spec fn Block.obeys(self, line: Words, number: Int) -> Bool {
+  any scales: List<Scale> { sets_scales(line, scales) and @has_all(scales, number) }
 }
 
 spec fn is_set_by(line: Words, scale: Scale) -> Bool {
@@ -47,8 +51,8 @@ spec fn Block.has_nothing_extra(self, lines: [Line]) -> Bool {
 }
 
 // Whether what a line states is recorded under the heading that has this line number.
-spec fn Draft.obeys(self, line: Words, heading: Int) -> Bool {
-  (any block in @blocks { block.line == heading and block.obeys(line) })
+spec fn Draft.obeys(self, line: Words, number: Int, heading: Int) -> Bool {
+  (any block in @blocks { block.line == heading and block.obeys(line, number) })
     or any _, declared in @instruments {
       declared.line == heading and declared.instrument.obeys(line)
     }
@@ -58,7 +62,7 @@ spec fn Draft.obeys(self, line: Words, heading: Int) -> Bool {
 spec fn Draft.holds(self, lines: [Line], count: Int) -> Bool {
   (every at, line in lines {
     if at < count and belongs_to_heading(line.words) {
-      @obeys(line.words, heading_above(lines, at))
+      @obeys(line.words, at + 1, heading_above(lines, at))
     }
   })
     and (every block in @blocks {
@@ -130,7 +134,7 @@ spec fn Draft.has_added(self, before: Draft, line: Words, number: Int) -> Bool {
     :block(index) => identical(@instruments, before.instruments)
       and index < @blocks.size
       and @blocks.size == before.blocks.size
-      and @blocks[index].obeys(line)
+      and @blocks[index].obeys(line, number)
       and @blocks[index].keeps(before.blocks[index])
       and (every at, block in @blocks { at == index or identical(block, before.blocks[at]) })
       and every at, set in @blocks[index].requirements {
