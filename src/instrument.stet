@@ -18,6 +18,19 @@ pub spec fn Stage.is_as_stated(self, stated: RangeLine) -> Bool {
 
 pub data KnownClef { clef: Clef, from_grade: Int }
 
+// Whether these are all the clefs that the line names, and no others.
+spec fn are_named_by(clefs: [KnownClef], line: Words) -> Bool {
+  clefs.size > 0 and every clef: Clef {
+    every grade: Int {
+      has_clef(clefs, clef, grade) == names_clef(line, clef, grade)
+    }
+  }
+}
+
+spec fn has_clef(clefs: [KnownClef], clef: Clef, from_grade: Int) -> Bool {
+  any known in clefs { known.clef == clef and known.from_grade == from_grade }
+}
+
 pub type Instrument {
   pub readonly name: Text,
   pub readonly transposition: Transposition? = none,
@@ -93,8 +106,7 @@ pub spec fn Instrument.obeys(self, line: Words) -> Bool {
       and stated.is_shift_of(read)
     "range" | "not" => range_line(line) is some(stated)
       and any stage in @stages { stage.is_as_stated(stated) }
-    "clef" | "clefs" => @clefs.size > 0
-      and every known in @clefs { names_clef(line, known.clef, known.from_grade) }
+    "clef" | "clefs" => are_named_by(@clefs, line)
     else => false
   }
 }
@@ -128,9 +140,7 @@ pub fn Instrument.read_line(edit self, edit line: Words) {
   }
 
   claim if succeeds and (old line).word(0) is "clef" | "clefs" {
-    old @clefs.size == 0
-      and @clefs.size > 0
-      and every known in @clefs { names_clef(old line, known.clef, known.from_grade) }
+    old @clefs.size == 0 and are_named_by(@clefs, old line)
   } else if succeeds {
     @clefs == old @clefs
   }
@@ -237,14 +247,19 @@ fn read_pitch(edit line: Words) -> Pitch {
 
 // Reads "bass, tenor from grade 5". The first clef is read at every grade.
 fn read_clefs(edit line: Words) -> List<KnownClef> {
-  claim if succeeds {
-    result.size > 0 and every known in result { names_clef(old line, known.clef, known.from_grade) }
-  }
+  claim if succeeds and line.left() == 0 { are_named_by(result, old line) }
 
   var clefs = List<KnownClef>()
   loop {
     invariant line.is_further(old line)
     invariant every known in clefs { names_clef(old line, known.clef, known.from_grade) }
+    invariant every earlier in 0..(old line).left() - line.left() {
+      every clef: Clef {
+        every grade: Int {
+          if wording.names_clef_at(old line, earlier, clef, grade) { has_clef(clefs, clef, grade) }
+        }
+      }
+    }
 
     spec at = (old line).left() - line.left()
     named = line.eat_with(word => Clef.from_name(word.lower_ascii()))

@@ -276,6 +276,10 @@ pub proof fn means_the_same(whole: Words, rest: Words) {
   claim every clef: Clef {
     every grade: Int {
       if names_clef(rest, clef, grade) { names_clef(whole, clef, grade) }
+        and if names_clef(whole, clef, grade)
+            and every at in 0..done { whole.word(at) != clef.name } {
+              names_clef(rest, clef, grade)
+            }
     }
   }
 
