@@ -54,7 +54,7 @@ It exits with 1 if a scale doesn't fit, with 2 for a faulty syllabus or command 
 The proofs start from the words of each line, and end at the notes, beats and lists that go on a page. [src/wording.stet](src/wording.stet) says what they take a phrase to mean. They're about runs that finish, and don't rule out a crash.
 
 **Proved of any syllabus that's accepted:**
-- Every line of scales, every range and every `sounds` line counts under the heading above it, and a line's scales count under no other.
+- Every line of scales, every range, and every `sounds` or `clefs` line counts under the heading above it. A heading has nothing but what its own lines state.
 - A line of scales gives exactly the keys and the length that it states. "Up to three sharps" gives every key with such a signature and no other, and "all keys" gives twelve that sound different.
 - Each instrument has a book for each grade with a heading that covers it, unless it's `not offered` there. The book has that grade's range. It accounts for each scale of those headings once, and for no other.
 - Every note lies within that range.
@@ -71,7 +71,6 @@ The proofs start from the words of each line, and end at the notes, beats and li
 - Names: an instrument's own, those in a heading and when two are the same, and which pattern a name stands for. Generated syllabuses are compared with a plain model for these.
 - Reading a pattern's degrees or steps, and the standard patterns.
 - That a valid syllabus is accepted, and what's said of a faulty one. Acceptance is proved only for a distance, a limit on keys, a list of notes and a `sounds` line.
-- That a new instrument starts with no ranges or clefs.
 - Which of the player's clefs is chosen, how many notes go to a beat, the order and octaves of a signature's signs, and spacing.
 - Everything that's printed, drawn or saved, including that a page is given its own book's scales and clefs, and that a scale which doesn't fit is reported. One test reads over 10,000 drawn scales back from where their marks are. It compares their notes, clefs and beats, the cards, the lists, the reports and the output of `show` with an independent model.
 

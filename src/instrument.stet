@@ -111,6 +111,32 @@ pub spec fn Instrument.obeys(self, line: Words) -> Bool {
   }
 }
 
+// What a line about an instrument can state.
+pub spec type Fact = sounds | stage(Stage) | clefs
+
+pub spec fn Instrument.has_fact(self, fact: Fact) -> Bool {
+  match fact {
+    :sounds => @transposition is not none
+    :stage(stage) => @stages.has(stage)
+    :clefs => @clefs.size > 0
+  }
+}
+
+pub spec fn Fact.is_stated_by(self, line: Words) -> Bool {
+  opaque
+  match self {
+    :sounds => line.word(0) == "sounds"
+    :stage(stage) => range_line(line) is some(stated) and stage.is_as_stated(stated)
+    :clefs => line.word(0) is "clef" | "clefs"
+  }
+}
+
+pub spec fn Instrument.adds_only(self, before: Instrument, line: Words) -> Bool {
+  every fact: Fact {
+    not @has_fact(fact) or before.has_fact(fact) or fact.is_stated_by(line)
+  }
+}
+
 pub spec fn Instrument.keeps(self, before: Instrument) -> Bool {
   @name == before.name and every line: Words {
     if before.obeys(line) { @obeys(line) }
@@ -119,6 +145,7 @@ pub spec fn Instrument.keeps(self, before: Instrument) -> Bool {
 
 pub fn Instrument.read_line(edit self, edit line: Words) {
   claim if succeeds { @obeys(old line) and @keeps(old self) }
+  claim if succeeds { @adds_only(old self, old line) }
 
   // The transposition is the one that the "sounds" line states, and no other line changes it.
   claim if (old line).word(0) != "sounds" {

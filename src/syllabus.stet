@@ -2,7 +2,7 @@
 import unicode
 import ./clef { Clef, Clefs }
 import ./exercise { Range, Transposition }
-import ./instrument { Instrument }
+import ./instrument { Fact, Instrument }
 import ./pattern_line { Patterns }
 import ./scale { Scale }
 import ./wording { sets_scales }

@@ -50,6 +50,19 @@ spec fn Block.has_nothing_extra(self, lines: [Line]) -> Bool {
   }
 }
 
+// Whether the instrument has no range, transposition or clefs but from a line under its heading.
+spec fn Declared.has_nothing_extra(self, lines: [Line]) -> Bool {
+  every fact: Fact {
+    not @instrument.has_fact(fact) or is_stated_under(lines, @line, fact)
+  }
+}
+
+spec fn is_stated_under(lines: [Line], heading: Int, fact: Fact) -> Bool {
+  any at, line in lines {
+    heading_above(lines, at) == heading and fact.is_stated_by(line.words)
+  }
+}
+
 // Whether what a line states is recorded under the heading that has this line number.
 spec fn Draft.obeys(self, line: Words, number: Int, heading: Int) -> Bool {
   (any block in @blocks { block.line == heading and block.obeys(line, number) })
@@ -74,6 +87,7 @@ spec fn Draft.holds(self, lines: [Line], count: Int) -> Bool {
     and every slug, declared in @instruments {
       0 < declared.line <= min(count, lines.size)
         and lines[declared.line - 1].words.word(0) == "instrument"
+        and declared.has_nothing_extra(lines)
         and every other_slug, other in @instruments {
           other_slug == slug or other.line != declared.line
         }
@@ -106,6 +120,8 @@ spec fn Draft.has_opened(self, before: Draft, line: Words, number: Int) -> Bool 
     :instrument(slug) => line.word(0) == "instrument"
       and identical(@blocks, before.blocks)
       and not before.instruments.has(slug)
+      and @instruments.get(slug) is some(declared)
+      and (every fact: Fact { not declared.instrument.has_fact(fact) })
       and every other: Text {
         other == slug or identical(@instruments.get(other), before.instruments.get(other))
       }
@@ -131,6 +147,7 @@ spec fn Draft.has_added(self, before: Draft, line: Words, number: Int) -> Bool {
       and now.line == was.line
       and now.instrument.obeys(line)
       and now.instrument.keeps(was.instrument)
+      and now.instrument.adds_only(was.instrument, line)
     :block(index) => identical(@instruments, before.instruments)
       and index < @blocks.size
       and @blocks.size == before.blocks.size

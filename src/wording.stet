@@ -274,12 +274,8 @@ pub proof fn means_the_same(whole: Words, rest: Words) {
   claim distance_stated(rest, 0) == distance_stated(whole, done)
   claim grades_stated(rest, 0) == grades_stated(whole, done)
   claim every clef: Clef {
-    every grade: Int {
-      if names_clef(rest, clef, grade) { names_clef(whole, clef, grade) }
-        and if names_clef(whole, clef, grade)
-            and every at in 0..done { whole.word(at) != clef.name } {
-              names_clef(rest, clef, grade)
-            }
+    (any at in 0..done { whole.word(at) == clef.name }) or every grade: Int {
+      names_clef(rest, clef, grade) == names_clef(whole, clef, grade)
     }
   }
 
