@@ -66,6 +66,8 @@ The proofs start from the words of each line, and end at the notes, beats and li
 - A grade's clefs are those that the `clefs` line has allowed by then, or with no such line treble and bass. A score uses only the clefs that it's given.
 - A grade's additions are exactly the scales in its book that weren't in the instrument's book before. A scale of that book which the grade no longer sets is given as "was one octave" beside each addition with its tonic and pattern. If there's none, it's "No longer asked for". Neither is said of a scale that's still set.
 
+**Proved of any run:** no page is saved to a path until that has been found not to be the syllabus, and no file is removed.
+
 **Only tested:**
 - Splitting the file into lines and words, and telling which lines are comments.
 - Names: an instrument's own, those in a heading and when two are the same, and which pattern a name stands for. Generated syllabuses are compared with a plain model for these.

@@ -24,6 +24,9 @@ Selection is cli.Cli {
   instrument as "-i --instrument NAME", grade as "-g --grade N"
 }
 
+// Nothing is removed, and `save` is the only way to write a page.
+claim never uses files except [files.read, save]
+
 const some_misfit: u8 = 1
 const bad_input: u8 = 2
 const write_failed: u8 = 3
@@ -94,6 +97,8 @@ fn show(file: cli.File, selection: Selection) -> Int {
 }
 
 fn write(file: cli.File, out: cli.File) -> Int {
+  claim before save(_, _, source) { identical(source, file) }
+
   parsed = read_syllabus(file)
   var misfits = 0, book_count = 0
   for course in parsed.courses {
@@ -116,6 +121,9 @@ fn write(file: cli.File, out: cli.File) -> Int {
 
 // A page can be made again from the syllabus, so it isn't synced. The syllabus is never replaced.
 fn save(document: Document, out: cli.File, source: cli.File) {
+  claim before io.save(saved, _, _) { last io.is_same_file(saved, source.path()) returned false }
+  claim never uses files except [files.read, io.make_folders, io.save]
+
   path = out.path().inside(document.name) else panic("a page's name stays in its folder")
   parent: Path = if document.name.cut('/') is (name, some(_)) {
     "{out.path()}/{name}"
