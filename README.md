@@ -71,7 +71,7 @@ The proofs start from the words of each line, and end at the notes, beats and li
 **Only tested:**
 - Splitting the file into lines and words, and telling which lines are comments.
 - Names: an instrument's own, those in a heading and when two are the same, and which pattern a name stands for. Generated syllabuses are compared with a plain model for these.
-- Reading a pattern's degrees or steps, and the standard patterns.
+- Reading a pattern's degrees or steps, and the standard patterns. Every run of seven steps is tried, and so are generated degrees.
 - That a valid syllabus is accepted, and what's said of a faulty one. Acceptance is proved only for a distance, a limit on keys, a list of notes and a `sounds` line.
 - Which of the player's clefs is chosen, how many notes go to a beat, the order and octaves of a signature's signs, and spacing.
 - Everything that's printed, drawn or saved, including that a page is given its own book's scales and clefs, and that a scale which doesn't fit is reported. One test reads over 10,000 drawn scales back from where their marks are. It compares their notes, clefs and beats, the cards, the lists, the reports and the output of `show` with an independent model.

@@ -1,3 +1,4 @@
+import ./pitch { Accidental }
 import ./samples { degrees }
 
 fn read_line(text: Str) -> Pattern {
@@ -26,6 +27,57 @@ test "seven steps are spelled with one letter each" {
   expect read_line("x: T T S T T T S").up == degrees("1 2 3 4 5 6 7")
   expect read_line("x: W H W W W H W").up == degrees("1 2 b3 4 5 6 b7")
   expect read_line("x: T S T+S S S T+S S").up == degrees("1 2 b3 #4 5 b6 7")
+}
+
+const white_keys = [0, 2, 4, 5, 7, 9, 11]
+
+test "any seven steps that make an octave give those steps, unless a degree can't be spelled" {
+  sizes = List.filled_by(7, _ => each(1, 2, 3))
+  text = "x: {sizes.map(size => ["S", "T", "T+S"][size - 1]).join(" ")}"
+  heights = List.filled_by(7, i => sizes[..i].sum())
+  sharps = List.filled_by(7, i => heights[i] - white_keys[i])
+  if sizes.sum() != 12 or sharps.any(count => count.abs() > 2) {
+    expect read_line(text) fails Mistake { .. }
+    return
+  }
+
+  read = read_line(text)
+  expect read.up.items.map(item => item.semitones()) == heights and read.down == read.up
+}
+
+// What a pattern has on each of the degrees 2 to 7.
+type Choices = [Accidental?; 6]
+
+// Leaves out any choice that isn't between the note before it and the octave.
+fn rising(choices: Choices) -> List<Degree> {
+  var items: List<Degree> = [degree.tonic], height = 0
+  for i, choice in choices {
+    if choice is some(sharps) and height < white_keys[i + 1] + sharps < 12 {
+      items.push(Degree { number: i + 2, sharps })
+      height = white_keys[i + 1] + sharps
+    }
+  }
+
+  items
+}
+
+fn typed(items: [Degree]) -> Text {
+  items.map(item => "{["bb", "b", "", "#", "x"][item.sharps + 2]}{item.number}").join(" ")
+}
+
+test "any rising degrees are read as they're typed" (up: Choices, down: Choices?, mode: Mode?) {
+  octave = each("", "8")
+  var parts = List<Text>()
+  if down is some(other) {
+    parts.push(", down {octave} {typed(rising(other).reversed())}")
+  }
+
+  if mode is some(kind) { parts.push(", {kind.name} key") }
+  if each(false, true) { parts.reverse() }
+
+  read = read_line("x: {typed(rising(up))} {octave}{parts.join("")}")
+  expect read.up.items == rising(up) and read.down.items == rising(down else up)
+  expect read.mode == mode
 }
 
 test "a faulty pattern is explained" {
