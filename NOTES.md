@@ -6,6 +6,11 @@
 - Which octave should a scale start in, when several fit? The lowest, as exam boards usually ask.
 - Should a scale that can't fit stop the books? It doesn't: it's reported and left out, and the rest is written.
 - Is a scale that's dropped at one grade and set again later an addition? It is, since only the grade before is compared.
+- Should `write` refuse to replace a file that it didn't make? It doesn't, so writing into a folder that has someone's own index.html destroys that page.
+- Should `write` remove the books of a grade or an instrument that's been dropped? It doesn't, so they can still be printed, with their old scales and range.
+- Should a heading that reaches no book be reported, as when every instrument is excepted or `not offered`? It isn't, and nor is a range at a grade with no heading for that instrument. A slip in a heading can lose a book that way.
+- Should defining "melodic minor scale" replace the standard "melodic minor"? It doesn't: only the exact name does, so "all melodic minor keys" still gets the standard one.
+- Should `clefs` be required? It isn't, so a clarinet with no such line and the range E3 to G4 gets the bass clef.
 
 ## Rules that must always hold
 1. I'm never asked to play a note outside my grade's range.
@@ -21,7 +26,7 @@
 - The note that's named is always the starting note: "G dominant seventh" is G B D F, with the signature of C major.
 - Spelling is never simplified. C diminished seventh has B♭♭, written G♭ major sounds as F♭ major on a B♭ clarinet, and the standard chromatic scale has the harmonic spelling in both directions.
 - A key that would need more than seven sharps or flats is drawn with no signature.
-- A seven-note pattern that repeats a degree's number is refused, and the message gives the spelling to use.
+- A seven-note pattern that repeats a degree's number is refused, and the message gives the spelling to use, if there is one.
 - A scale that's set twice in a grade appears once. At another length it's another scale, and counts as an addition.
 - A scale that doesn't fit is also named in the book, on the cards and in the list. It counts as added at the first grade where it fits. While it's still set, the list never says that it's dropped or replaced.
 - Notes go four, three, two or one to a beat, whichever is the first to put the closing tonic on a beat. Three-note arpeggios try threes first.
@@ -30,6 +35,8 @@
 - There are no bar lines. Every note that differs from the signature has an accidental, and so does one that cancels an earlier accidental.
 - Pitches have the octaves 0 to 9, so a distance has at most ten octaves. Grades are whole numbers.
 - Instruments' names ignore capitals, take any punctuation as a space, and can't hold a comma or a colon.
+- A line may make a pattern's name plural, or put "key", "keys", "scale" or "scales" after it. A pattern with exactly the name that's typed comes first.
+- A comment takes a whole line. In a title or a name, a # and what follows are part of it.
 - Lines end with LF or CR LF. Any other line break within a line is a mistake, even in a comment, where it could hide a scale.
 - If the syllabus has a mistake, nothing is written. Mistakes in patterns are reported first, then those in other lines, and then what's missing.
-- `write` replaces its own pages and removes nothing, so the book of a grade that's been dropped stays in the folder, though not in the index. It never replaces the syllabus.
+- `write` replaces any file that has a page's name, and removes nothing, so the book of a grade that's been dropped stays in the folder, though not in the index. It never replaces the syllabus.

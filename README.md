@@ -7,7 +7,7 @@ Expands a music syllabus into correctly spelled scales and arpeggios for each in
     tmp/main show examples/riverside.txt -i cello -g 2   # prints the notes
     tmp/main write examples/riverside.txt tmp/books      # then open tmp/books/index.html
 
-It exits with 1 if a scale doesn't fit, with 2 for a faulty syllabus or command line, and with 3 if a page can't be saved. A scale that doesn't fit is reported and left out, and the rest is still written.
+It exits with 1 if a scale doesn't fit, with 2 for a faulty syllabus or command line, with 3 if a page can't be saved, and with 101 if what it prints is lost. A scale that doesn't fit is reported and left out, and the rest is still written.
 
 ## Writing a syllabus
 
@@ -44,7 +44,7 @@ It exits with 1 if a scale doesn't fit, with 2 for a faulty syllabus or command 
 - Keys are named, as in `C, F# and Bb major`, or counted, as in `all harmonic minor keys up to two sharps and one flat` or `… up to two sharps and flats`. Plain `all major keys` gives twelve.
 - A length is any distance that ends on a note of the pattern: `two octaves`, `a twelfth`, `a major sixth`, `two octaves and a fifth`.
 
-**Patterns** are degrees of the major scale, or for a seven-note scale, steps of `T`, `S` and `T+S`. One may come down another way, and may say what key signature it takes: major, minor, dorian, phrygian, lydian, mixolydian or locrian. The [standard patterns](src/standard_patterns.txt) need no definition, but a syllabus may replace them.
+**Patterns** are degrees of the major scale, or for a seven-note scale, steps of `T`, `S` and `T+S`. One may come down another way, given in degrees, and may say what key signature it takes: major, minor, dorian, phrygian, lydian, mixolydian or locrian. The [standard patterns](src/standard_patterns.txt) need no definition, but a syllabus may replace them.
 
     pattern melodic minor: 1 2 b3 4 5 6 7, down b7 b6 5 4 b3 2 1, minor key
     pattern dorian: T S T T T S T, dorian key
