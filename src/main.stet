@@ -26,6 +26,7 @@ Selection is cli.Cli {
 
 // Nothing is removed, and `save` is the only way to write a page.
 claim never uses files except [files.read, save]
+claim never uses save except [write]
 
 const some_misfit: u8 = 1
 const bad_input: u8 = 2
