@@ -1,11 +1,6 @@
 # Notes
 
 ## Open questions
-- Does "up to three sharps" take in flat keys? It's read as written: C, G, D and A. A writer who wants both says "up to three sharps and flats".
-- Does a grade inherit the scales of the grade before? It doesn't: each grade is stated in full, and what it adds is worked out by comparing it with the instrument's grade before.
-- Which octave should a scale start in, when several fit? The lowest, as exam boards usually ask.
-- Should a scale that can't fit stop the books? It doesn't: it's reported and left out, and the rest is written.
-- Is a scale that's dropped at one grade and set again later an addition? It is, since only the grade before is compared.
 - Should `write` refuse to replace a file that it didn't make? It doesn't, so writing into a folder that has someone's own index.html destroys that page.
 - Should `write` remove the books of a grade or an instrument that's been dropped? It doesn't, so they can still be printed, with their old scales and range.
 - Should a heading that reaches no book be reported, as when every instrument is excepted or `not offered`? It isn't, and nor is a range at a grade with no heading for that instrument. A slip in a heading can lose a book that way.
@@ -21,6 +16,11 @@
 6. A grade's list of additions has every scale that wasn't in my book for the grade before, and no other.
 
 ## Other rules
+- "Up to three sharps" takes in no flat keys: it's C, G, D and A. A writer who wants both says "up to three sharps and flats".
+- A grade inherits no scales from the grade before. Each is stated in full, and what it adds is worked out by comparing it with the instrument's grade before.
+- When several octaves fit, a scale starts in the lowest.
+- A scale that can't fit doesn't stop the books. It's reported and left out, and the rest is written.
+- A scale that's dropped at one grade and set again later is an addition, since only the grade before is compared.
 - A range goes by sound, so C♭4 is within a range that starts at B3.
 - "All keys" take F♯ major rather than G♭, and E♭ minor rather than D♯. A pattern with no key signature takes the major keys' tonics.
 - The note that's named is always the starting note: "G dominant seventh" is G B D F, with the signature of C major.
