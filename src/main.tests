@@ -144,6 +144,35 @@ test "write exits with 3 if it can't save, and never replaces the syllabus" with
   })
 }
 
+const flute = """
+  instrument Flute
+    sounds as written
+    range at grades 1 to 2: C4 to C7
+  grade 1
+    F major, one octave
+
+  """
+
+const flute_grade_2 = "grade 2\n  G major, two octaves\n"
+
+fn refusal(name: Str) -> Text {
+  "scalebooks: \"out/{name}\" lacks the mark of a page that write made, so move it or choose another folder\n"
+}
+
+test "write refuses to replace someone's own page, and writes nothing" with scenarios {
+  (name, own) = each(
+    ("index.html", "<!doctype html>\n<title>Our school</title>\n<p>Term dates</p>\n"),
+    ("flute/grade-2-cards.html", "<p>My own cards</p>\n"),
+  )
+
+  with_syllabus(flute + flute_grade_2, () => {
+    scenarios.write_file("out/{name}", own)
+    expect run_command("write in out") == CommandResult { exit_code: 3, stderr: refusal(name) }
+    expect page("out/{name}") == own
+    expect scenarios.read_file("out/flute/grade-1-book.html") is none
+  })
+}
+
 const example: Str = embed "../examples/riverside.txt"
 
 // Replaces one word of the example with another of its words, or with any text.
