@@ -6,6 +6,7 @@ import ./folder { Document }
 import ./instrument { slug }
 import ./syllabus { Syllabus }
 import ./listing
+import ./pages
 
 // Expands a music syllabus into scales and arpeggios for each instrument and grade.
 type Command =
@@ -123,6 +124,11 @@ fn write(file: cli.File, out: cli.File) -> Int {
 // A page can be made again from the syllabus, so it isn't synced. The syllabus is never replaced.
 fn save(document: Document, out: cli.File, source: cli.File) {
   claim before io.save(saved, _, _) { last io.is_same_file(saved, source.path()) returned false }
+  claim before io.save(saved, _, _) {
+    last io.exists(saved) returned false
+      or (last io.read(saved, _) returned contents and contents.contains(pages.mark.text()))
+  }
+
   claim never uses files except [files.read, io.make_folders, io.save]
 
   path = out.path().inside(document.name) else panic("a page's name stays in its folder")

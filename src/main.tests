@@ -173,6 +173,61 @@ test "write refuses to replace someone's own page, and writes nothing" with scen
   })
 }
 
+// These are in the order that `write` saves them.
+const flute_pages: List<Text> = [
+  "flute/grade-1-book.html",
+  "flute/grade-1-cards.html",
+  "flute/grade-2-book.html",
+  "flute/grade-2-cards.html",
+  "flute/additions.html",
+  "index.html",
+]
+
+// What has a page's name before a run.
+type Occupant = nothing | page | edited_page | own(List<u8>)
+
+fn Occupant.contents(self, written: Str) -> List<u8>? {
+  match self {
+    :nothing => none
+    :page => copy written.bytes
+    :edited_page => concat(["\u{feff}<p>Mine</p>", written.replace("\n", "\r\n"), [0xff]])
+    :own(bytes) => bytes
+  }
+}
+
+fn flute_files(out: Str) -> List<List<u8>?> {
+  flute_pages.map(name => scenarios.read_file_bytes("{out}/{name}"))
+}
+
+test "write replaces all the pages if each is missing or marked, and otherwise none" (
+  occupants: [Occupant; 6],
+) with scenarios {
+  with_syllabus(flute + flute_grade_2, () => {
+    _ = run_command("write in earlier")
+    scenarios.write_file("in", "title Next year\n{flute}{flute_grade_2}")
+    _ = run_command("write in fresh")
+
+    var stderr = ""
+    for i, name in flute_pages {
+      if occupants[i].contents(page("earlier/{name}")) is some(bytes) {
+        scenarios.write_file("out/{name}", bytes)
+      }
+
+      if occupants[i] is :own(_) { stderr.add(refusal(name)) }
+    }
+
+    before = flute_files("out")
+    run = run_command("write in out")
+    if stderr.is_empty() {
+      expect run == CommandResult { stdout: "Wrote 2 books. Open out/index.html\n" }
+      expect flute_files("out") == flute_files("fresh")
+    } else {
+      expect run == CommandResult { exit_code: 3, stderr }
+      expect flute_files("out") == before
+    }
+  })
+}
+
 const example: Str = embed "../examples/riverside.txt"
 
 // Replaces one word of the example with another of its words, or with any text.

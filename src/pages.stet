@@ -11,6 +11,9 @@ import ./staff
 
 const style: Html = embed "style.html"
 
+// Tells `write` that it may replace a page. With other wording, it would refuse every older page.
+pub const mark: Html = "<!-- Made by scalebooks, which may replace this page. -->"
+
 pub fn page(syllabus_title: Str, heading: Str, subheading: Str, body: Html) -> Html {
   """
     <!doctype html>
