@@ -1,7 +1,6 @@
 # Notes
 
 ## Open questions
-- Should `write` refuse to replace a file that it didn't make? It doesn't, so writing into a folder that has someone's own index.html destroys that page.
 - Should `write` remove the books of a grade or an instrument that's been dropped? It doesn't, so they can still be printed, with their old scales and range.
 - Should a heading that reaches no book be reported, as when every instrument is excepted or `not offered`? It isn't, and nor is a range at a grade with no heading for that instrument. A slip in a heading can lose a book that way.
 - Should defining "melodic minor scale" replace the standard "melodic minor"? It doesn't: only the exact name does, so "all melodic minor keys" still gets the standard one.
@@ -14,6 +13,7 @@
 4. The examiner's sounding pitches differ from my written ones by exactly my instrument's stated interval.
 5. The staff, read as a musician reads it, gives exactly the notes of the scale, in order.
 6. A grade's list of additions has every scale that wasn't in my book for the grade before, and no other.
+7. `write` never replaces a file that lacks its mark, and never removes a file.
 
 ## Other rules
 - "Up to three sharps" takes in no flat keys: it's C, G, D and A. A writer who wants both says "up to three sharps and flats".
@@ -39,4 +39,5 @@
 - A comment takes a whole line. In a title or a name, a # and what follows are part of it.
 - Lines end with LF or CR LF. Any other line break within a line is a mistake, even in a comment, where it could hide a scale.
 - If the syllabus has a mistake, nothing is written. Mistakes in patterns are reported first, then those in other lines, and then what's missing.
-- `write` replaces any file that has a page's name, and removes nothing, so the book of a grade that's been dropped stays in the folder, though not in the index. It never replaces the syllabus.
+- A file counts as marked if the mark is anywhere in it. A link, a folder or a pipe never does, and `write` never replaces the syllabus, even one that quotes the mark.
+- The book of a grade that's been dropped stays in the folder, though not in the index.

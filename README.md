@@ -7,7 +7,14 @@ Expands a music syllabus into correctly spelled scales and arpeggios for each in
     tmp/main show examples/riverside.txt -i cello -g 2   # prints the notes
     tmp/main write examples/riverside.txt tmp/books      # then open tmp/books/index.html
 
-It exits with 1 if a scale doesn't fit, with 2 for a faulty syllabus or command line, with 3 if a page can't be saved, and with 101 if what it prints is lost. A scale that doesn't fit is reported and left out, and the rest is still written.
+It exits with 1 if a scale doesn't fit, with 2 for a faulty syllabus or command line, with 3 if a page can't or mustn't be saved, and with 101 if what it prints is lost. A scale that doesn't fit is reported and left out, and the rest is still written.
+
+## The folder that's written
+
+Every page carries a mark, an HTML comment that doesn't show or print. If a file that `write` would replace lacks the mark or can't be read, it names each such file, writes nothing and exits with 3. That has limits:
+- A marked page that someone has edited is still replaced.
+- Pages that were written before there was a mark must be moved away once. So must a page that a power cut has left empty.
+- Each place is checked again just before its page is saved. If a file has turned up there during the run, `write` stops at it, and the earlier pages stay written. One that arrives in the instant between that check and the save is replaced.
 
 ## Writing a syllabus
 
@@ -66,7 +73,7 @@ The proofs start from the words of each line, and end at the notes, beats and li
 - A grade's clefs are those that the `clefs` line has allowed by then, or with no such line treble and bass. A score uses only the clefs that it's given.
 - A grade's additions are exactly the scales in its book that weren't in the instrument's book before. A scale of that book which the grade no longer sets is given as "was one octave" beside each addition with its tonic and pattern. If there's none, it's "No longer asked for". Neither is said of a scale that's still set.
 
-**Proved of any run:** no page is saved to a path until that has been found not to be the syllabus, and no file is removed.
+**Proved of any run:** no page is saved to a path until that has been found not to be the syllabus, and either to be free or to hold a file with the mark. No file is removed.
 
 **Only tested:**
 - Splitting the file into lines and words, and telling which lines are comments.
@@ -74,6 +81,7 @@ The proofs start from the words of each line, and end at the notes, beats and li
 - Reading a pattern's degrees or steps, and the standard patterns. Every run of seven steps is tried, and so are generated degrees.
 - That a valid syllabus is accepted, and what's said of a faulty one. Acceptance is proved only for a distance, a limit on keys, a list of notes and a `sounds` line.
 - Which of the player's clefs is chosen, how many notes go to a beat, the order and octaves of a signature's signs, and spacing.
+- That every page has the mark, and that a run which finds a file in its way at the start names it and writes nothing.
 - Everything that's printed, drawn or saved, including that a page is given its own book's scales and clefs, and that a scale which doesn't fit is reported. One test reads over 10,000 drawn scales back from where their marks are. It compares their notes, clefs and beats, the cards, the lists, the reports and the output of `show` with an independent model.
 
 Nothing checks the shapes of the signs, or how a browser lays out a page.

@@ -14,6 +14,24 @@ fn cards_name(instrument: Str, grade: Int) -> Text { "{slug(instrument)}/grade-{
 
 fn additions_name(instrument: Str) -> Text { "{slug(instrument)}/additions.html" }
 
+const index_name = "index.html"
+
+// Names every document, so that their places can be checked before any is drawn.
+pub fn document_names(syllabus: Syllabus) -> List<Text> {
+  var names = List<Text>()
+  for course in syllabus.courses {
+    for grade in course.grades {
+      names.push(book_name(course.instrument, grade.number))
+      names.push(cards_name(course.instrument, grade.number))
+    }
+
+    names.push(additions_name(course.instrument))
+  }
+
+  names.push(index_name)
+  names
+}
+
 pub fn instrument_documents(title: Str, instrument: Str, books: [Book]) -> List<Document> {
   proved require are_one_course(books)
 
@@ -55,5 +73,5 @@ pub fn index(syllabus: Syllabus) -> Document {
       """)
   }
 
-  Document { name: "index.html", html: pages.page(syllabus.title, "Scale books", "", "{sections}") }
+  Document { name: index_name, html: pages.page(syllabus.title, "Scale books", "", "{sections}") }
 }

@@ -36,8 +36,10 @@ const write_failed: u8 = 3
 // The run can't go on, and the reason has been printed.
 type Stop { exit_code: u8 }
 
+fn report(message: Str) { io.print_error("scalebooks: {message}") }
+
 fn stop(exit_code: u8, message: Str) -> Stop {
-  io.print_error("scalebooks: {message}")
+  report(message)
   Stop { exit_code }
 }
 
@@ -102,6 +104,10 @@ fn write(file: cli.File, out: cli.File) -> Int {
   claim before save(_, _, source) { identical(source, file) }
 
   parsed = read_syllabus(file)
+  refusals = folder.document_names(parsed).filter_map(name => refusal_to_save(name, out, file))
+  for why in refusals { report(why) }
+  if not refusals.is_empty() { fail Stop { exit_code: write_failed } }
+
   var misfits = 0, book_count = 0
   for course in parsed.courses {
     books = book.books_of(course)
@@ -121,7 +127,34 @@ fn write(file: cli.File, out: cli.File) -> Int {
   misfits
 }
 
-// A page can be made again from the syllabus, so it isn't synced. The syllabus is never replaced.
+fn path_in(out: cli.File, name: Str) -> Path {
+  out.path().inside(name) else panic("a page's name stays in its folder")
+}
+
+// `write` makes only plain files, and reading a pipe could wait for ever. The mark may be anywhere
+// in the file, since someone may have edited it.
+fn is_marked(path: Path) -> Bool {
+  io.stat_no_follow(path)?.kind == :file and io.read(path).contains(pages.mark.text())
+}
+
+// Returns why a page mustn't be saved under this name, or none if it may be.
+fn refusal_to_save(name: Str, out: cli.File, source: cli.File) -> Text? {
+  path = path_in(out, name)
+  {
+    if io.is_same_file(path, source.path()) {
+      return "{name} would replace the syllabus, so choose another folder"
+    }
+
+    if not io.exists(path) or is_marked(path) { return none }
+  } catch e {
+    return "{e}"
+  }
+
+  "\"{path.display()}\" lacks the mark of a page that write made, so move it or choose another folder"
+}
+
+// A page can be made again from the syllabus, so it isn't synced. Its place is checked again here,
+// since someone may have put a file there while the earlier pages were drawn.
 fn save(document: Document, out: cli.File, source: cli.File) {
   claim before io.save(saved, _, _) { last io.is_same_file(saved, source.path()) returned false }
   claim before io.save(saved, _, _) {
@@ -131,7 +164,8 @@ fn save(document: Document, out: cli.File, source: cli.File) {
 
   claim never uses files except [files.read, io.make_folders, io.save]
 
-  path = out.path().inside(document.name) else panic("a page's name stays in its folder")
+  if refusal_to_save(document.name, out, source) is some(why) { fail stop(write_failed, why) }
+
   parent: Path = if document.name.cut('/') is (name, some(_)) {
     "{out.path()}/{name}"
   } else {
@@ -139,15 +173,8 @@ fn save(document: Document, out: cli.File, source: cli.File) {
   }
 
   {
-    if io.is_same_file(path, source.path()) {
-      fail stop(
-        write_failed,
-        "{document.name} would replace the syllabus, so choose another folder",
-      )
-    }
-
     io.make_folders(parent, durable: false)
-    io.save(path, document.html.text(), durable: false)
+    io.save(path_in(out, document.name), document.html.text(), durable: false)
   } catch io.Error(e) {
     fail stop(write_failed, "{e}")
   }

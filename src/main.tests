@@ -228,6 +228,36 @@ test "write replaces all the pages if each is missing or marked, and otherwise n
   })
 }
 
+test "write names a page that it can't read, and writes nothing" with scenarios {
+  name = flute_pages[each(0..flute_pages.size)]
+  with_syllabus(flute + flute_grade_2, () => {
+    _ = run_command("write in out")
+    before = flute_files("out")
+    scenarios.write_file("in", "title Next year\n{flute}{flute_grade_2}")
+    scenarios.main_host().edit_disk(disk => { disk.denied = ["out/{name}"] })
+    expect run_command("write in out")
+      == CommandResult { exit_code: 3, stderr: "scalebooks: \"out/{name}\": access is denied\n" }
+    expect flute_files("out") == before
+  })
+}
+
+test "a syllabus that quotes the mark is still never replaced" with scenarios {
+  text = "# {pages.mark.text()}\n{flute}"
+  with_syllabus(text, () => {
+    scenarios.write_file("out/index.html", text)
+    expect run_command("write out/index.html out") == CommandResult {
+      exit_code: 3,
+      stderr: "scalebooks: index.html would replace the syllabus, so choose another folder\n",
+    }
+
+    expect flute_files("out").filter_map(file => file) == [copy text.bytes]
+  })
+}
+
+test "two runs that write one folder at once don't refuse each other's pages" with scenarios {
+  with_syllabus(flute, () => scenarios.check_concurrent("write in out", "write in out"))
+}
+
 const example: Str = embed "../examples/riverside.txt"
 
 // Replaces one word of the example with another of its words, or with any text.

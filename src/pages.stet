@@ -17,6 +17,7 @@ pub const mark: Html = "<!-- Made by scalebooks, which may replace this page. --
 pub fn page(syllabus_title: Str, heading: Str, subheading: Str, body: Html) -> Html {
   """
     <!doctype html>
+    {mark}
     <html lang="en">
     <meta charset="utf-8">
     <meta name="viewport" content="width=device-width, initial-scale=1">

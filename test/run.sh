@@ -30,6 +30,16 @@ expect_exit 0 "$PROGRAM" write "$example" books/2027
 expect_text out 'Wrote 24 books'
 expect_text books/2027/horn-in-f/additions.html 'G major, a twelfth (was one octave)'
 
+# Whatever else has a page's name is named and left alone, and a pipe isn't waited on.
+mkdir -p odd/flute/additions.html
+mkfifo odd/flute/grade-1-book.html
+ln -s nowhere odd/index.html
+expect_exit 3 "$PROGRAM" write "$example" odd
+for name in flute/additions.html flute/grade-1-book.html index.html; do
+  expect_text err "\"odd/$name\" lacks the mark"
+done
+[ -z "$(find odd -type f)" ] || { echo 'a refused run wrote a page'; exit 1; }
+
 sed 's/E3 to E6/E3 to C6/' "$example" > narrow.txt
 expect_exit 1 "$PROGRAM" check narrow.txt
 expect_text err "Clarinet in B♭, grade 3: D major, two octaves doesn't fit E3 to C6"
