@@ -258,6 +258,54 @@ test "two runs that write one folder at once don't refuse each other's pages" wi
   with_syllabus(flute, () => scenarios.check_concurrent("write in out", "write in out"))
 }
 
+fn expect_mistake(text: Str, stderr: Str) {
+  command = each("check in", "show in", "write in out")
+  with_syllabus(text, () => {
+    expect run_command(command) == CommandResult { exit_code: 2, stderr }
+    expect flute_files("out").all(file => file is none)
+  })
+}
+
+test "a heading that excepts every instrument is a mistake" with scenarios {
+  text = """
+    instrument Flute
+      sounds as written
+      range at grades 1 to 2: C4 to C7
+    instrument Oboe
+      sounds as written
+      range at grades 1 to 2: C4 to D6
+    grade 1
+      F major, one octave
+    grade 2
+      C major, two octaves
+    grade 2 except Flute, Oboe
+      D major, two octaves
+    """
+  expect_mistake(
+    text,
+    "in:11: these scales reach no book, since the heading covers no instrument that's offered at grade 2\n",
+  )
+}
+
+test "a grade whose headings miss an instrument with a range there is a mistake" with scenarios {
+  text = """
+    instrument Flute
+      sounds as written
+      range at grades 1 to 2: C4 to C7
+    instrument Horn
+      sounds a fifth lower
+      range at grades 1 to 2: G3 to G5
+    grade 1
+      F major, one octave
+    grade 2 except Horn
+      G major, two octaves
+    """
+  expect_mistake(
+    text,
+    "in:4: Horn has a range at grade 2, but no heading there covers it. Add a heading \"grade 2 for Horn\", or say \"not offered at grade 2\" in place of that range\n",
+  )
+}
+
 const example: Str = embed "../examples/riverside.txt"
 
 // Replaces one word of the example with another of its words, or with any text.
