@@ -54,7 +54,10 @@ type Draft {
 
 pub fn parse(text: Str) -> Syllabus {
   claim if succeeds {
-    read_draft(split_lines(text)) returns draft and result.follows(draft)
+    read_draft(split_lines(text)) returns draft
+      and result.follows(draft)
+      and result.loses_no_heading(draft)
+      and result.loses_no_book(draft)
   }
 
   expand(read_draft(split_lines(text)))
@@ -84,6 +87,8 @@ fn read_draft(lines: [Line]) -> Draft {
 
 fn expand(take draft: Draft) -> Syllabus {
   claim if succeeds { result.follows(old draft) }
+  claim if succeeds { result.loses_no_heading(old draft) }
+  claim if succeeds { result.loses_no_book(old draft) }
 
   var courses = List<Course>()
   for done, declared in draft.instruments.values() {

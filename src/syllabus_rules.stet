@@ -226,3 +226,34 @@ spec fn Syllabus.follows(self, draft: Draft) -> Bool {
   @courses.size == players.size
     and every i, course in @courses { course.follows(draft.blocks, players[i].instrument) }
 }
+
+// Whether the course has a book at the heading's grade, with all of the heading's scales.
+spec fn Course.has_scales_of(self, block: Block) -> Bool {
+  any grade in @grades {
+    grade.number == block.grade
+      and every set in block.requirements { has_scale(grade.requirements, set.scale) }
+  }
+}
+
+// Whether every heading reaches the book of an instrument that it covers.
+spec fn Syllabus.loses_no_heading(self, draft: Draft) -> Bool {
+  every block in draft.blocks {
+    any course in @courses {
+      block.audience.covers(course.instrument) and course.has_scales_of(block)
+    }
+  }
+}
+
+// Whether each grade with a heading gives a book to every instrument with a range there.
+spec fn Syllabus.loses_no_book(self, draft: Draft) -> Bool {
+  players = draft.instruments.values()
+  @courses.size == players.size and every i, course in @courses {
+    every block in draft.blocks {
+      every range: Range {
+        if players[i].instrument.has_range(block.grade, range) {
+          any grade in course.grades { grade.number == block.grade }
+        }
+      }
+    }
+  }
+}
