@@ -2,7 +2,6 @@
 
 ## Open questions
 - Should `write` remove the books of a grade or an instrument that's been dropped? It doesn't, so they can still be printed, with their old scales and range.
-- Should a heading that reaches no book be reported, as when every instrument is excepted or `not offered`? It isn't, and nor is a range at a grade with no heading for that instrument. A slip in a heading can lose a book that way.
 - Should defining "melodic minor scale" replace the standard "melodic minor"? It doesn't: only the exact name does, so "all melodic minor keys" still gets the standard one.
 - Should `clefs` be required? It isn't, so a clarinet with no such line and the range E3 to G4 gets the bass clef.
 
@@ -14,6 +13,7 @@
 5. The staff, read as a musician reads it, gives exactly the notes of the scale, in order.
 6. A grade's list of additions has every scale that wasn't in my book for the grade before, and no other.
 7. `write` never replaces a file that lacks its mark, and never removes a file.
+8. In a syllabus that's accepted, every heading reaches a book, and each grade with a heading gives a book to every instrument with a range there.
 
 ## Other rules
 - "Up to three sharps" takes in no flat keys: it's C, G, D and A. A writer who wants both says "up to three sharps and flats".

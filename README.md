@@ -45,7 +45,7 @@ Every page carries a mark, an HTML comment that doesn't show or print. If a file
 
 **Instruments** need a `sounds` line, such as `sounds an octave and a major sixth lower`, and a range or `not offered` for each grade that sets scales for them. Ranges are at written pitch, and middle C is C4. `clefs` is optional, and lists the usual clef first: treble, alto, tenor or bass.
 
-**Grades** are stated in full. A heading covers every instrument unless it ends with `for Flute, Oboe` or `except Flute, Oboe`, and a grade may have several headings.
+**Grades** are stated in full. A heading covers every instrument unless it ends with `for Flute, Oboe` or `except Flute, Oboe`, and a grade may have several headings. It's a mistake if a heading's scales reach no book, or if a grade has headings and none covers an instrument with a range there. A grade may have ranges and no heading yet.
 
 **A line of scales** has keys, a pattern, a comma and a length. All keys are written keys.
 - Keys are named, as in `C, F# and Bb major`, or counted, as in `all harmonic minor keys up to two sharps and one flat` or `… up to two sharps and flats`. Plain `all major keys` gives twelve.
@@ -65,6 +65,7 @@ The proofs start from the words of each line, and end at the notes, beats and li
 - A line of scales gives exactly the keys and the length that it states. "Up to three sharps" gives every key with such a signature and no other, and "all keys" gives twelve that sound different.
 - Each instrument has a book for each grade with a heading that covers it, unless it's `not offered` there. The book has that grade's range. It accounts for each scale of those headings once, and for no other.
 - Every note lies within that range.
+- Every heading reaches a book, and each grade with a heading gives a book to every instrument with a range there.
 - Each of those scales is there in full, up and down, with each note spelled as its pattern says. Otherwise it's in the list to report, and then no starting octave fits. It starts in the lowest octave that does.
 - In a seven-note scale, no letter comes twice in seven notes in a row on the way up, or on the way down.
 - Each sounding pitch differs from the written one by exactly the interval in the `sounds` line, in letters and in semitones.

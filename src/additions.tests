@@ -6,6 +6,9 @@ const text = """
     range at grade 1: C4 to C6
     not offered at grade 2
     range at grades 3 to 4: C4 to D6
+  instrument Flute
+    sounds as written
+    range at grades 1 to 4: C4 to C7
   grade 1
     C, F and G major, one octave
     D major, two octaves

@@ -2,7 +2,7 @@
 import unicode
 import ./clef { Clef, Clefs }
 import ./exercise { Range, Transposition }
-import ./instrument { Fact, Instrument }
+import ./instrument { Fact, Instrument, Stage }
 import ./pattern_line { Patterns }
 import ./scale { Scale }
 import ./wording { sets_scales }
@@ -98,9 +98,17 @@ fn expand(take draft: Draft) -> Syllabus {
       }
     }
 
+    invariant if draft.problems.size == 0 {
+      every i in 0..done {
+        is_covered((old draft).instruments.values()[i].instrument, draft.blocks)
+      }
+    }
+
     if draft.course(declared) is some(course) { courses.push(course) }
+    draft.check_ranges_have_headings(declared)
   }
 
+  draft.check_scales_reach_books()
   draft.stop_if_faulty()
   Syllabus { title: draft.title else "Scale syllabus", courses }
 }
@@ -268,6 +276,54 @@ fn Draft.check_headings(edit self) {
   }
 }
 
+// A line that's been reported already has named an instrument that isn't offered.
+fn Draft.check_scales_reach_books(edit self) {
+  claim @has_sections_of(old self) and @problems.size >= old @problems.size
+  claim if @problems.size == 0 {
+    every block in @blocks {
+      any declared in @instruments.values() { block.is_for(declared.instrument) }
+    }
+  }
+
+  for block in copy @blocks {
+    if @instruments.any((_, declared) => block.reaches(declared.instrument)) { continue }
+    if @problems.any(problem => problem.line == block.line) { continue }
+    @report(
+      block.line,
+      "these scales reach no book, since the heading covers no instrument that's offered at grade {block.grade}",
+    )
+  }
+}
+
+// An instrument with no line for the grade counts, since that mistake is reported at its own line.
+fn Block.reaches(self, player: Instrument) -> Bool {
+  claim result == @is_for(player)
+
+  if player.stage_at(@grade) is some(Stage { range: none, .. }) { return false }
+  @audience.includes(player.name)
+}
+
+// A grade that has no heading at all may not have been written yet, so it's passed over.
+fn Draft.check_ranges_have_headings(edit self, declared: Declared) {
+  claim @has_sections_of(old self) and @problems.size >= old @problems.size
+  claim if @problems.size == 0 { is_covered(declared.instrument, @blocks) }
+
+  name = declared.instrument.name
+  covered = Set.of(grades_set_for(@blocks, name))
+  missed = @blocks
+    .map(block => block.grade)
+    .filter(
+      number => not covered.has(number) and declared.instrument.stage_at(number)?.range is not none
+    )
+
+  for number in Set.of(missed).keys() {
+    @report(
+      declared.line,
+      "{name} has a range at grade {number}, but no heading there covers it. Add a heading \"grade {number} for {name}\", or say \"not offered at grade {number}\" in place of that range",
+    )
+  }
+}
+
 // These two return none if there's no book to make, and report why unless the syllabus means it.
 fn Draft.course(edit self, declared: Declared) -> Course? {
   claim identical(@blocks, old @blocks) and @problems.size >= old @problems.size
@@ -312,6 +368,10 @@ fn Draft.course(edit self, declared: Declared) -> Course? {
 fn grades_set_for(blocks: [Block], name: Str) -> List<Int> {
   claim every block in blocks {
     if block.audience.covers(name) { result.has(block.grade) }
+  }
+
+  claim every number in result {
+    any block in blocks { block.grade == number and block.audience.covers(name) }
   }
 
   claim every i, number in result {

@@ -92,6 +92,22 @@ test "nothing that's set goes missing through a slip in a heading" {
   ]
 }
 
+test "a heading that reaches no book is reported once, and a grade may have no heading yet" {
+  scale = "\nC major, one octave\n"
+  text = "{winds}grade 1{scale}grade 2{scale}"
+  expect problems(text) == []
+  expect problems(text + "grade 1 except Flute" + scale) == [no_book_problem(13, 1)]
+  expect problems(text + "grade 1 for Clarinet in Bb" + scale)
+    == ["13: Clarinet in B♭ isn't offered at grade 1"]
+  expect problems(
+    text.replace("range at grades 1 to", "not offered at grade 1\nrange at grades 2 to")
+  ) == [no_book_problem(10, 1)]
+}
+
+fn no_book_problem(line: Int, grade: Int) -> Text {
+  "{line}: these scales reach no book, since the heading covers no instrument that's offered at grade {grade}"
+}
+
 test "a comment can't hide a scale behind an unusual line break" {
   text = winds + "grade 2\nC major, one octave\n# New this year"
   line_break = each("\r", "\u{b}", "\u{c}", "\u{85}", "\u{2028}", "\u{2029}")
@@ -148,11 +164,31 @@ fn heading_lines(heading: Heading) -> Text {
   "grade {heading.grade} {audience} {names}\n{heading.lines.map(line => line.text).join("\n\n# and\n")}\n"
 }
 
+fn Heading.covers(self, player: Player) -> Bool {
+  @named.is_empty() or @named.has(player) == @is_for
+}
+
+fn Player.is_offered(self, grade: Int) -> Bool { self is not :horn_in_f or grade != 10 }
+
+fn Heading.reaches_a_book(self) -> Bool {
+  Player.all.any(player => @covers(player) and player.is_offered(@grade))
+}
+
+fn Heading.is_for_unoffered(self) -> Bool {
+  @is_for and @named.any(one => not one.is_offered(@grade))
+}
+
+fn loses_book(headings: [Heading], player: Player, grade: Int) -> Bool {
+  at_grade = headings.filter(heading => heading.grade == grade)
+  player.is_offered(grade)
+    and not at_grade.is_empty()
+    and not at_grade.any(one => one.covers(player))
+}
+
 fn modeled_titles(headings: [Heading], player: Player, grade: Int) -> List<Text> {
   var titles = List<Text>()
   for heading in headings {
-    if heading.grade != grade { continue }
-    if not heading.named.is_empty() and heading.named.has(player) != heading.is_for { continue }
+    if heading.grade != grade or not heading.covers(player) { continue }
     for line in heading.lines {
       for title in line.titles.split_text("; ") { titles.push_unique("{title}") }
     }
@@ -161,13 +197,10 @@ fn modeled_titles(headings: [Heading], player: Player, grade: Int) -> List<Text>
   titles
 }
 
-test "any headings give each instrument what a plain model does" (
-  headings: Headings,
-  split_at: u8,
-) {
+fn syllabus_text(headings: [Heading], split_at: u8) -> Text {
   parts = headings.map(heading => heading_lines(heading))
   middle = Int(split_at) % (parts.size + 1)
-  text = [
+  [
     player_lines(:horn),
     parts[..middle].join(""),
     "pattern thirds: 1 3 #5\n",
@@ -176,22 +209,61 @@ test "any headings give each instrument what a plain model does" (
     "grade 12\nC major, one octave\n",
     player_lines(:clarinet),
   ].join("")
+}
 
-  if headings.any(one => one.grade == 10 and one.is_for and one.named.has(:horn_in_f)) {
-    expect problems(text).first() is some(problem)
-      and problem.ends_with("Horn in F isn't offered at grade 10")
-    return
+test "any headings are refused for just the slips that a plain model finds" (
+  headings: Headings,
+  split_at: u8,
+) {
+  text = syllabus_text(headings, split_at)
+  var expected = List<Text>(), done = 0
+  for i, line in text.lines() {
+    if Player.all.first_where(player => line == "instrument {player.declared}") is some(player) {
+      for grade in 9..=11 {
+        if not loses_book(headings, player, grade) { continue }
+        name = player.declared
+        expected.push(
+          "{i + 1}: {name} has a range at grade {grade}, but no heading there covers it. Add a heading \"grade {grade} for {name}\", or say \"not offered at grade {grade}\" in place of that range"
+        )
+      }
+    } else if line.starts_with("grade") and line != "grade 12" {
+      heading = headings[done]
+      done += 1
+      if heading.is_for_unoffered() {
+        expected.push("{i + 1}: Horn in F isn't offered at grade 10")
+      } else if not heading.reaches_a_book() {
+        expected.push(no_book_problem(i + 1, heading.grade))
+      }
+    }
   }
 
-  courses = parse(text).courses
+  expect problems(text).sorted() == expected.sorted()
+}
+
+// Drops each faulty heading, and adds the ones that are missing, as a writer would.
+fn mended(drawn: [Heading]) -> List<Heading> {
+  var headings = drawn.filter(one => one.reaches_a_book() and not one.is_for_unoffered())
+  for grade in 9..=11 {
+    for player in Player.all {
+      if loses_book(headings, player, grade) {
+        headings.push(Heading { grade, is_for: true, named: [player], lines: [:longer] })
+      }
+    }
+  }
+
+  headings
+}
+
+test "any headings give each instrument what a plain model does" (drawn: Headings, split_at: u8) {
+  headings = mended(drawn)
+  courses = parse(syllabus_text(headings, split_at)).courses
   expect courses.map(course => course.instrument) == Player.all.map(player => "{player.declared}")
   for i, player in Player.all {
     expect instrument.describe_transposition(courses[i].transposition) == player.sounds
     var expected = List<(Int, Text, List<Text>)>()
     for grade in 9..=11 {
       titles = modeled_titles(headings, player, grade)
-      is_offered = player is not :horn_in_f or grade != 10
-      if is_offered and not titles.is_empty() {
+      if player.is_offered(grade) and not titles.is_empty() {
         expected.push((grade, range_of(player, grade), titles))
       }
     }

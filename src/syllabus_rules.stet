@@ -176,6 +176,21 @@ spec fn Audience.covers(self, name: Str) -> Bool {
   }
 }
 
+spec fn Block.is_for(self, player: Instrument) -> Bool {
+  @audience.covers(player.name) and not player.has_range(@grade, none)
+}
+
+// Whether each grade that has headings, and a range for the player, has a heading for the player.
+spec fn is_covered(player: Instrument, blocks: [Block]) -> Bool {
+  every block in blocks {
+    every range: Range {
+      if player.has_range(block.grade, range) {
+        any other in blocks { other.grade == block.grade and other.is_for(player) }
+      }
+    }
+  }
+}
+
 spec fn has_scale(requirements: [Requirement], scale: Scale) -> Bool {
   any set in requirements { set.scale == scale }
 }
