@@ -306,6 +306,21 @@ test "a grade whose headings miss an instrument with a range there is a mistake"
   )
 }
 
+test "a pattern that's named as a standard one and an ending is a mistake" with scenarios {
+  text = """
+    instrument Flute
+      sounds as written
+      range at grades 1 to 2: C4 to C7
+    pattern melodic minor scale: 1 2 b3 4 5 6 7, minor key
+    grade 1
+      all melodic minor keys up to one flat, one octave
+    """
+  expect_mistake(
+    text,
+    "in:4: \"melodic minor scale\" and \"melodic minor\" differ only by an ending that a line may add, so choose another name\n",
+  )
+}
+
 const example: Str = embed "../examples/riverside.txt"
 
 // Replaces one word of the example with another of its words, or with any text.
