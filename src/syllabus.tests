@@ -61,6 +61,61 @@ test "a syllabus may replace a standard pattern, but not its own" {
   expect problems(text + "pattern chromatic: 1") == ["12: chromatic is already defined"]
 }
 
+const endings: List<Text> = ["", "s", " key", " keys", " scale", " scales"]
+
+// Returns every way that a line may name a pattern.
+fn mentions(name: Str) -> List<Text> { endings.map(ending => "{name}{ending}") }
+
+fn are_confusable(first: Str, second: Str) -> Bool {
+  (ours, theirs) = (mentions(first.lower_ascii()), mentions(second.lower_ascii()))
+  ours != theirs and ours.any(mention => theirs.has(mention))
+}
+
+// Whether this is the only problem, and gives both names at this line.
+fn is_refused_for(text: Str, line: Int, first: Str, second: Str) -> Bool {
+  problems(text) is [problem]
+    and problem.starts_with("{line}: ")
+    and problem.contains("\"{first}\"")
+    and problem.contains("\"{second}\"")
+}
+
+fn expect_every_mention_finds(name: Str, definitions: Str) {
+  for mention in mentions(name) {
+    text = "{definitions}{winds}grade 2\nC {mention}, one octave"
+    expect parse(text).courses[0].grades[0].requirements[0].scale.pattern.name == name
+  }
+}
+
+// The last few only look like endings, or are two of them.
+fn each_tail() -> Str {
+  each("", "s", " key", " keys", " scale", " scales", "key", " s", "ss", " scale key", " mode")
+}
+
+test "two of a writer's patterns are refused just if a line could mean either" {
+  (first, second) = ("Étude{each_tail()}", "ÉTUDE{each_tail().upper_ascii()}")
+  definitions = "pattern {first}: 1 3\npattern {second}: 1 5\n"
+  if first.equals_no_case_ascii(second) {
+    expect problems(definitions) == ["2: {second} is already defined"]
+  } else if are_confusable(first, second) {
+    expect is_refused_for(definitions, 2, first, second)
+  } else {
+    expect_every_mention_finds(first, definitions)
+    expect_every_mention_finds(second, definitions)
+  }
+}
+
+test "a pattern is refused just if a line could mean either it or a standard one" {
+  standards = pattern_line.standard_patterns().keys()
+  standard = standards[each(0..standards.size)]
+  own = "{standard.upper_ascii()}{each_tail()}"
+  definition = "pattern {own}: 1 5\n"
+  if are_confusable(standard, own) {
+    expect is_refused_for(definition, 1, standard, own)
+  } else {
+    expect_every_mention_finds(own, definition)
+  }
+}
+
 test "every faulty line is reported, apart from those under a faulty heading" {
   expect problems(
     "C major\n"
