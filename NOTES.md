@@ -2,7 +2,6 @@
 
 ## Open questions
 - Should `write` remove the books of a grade or an instrument that's been dropped? It doesn't, so they can still be printed, with their old scales and range.
-- Should defining "melodic minor scale" replace the standard "melodic minor"? It doesn't: only the exact name does, so "all melodic minor keys" still gets the standard one.
 - Should `clefs` be required? It isn't, so a clarinet with no such line and the range E3 to G4 gets the bass clef.
 
 ## Rules that must always hold
@@ -35,7 +34,7 @@
 - There are no bar lines. Every note that differs from the signature has an accidental, and so does one that cancels an earlier accidental.
 - Pitches have the octaves 0 to 9, so a distance has at most ten octaves. Grades are whole numbers.
 - Instruments' names ignore capitals, take any punctuation as a space, and can't hold a comma or a colon.
-- A line may make a pattern's name plural, or put "key", "keys", "scale" or "scales" after it. A pattern with exactly the name that's typed comes first.
+- A line may make a pattern's name plural, or put "key", "keys", "scale" or "scales" after it. Two names clash only if one is the other with such an ending, so "blues key" and "blues scale" may both be defined, as no line could mean either.
 - A comment takes a whole line. In a title or a name, a # and what follows are part of it.
 - Lines end with LF or CR LF. Any other line break within a line is a mistake, even in a comment, where it could hide a scale.
 - If the syllabus has a mistake, nothing is written. Mistakes in patterns are reported first, then those in other lines, and then what's missing.

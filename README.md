@@ -51,7 +51,7 @@ Every page carries a mark, an HTML comment that doesn't show or print. If a file
 - Keys are named, as in `C, F# and Bb major`, or counted, as in `all harmonic minor keys up to two sharps and one flat` or `… up to two sharps and flats`. Plain `all major keys` gives twelve.
 - A length is any distance that ends on a note of the pattern: `two octaves`, `a twelfth`, `a major sixth`, `two octaves and a fifth`.
 
-**Patterns** are degrees of the major scale, or for a seven-note scale, steps of `T`, `S` and `T+S`. One may come down another way, given in degrees, and may say what key signature it takes: major, minor, dorian, phrygian, lydian, mixolydian or locrian. The [standard patterns](src/standard_patterns.txt) need no definition, but a syllabus may replace them.
+**Patterns** are degrees of the major scale, or for a seven-note scale, steps of `T`, `S` and `T+S`. One may come down another way, given in degrees, and may say what key signature it takes: major, minor, dorian, phrygian, lydian, mixolydian or locrian. The [standard patterns](src/standard_patterns.txt) need no definition, but a syllabus may replace one by defining exactly its name. Two patterns' names, standard or your own, may not differ only by an ending that a line may add: "s", "key", "keys", "scale" or "scales".
 
     pattern melodic minor: 1 2 b3 4 5 6 7, down b7 b6 5 4 b3 2 1, minor key
     pattern dorian: T S T T T S T, dorian key
@@ -78,7 +78,7 @@ The proofs start from the words of each line, and end at the notes, beats and li
 
 **Only tested:**
 - Splitting the file into lines and words, and telling which lines are comments.
-- Names: an instrument's own, those in a heading and when two are the same, and which pattern a name stands for. Generated syllabuses are compared with a plain model for these.
+- Names: an instrument's own, those in a heading and when two are the same, which pattern a name stands for, and when two patterns' names are too alike. Generated syllabuses are compared with a plain model for these.
 - Reading a pattern's degrees or steps, and the standard patterns. Every run of seven steps is tried, and so are generated degrees.
 - That a valid syllabus is accepted, and what's said of a faulty one. Acceptance is proved only for a distance, a limit on keys, a list of notes and a `sounds` line.
 - Which of the player's clefs is chosen, how many notes go to a beat, the order and octaves of a signature's signs, and spacing.

@@ -70,6 +70,20 @@ fn read_tonics(edit line: Words) -> List<Note> {
 // A writer may make a pattern's name plural, or put one of these words after it.
 const name_endings = ["", "s", " key", " keys", " scale", " scales"]
 
+// Finds a pattern whose name differs from this one only by an ending, so a line could mean either.
+pub fn confusable_with(name: Str, patterns: Patterns) -> Pattern? {
+  own = unicode.name_key(name)
+  for ending in name_endings {
+    if ending.is_empty() { continue }
+    if patterns.get("{own}{ending}") is some(longer) { return longer }
+    if own.strip_suffix(ending) is some(stem) and patterns.get(stem) is some(shorter) {
+      return shorter
+    }
+  }
+
+  none
+}
+
 fn read_pattern_name(edit line: Words, patterns: Patterns) -> Pattern {
   claim line.is_past(old line, name_end(old line, 0))
 

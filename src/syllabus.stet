@@ -164,13 +164,7 @@ fn Draft.read_line(edit self, edit line: Words, content: Str, number: Int) {
   }
 
   if line.eat("pattern") {
-    defined = pattern_line.read_pattern(edit line)
-    name = unicode.name_key(defined.name)
-    if not @own_patterns.add(name) {
-      fail Mistake { message: "{defined.name} is already defined" }
-    }
-
-    @patterns[name] = defined
+    @define_pattern(edit line)
   } else if line.eat("title") {
     if @title is not none { fail Mistake { message: "the syllabus already has a title" } }
     _ = line.eat(":")
@@ -206,6 +200,22 @@ fn Draft.read_in_section(edit self, edit line: Words, number: Int) {
 
       scales = scale_line.read_scales(edit line, @patterns)
       @blocks[index].requirements.append(scales.map(scale => Requirement { scale, line: number }))
+    }
+  }
+}
+
+fn Draft.define_pattern(edit self, edit line: Words) {
+  defined = pattern_line.read_pattern(edit line)
+  name = unicode.name_key(defined.name)
+  if not @own_patterns.add(name) {
+    fail Mistake { message: "{defined.name} is already defined" }
+  }
+
+  // It's kept even if it's refused, so that a later name that's too like it is reported as well.
+  @patterns[name] = defined
+  if scale_line.confusable_with(defined.name, @patterns) is some(other) {
+    fail Mistake {
+      message: "\"{defined.name}\" and \"{other.name}\" differ only by an ending that a line may add, so choose another name",
     }
   }
 }
