@@ -1,6 +1,7 @@
 // What the syllabus says about an instrument, and the lines that say it.
 import unicode
 import ./clef { Clef, Clefs }
+import ./degree { semitones_in, steps_in }
 import ./distances
 import ./exercise { Range, Transposition }
 import ./pitch { Pitch }
@@ -78,8 +79,17 @@ pub fn Instrument.stage_at(self, grade: Int) -> Stage? {
   try @stages.first_where(stage => stage.first_grade <= grade <= stage.last_grade)
 }
 
+// Whether it sounds as written or whole octaves away, in letters and in semitones.
+spec fn Instrument.keeps_note_names(self) -> Bool {
+  distance = @transposition?.distance else return true
+  steps_in(distance) % 7 == 0 and semitones_in(distance) % 12 == 0
+}
+
 pub spec fn Instrument.reads(self, clef: Clef, grade: Int) -> Bool {
-  if @clefs.size == 0 { return clef is :treble | :bass }
+  if @clefs.size == 0 {
+    return clef is :treble or (clef is :bass and @keeps_note_names())
+  }
+
   any known in @clefs { known.clef == clef and known.from_grade <= grade }
 }
 
