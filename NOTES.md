@@ -2,7 +2,6 @@
 
 ## Open questions
 - Should `write` remove the books of a grade or an instrument that's been dropped? It doesn't, so they can still be printed, with their old scales and range.
-- Should `clefs` be required? It isn't, so a clarinet with no such line and the range E3 to G4 gets the bass clef.
 
 ## Rules that must always hold
 1. I'm never asked to play a note outside my grade's range.
@@ -30,7 +29,7 @@
 - A scale that doesn't fit is also named in the book, on the cards and in the list. It counts as added at the first grade where it fits. While it's still set, the list never says that it's dropped or replaced.
 - Notes go four, three, two or one to a beat, whichever is the first to put the closing tonic on a beat. Three-note arpeggios try threes first.
 - A scale stays in the first listed clef that needs at most three ledger lines, and that makes its first note no harder than the usual clef does. If there's none, each beat gets the first clef that needs at most three, or else the one that needs fewest.
-- With no `clefs` line, a player reads treble and bass, and bass is the usual one if the range is mostly below middle C.
+- Whole octaves go by letters as well as semitones, so with no `clefs` line, an instrument that sounds an augmented seventh lower reads treble alone.
 - There are no bar lines. Every note that differs from the signature has an accidental, and so does one that cancels an earlier accidental.
 - Pitches have the octaves 0 to 9, so a distance has at most ten octaves. Grades are whole numbers.
 - Instruments' names ignore capitals, take any punctuation as a space, and can't hold a comma or a colon.

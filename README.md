@@ -43,7 +43,7 @@ Every page carries a mark, an HTML comment that doesn't show or print. If a file
     grade 2 except Cello
       G blues, one octave
 
-**Instruments** need a `sounds` line, such as `sounds an octave and a major sixth lower`, and a range or `not offered` for each grade that sets scales for them. Ranges are at written pitch, and middle C is C4. `clefs` is optional, and lists the usual clef first: treble, alto, tenor or bass.
+**Instruments** need a `sounds` line, such as `sounds an octave and a major sixth lower`, and a range or `not offered` for each grade that sets scales for them. Ranges are at written pitch, and middle C is C4. `clefs` is optional, and lists the usual clef first: treble, alto, tenor or bass. Without it, an instrument that transposes by anything but whole octaves reads treble alone. The others read treble and bass, and bass is the usual one if the range is mostly below middle C. Any other reader, such as a violist, needs the line.
 
 **Grades** are stated in full. A heading covers every instrument unless it ends with `for Flute, Oboe` or `except Flute, Oboe`, and a grade may have several headings. It's a mistake if a heading's scales reach no book, or if a grade has headings and none covers an instrument with a range there. A grade may have ranges and no heading yet.
 
@@ -71,7 +71,7 @@ The proofs start from the words of each line, and end at the notes, beats and li
 - Each sounding pitch differs from the written one by exactly the interval in the `sounds` line, in letters and in semitones.
 - A scale's beats, and the lines that they're broken into, hold exactly its notes in order. Every beat is full but the last, which has the closing tonic alone.
 - The signature is the key's own, or is empty if there's no such key. With the accidentals it gives every note, whether a reader carries an accidental to the same octave or to all octaves, and wherever they forget it. In any clef, a note's place on the staff is its own, and a signature's signs fall on the right letters.
-- A grade's clefs are those that the `clefs` line has allowed by then, or with no such line treble and bass. A score uses only the clefs that it's given.
+- A grade's clefs are those that the `clefs` line has allowed by then. With no such line they're treble alone if the instrument transposes by anything but whole octaves, and otherwise treble and bass. A score uses only the clefs that it's given.
 - A grade's additions are exactly the scales in its book that weren't in the instrument's book before. A scale of that book which the grade no longer sets is given as "was one octave" beside each addition with its tonic and pattern. If there's none, it's "No longer asked for". Neither is said of a scale that's still set.
 
 **Proved of any run:** no page is saved to a path until that has been found not to be the syllabus, and either to be free or to hold a file with the mark. No file is removed.

@@ -93,14 +93,17 @@ pub spec fn Instrument.reads(self, clef: Clef, grade: Int) -> Bool {
   any known in @clefs { known.clef == clef and known.from_grade <= grade }
 }
 
-// If the syllabus names no clefs, the player reads treble and bass, and is more at home in the one
-// on the side of middle C where most of the range lies.
+// If the syllabus names no clefs, one who transposes by anything but whole octaves reads treble
+// alone. Any other player reads treble and bass, and is more at home in the one on the side of
+// middle C where most of the range lies.
 pub fn Instrument.clefs_at(self, grade: Int, range: Range) -> Clefs {
   claim every clef: Clef { result.has(clef) == @reads(clef, grade) }
 
   if not @clefs.is_empty() {
     return @clefs.filter(known => known.from_grade <= grade).map(known => known.clef)
   }
+
+  if @transposition is some(shift) and shift.distance.degree != degree.tonic { return [:treble] }
 
   middle_c = Pitch { note: pitch.Note { letter: :c }, octave: 4 }
   is_low = range.low.height() + range.high.height() < 2 * middle_c.height()

@@ -47,6 +47,18 @@ test "with no clefs named, the range decides" {
   expect described([]).clefs_at(1, range("G3", "G5")) == [:treble, :bass]
 }
 
+test "with no clefs named, only a transposition of whole octaves leaves the bass clef" {
+  direction = each("lower", "higher")
+  octaves = described(["sounds {each("an octave", "two octaves")} {direction}"])
+  expect octaves.clefs_at(1, range("E2", "G4")) == [:bass, :treble]
+
+  // The last is twelve semitones, but changes every note's letter.
+  other = each("a major second", "an octave and a major sixth", "an augmented seventh")
+  sounds = "sounds {other} {direction}"
+  expect described([sounds]).clefs_at(each(1, 8), range("E2", "G4")) == [:treble]
+  expect described([sounds, "clefs bass"]).clefs_at(1, range("E2", "G4")) == [:bass]
+}
+
 test "a slug keeps what tells instruments apart, and can't leave its folder" {
   expect slug(each("Clarinet in B♭", "clarinet in Bb")) == "clarinet-in-bb"
   expect slug("Horn in F#") == "horn-in-f-sharp"

@@ -331,7 +331,7 @@ test "any headings give each instrument what a plain model does" (drawn: Heading
       clefs = grade.clefs.map(clef => clef.name).sorted().join(" ")
       expect clefs
         == if player is not :horn {
-          "bass treble"
+          "treble"
         } else if grade.number < 11 {
           "alto"
         } else {
