@@ -258,6 +258,27 @@ test "two runs that write one folder at once don't refuse each other's pages" wi
   with_syllabus(flute, () => scenarios.check_concurrent("write in out", "write in out"))
 }
 
+fn leftover_notices(names: [Text]) -> Text {
+  names.map(name => "scalebooks: \"out/{name}\" is no longer in the syllabus\n").join("")
+}
+
+test "write names the pages of a grade that's been dropped, and leaves them" with scenarios {
+  with_syllabus(flute + flute_grade_2, () => {
+    scenarios.write_file("out/flute/notes.html", "<p>My own notes</p>\n")
+    expect run_command("write in out")
+      == CommandResult { stdout: "Wrote 2 books. Open out/index.html\n" }
+    before = page("out/flute/grade-2-book.html")
+
+    scenarios.write_file("in", flute)
+    expect run_command("write in out") == CommandResult {
+      stdout: "Wrote 1 book. Open out/index.html\n",
+      stderr: leftover_notices(["flute/grade-2-book.html", "flute/grade-2-cards.html"]),
+    }
+
+    expect page("out/flute/grade-2-book.html") == before
+  })
+}
+
 fn expect_mistake(text: Str, stderr: Str) {
   command = each("check in", "show in", "write in out")
   with_syllabus(text, () => {
