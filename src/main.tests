@@ -279,6 +279,60 @@ test "write names the pages of a grade that's been dropped, and leaves them" wit
   })
 }
 
+// In order of path, "horn-in-f/" comes before "horn/", and grade 10 before grade 2.
+const horns: List<Text> = ["horn", "horn-in-f"]
+const horn_grades = [0, 2, 10]
+
+// For each horn, whether it has a book at each grade.
+type Offer = [[Bool; 3]; 2]
+
+// Returns a syllabus, and the pages that it has one folder down. The tuba's scale doesn't fit.
+fn syllabus_offering(offer: Offer) -> (Text, List<Text>) {
+  var text = "instrument tuba\nsounds as written\nrange at grade 1: C2 to C2\ngrade 1 for tuba\nC major, an octave\n"
+  var names = List<Text>()
+  for i, horn in horns {
+    var grades = List<Int>()
+    for j, grade in horn_grades {
+      if offer[i][j] { grades.push(grade) }
+    }
+
+    if grades.is_empty() { continue }
+
+    text.add("instrument {horn}\nsounds as written\n")
+    for grade in grades { text.add("range at grade {grade}: C4 to C6\n") }
+    names.push("{horn}/additions.html")
+    for grade in grades {
+      text.add("grade {grade} for {horn}\nC major, one octave\n")
+      names.append(["{horn}/grade-{grade}-book.html", "{horn}/grade-{grade}-cards.html"])
+    }
+  }
+
+  (text, names)
+}
+
+test "write names exactly the pages that an earlier syllabus had and this one hasn't" (
+  earlier: Offer,
+  later: Offer,
+) with scenarios {
+  (earlier_text, earlier_names) = syllabus_offering(earlier)
+  (later_text, later_names) = syllabus_offering(later)
+  dropped = earlier_names.filter(name => not later_names.has(name)).sorted()
+  with_syllabus(earlier_text, () => {
+    _ = run_command("write in out")
+    before = dropped.map(name => page("out/{name}"))
+    scenarios.write_file("in", later_text)
+    fresh = run_command("write in out/far/down")
+    expect fresh.exit_code == 1
+    expect run_command("write in out") == CommandResult {
+      exit_code: 1,
+      stdout: fresh.stdout.replace("/far/down", ""),
+      stderr: fresh.stderr + leftover_notices(dropped),
+    }
+
+    expect dropped.map(name => page("out/{name}")) == before
+  })
+}
+
 fn expect_mistake(text: Str, stderr: Str) {
   command = each("check in", "show in", "write in out")
   with_syllabus(text, () => {
