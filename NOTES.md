@@ -1,7 +1,7 @@
 # Notes
 
 ## Open questions
-- Should `write` remove the books of a grade or an instrument that's been dropped? It doesn't, so they can still be printed, with their old scales and range.
+None.
 
 ## Rules that must always hold
 1. I'm never asked to play a note outside my grade's range.
@@ -38,4 +38,4 @@
 - Lines end with LF or CR LF. Any other line break within a line is a mistake, even in a comment, where it could hide a scale.
 - If the syllabus has a mistake, nothing is written. Mistakes in patterns are reported first, then those in other lines, and then what's missing.
 - A file counts as marked if the mark is anywhere in it. A link, a folder or a pipe never does, and `write` never replaces the syllabus, even one that quotes the mark.
-- The book of a grade that's been dropped stays in the folder, though not in the index.
+- Leftover pages are looked for in every folder one level down, whatever it's called, but not through a link. Their paths are sorted as plain text, so grade 10 comes before grade 2.

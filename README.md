@@ -16,6 +16,8 @@ Every page carries a mark, an HTML comment that doesn't show or print. If a file
 - Pages that were written before there was a mark must be moved away once. So must a page that a power cut has left empty.
 - Each place is checked again just before its page is saved. If a file has turned up there during the run, `write` stops at it, and the earlier pages stay written. One that arrives in the instant between that check and the save is replaced.
 
+Nothing is ever removed. After writing, `write` names on standard error each marked page that's no longer in the syllabus, such as a dropped grade's book. It looks only one folder down, under the kinds of name that it gives pages, and passes over what it can't read. This doesn't change the exit code.
+
 ## Writing a syllabus
 
     title Riverside Music School
@@ -82,7 +84,7 @@ The proofs start from the words of each line, and end at the notes, beats and li
 - Reading a pattern's degrees or steps, and the standard patterns. Every run of seven steps is tried, and so are generated degrees.
 - That a valid syllabus is accepted, and what's said of a faulty one. Acceptance is proved only for a distance, a limit on keys, a list of notes and a `sounds` line.
 - Which of the player's clefs is chosen, how many notes go to a beat, the order and octaves of a signature's signs, and spacing.
-- That every page has the mark, and that a run which finds a file in its way at the start names it and writes nothing.
+- That every page has the mark, that a run which finds a file in its way at the start names it and writes nothing, and which pages are named as no longer in the syllabus.
 - Everything that's printed, drawn or saved, including that a page is given its own book's scales and clefs, and that a scale which doesn't fit is reported. One test reads over 10,000 drawn scales back from where their marks are. It compares their notes, clefs and beats, the cards, the lists, the reports and the output of `show` with an independent model.
 
 Nothing checks the shapes of the signs, or how a browser lays out a page.

@@ -8,11 +8,24 @@ import ./syllabus { Syllabus }
 // `name` is relative to the output folder.
 pub data Document { name: Text, html: Html }
 
-fn book_name(instrument: Str, grade: Int) -> Text { "{slug(instrument)}/grade-{grade}-book.html" }
+fn book_file(grade: Int) -> Text { "grade-{grade}-book.html" }
 
-fn cards_name(instrument: Str, grade: Int) -> Text { "{slug(instrument)}/grade-{grade}-cards.html" }
+fn cards_file(grade: Int) -> Text { "grade-{grade}-cards.html" }
 
-fn additions_name(instrument: Str) -> Text { "{slug(instrument)}/additions.html" }
+const additions_file = "additions.html"
+
+// Whether a page in an instrument's folder could have this name.
+pub fn is_page_file(file: Str) -> Bool {
+  if file == additions_file { return true }
+  grade = file.split('-').get(1)?.to_int() else return false
+  file == book_file(grade) or file == cards_file(grade)
+}
+
+fn book_name(instrument: Str, grade: Int) -> Text { "{slug(instrument)}/{book_file(grade)}" }
+
+fn cards_name(instrument: Str, grade: Int) -> Text { "{slug(instrument)}/{cards_file(grade)}" }
+
+fn additions_name(instrument: Str) -> Text { "{slug(instrument)}/{additions_file}" }
 
 const index_name = "index.html"
 

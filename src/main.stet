@@ -1,6 +1,7 @@
 // The command: reads a syllabus, and reports on it or writes its books.
 import cli
 import io
+import system
 import ./book { Book }
 import ./folder { Document }
 import ./instrument { slug }
@@ -104,7 +105,8 @@ fn write(file: cli.File, out: cli.File) -> Int {
   claim before save(_, _, source) { identical(source, file) }
 
   parsed = read_syllabus(file)
-  refusals = folder.document_names(parsed).filter_map(name => refusal_to_save(name, out, file))
+  names = folder.document_names(parsed)
+  refusals = names.filter_map(name => refusal_to_save(name, out, file))
   for why in refusals { report(why) }
   if not refusals.is_empty() { fail Stop { exit_code: write_failed } }
 
@@ -124,7 +126,41 @@ fn write(file: cli.File, out: cli.File) -> Int {
   Console.print(
     "Wrote {book_count.with_noun("book", "books")}. Open {out.text().trim_suffix("/")}/{index.name}"
   )
+  for name in leftover_pages(out, names) {
+    path = system.unquoted_line(path_in(out, name).display())
+    report("\"{path}\" is no longer in the syllabus")
+  }
+
   misfits
+}
+
+// Returns the marked pages that this run didn't write, in order of path. One that it did write may
+// be listed under another name, through a link or on a disk that ignores capitals.
+fn leftover_pages(out: cli.File, written: [Text]) -> List<Text> {
+  written_names = Set.of(written)
+  written_files = Set.of(written.filter_map(name => identity(path_in(out, name))))
+  var leftovers = List<Text>()
+  for subfolder in (io.list_names(out.path()) catch _ { [] }) {
+    for file in names_in(path_in(out, subfolder)) {
+      name = "{subfolder}/{file}"
+      if not folder.is_page_file(file) or written_names.has(name) { continue }
+      path = path_in(out, name)
+      if identity(path) is some(id) and written_files.has(id) { continue }
+      if (is_marked(path) catch _ { false }) { leftovers.push(name) }
+    }
+  }
+
+  leftovers.sorted()
+}
+
+// These two pass over a link, and anything that can't be read.
+fn names_in(path: Path) -> List<Text> {
+  (if io.stat_no_follow(path)?.kind == :folder { io.list_names(path) } else { [] }) catch _ { [] }
+}
+
+fn identity(path: Path) -> (Int, Int)? {
+  stat = try (io.stat_no_follow(path) catch _ { none })
+  (stat.device, stat.inode)
 }
 
 fn path_in(out: cli.File, name: Str) -> Path {

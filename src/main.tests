@@ -279,6 +279,30 @@ test "write names the pages of a grade that's been dropped, and leaves them" wit
   })
 }
 
+test "write passes over all but readable, marked pages where it would put them" with scenarios {
+  with_syllabus(flute, () => {
+    _ = run_command("write in out")
+    marked = page("out/index.html")
+    for name in [
+      "additions.html", "flute/old/additions.html", "flute/index.html", "flute/grade-2-notes.html",
+      "flute/grade-02-book.html", "flute/grade-two-book.html", "flute/grade-2-book.html.bak",
+      "flute/grade-3-book.html", "locked/additions.html", "oboe/additions.html",
+      "two\nlines/additions.html",
+    ] {
+      scenarios.write_file("out/{name}", marked)
+    }
+
+    scenarios.write_file("out/flute/grade-2-book.html", "<p>My own book</p>")
+    scenarios.main_host()
+      .edit_disk(disk => { disk.denied = ["out/flute/grade-3-book.html", "out/locked"] })
+
+    expect run_command("write in out") == CommandResult {
+      stdout: "Wrote 1 book. Open out/index.html\n",
+      stderr: leftover_notices(["oboe/additions.html", "two\\x0alines/additions.html"]),
+    }
+  })
+}
+
 // In order of path, "horn-in-f/" comes before "horn/", and grade 10 before grade 2.
 const horns: List<Text> = ["horn", "horn-in-f"]
 const horn_grades = [0, 2, 10]

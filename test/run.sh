@@ -40,6 +40,16 @@ for name in flute/additions.html flute/grade-1-book.html index.html; do
 done
 [ -z "$(find odd -type f)" ] || { echo 'a refused run wrote a page'; exit 1; }
 
+# A page that's written through a link isn't a leftover, and pipes and other links are passed over.
+mv books/2027/flute books/2027/flauto
+ln -s flauto books/2027/flute
+ln -s ../../odd books/2027/outside
+ln -s ../index.html books/2027/viola/grade-8-book.html
+mkfifo books/2027/pipe books/2027/viola/grade-9-book.html
+cp books/2027/index.html books/2027/flauto/grade-7-book.html
+expect_exit 0 "$PROGRAM" write "$example" books/2027
+echo 'scalebooks: "books/2027/flauto/grade-7-book.html" is no longer in the syllabus' | diff - err
+
 sed 's/E3 to E6/E3 to C6/' "$example" > narrow.txt
 expect_exit 1 "$PROGRAM" check narrow.txt
 expect_text err "Clarinet in B♭, grade 3: D major, two octaves doesn't fit E3 to C6"
