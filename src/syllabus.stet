@@ -100,12 +100,15 @@ fn expand(take draft: Draft) -> Syllabus {
 
     invariant if draft.problems.size == 0 {
       every i in 0..done {
-        is_covered((old draft).instruments.values()[i].instrument, draft.blocks)
+        has_every_book(
+          courses[i].grades,
+          draft.blocks,
+          (old draft).instruments.values()[i].instrument,
+        )
       }
     }
 
     if draft.course(declared) is some(course) { courses.push(course) }
-    draft.check_ranges_have_headings(declared)
   }
 
   draft.check_scales_reach_books()
@@ -314,12 +317,12 @@ fn Block.reaches(self, player: Instrument) -> Bool {
 }
 
 // A grade that has no heading at all may not have been written yet, so it's passed over.
-fn Draft.check_ranges_have_headings(edit self, declared: Declared) {
+fn Draft.check_ranges_have_books(edit self, declared: Declared, grades: [Grade]) {
   claim @has_sections_of(old self) and @problems.size >= old @problems.size
-  claim if @problems.size == 0 { is_covered(declared.instrument, @blocks) }
+  claim if @problems.size == 0 { has_every_book(grades, @blocks, declared.instrument) }
 
   name = declared.instrument.name
-  covered = Set.of(grades_set_for(@blocks, name))
+  covered = Set.of(grades.map(grade => grade.number))
   missed = @blocks
     .map(block => block.grade)
     .filter(
@@ -338,7 +341,9 @@ fn Draft.check_ranges_have_headings(edit self, declared: Declared) {
 fn Draft.course(edit self, declared: Declared) -> Course? {
   claim identical(@blocks, old @blocks) and @problems.size >= old @problems.size
   claim if @problems.size == 0 {
-    result is some(course) and course.follows(@blocks, declared.instrument)
+    result is some(course)
+      and course.follows(@blocks, declared.instrument)
+      and has_every_book(course.grades, @blocks, declared.instrument)
   }
 
   name = declared.instrument.name
@@ -364,6 +369,7 @@ fn Draft.course(edit self, declared: Declared) -> Course? {
     @report(declared.line, "no grade sets any scales for {name}")
   }
 
+  @check_ranges_have_books(declared, grades)
   transposition = declared.instrument.transposition else {
     @report(
       declared.line,
@@ -378,10 +384,6 @@ fn Draft.course(edit self, declared: Declared) -> Course? {
 fn grades_set_for(blocks: [Block], name: Str) -> List<Int> {
   claim every block in blocks {
     if block.audience.covers(name) { result.has(block.grade) }
-  }
-
-  claim every number in result {
-    any block in blocks { block.grade == number and block.audience.covers(name) }
   }
 
   claim every i, number in result {

@@ -180,17 +180,6 @@ spec fn Block.is_for(self, player: Instrument) -> Bool {
   @audience.covers(player.name) and not player.has_range(@grade, none)
 }
 
-// Whether each grade that has headings, and a range for the player, has a heading for the player.
-spec fn is_covered(player: Instrument, blocks: [Block]) -> Bool {
-  every block in blocks {
-    every range: Range {
-      if player.has_range(block.grade, range) {
-        any other in blocks { other.grade == block.grade and other.is_for(player) }
-      }
-    }
-  }
-}
-
 spec fn has_scale(requirements: [Requirement], scale: Scale) -> Bool {
   any set in requirements { set.scale == scale }
 }
@@ -259,16 +248,20 @@ spec fn Syllabus.loses_no_heading(self, draft: Draft) -> Bool {
   }
 }
 
-// Whether each grade with a heading gives a book to every instrument with a range there.
+// Whether the player has a book wherever they have a range and the grade has any heading.
+spec fn has_every_book(grades: [Grade], blocks: [Block], player: Instrument) -> Bool {
+  every block in blocks {
+    every range: Range {
+      if player.has_range(block.grade, range) {
+        any grade in grades { grade.number == block.grade }
+      }
+    }
+  }
+}
+
 spec fn Syllabus.loses_no_book(self, draft: Draft) -> Bool {
   players = draft.instruments.values()
   @courses.size == players.size and every i, course in @courses {
-    every block in draft.blocks {
-      every range: Range {
-        if players[i].instrument.has_range(block.grade, range) {
-          any grade in course.grades { grade.number == block.grade }
-        }
-      }
-    }
+    has_every_book(course.grades, draft.blocks, players[i].instrument)
   }
 }
