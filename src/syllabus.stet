@@ -289,7 +289,7 @@ fn Draft.check_headings(edit self) {
   }
 }
 
-// A line that's been reported already has named an instrument that isn't offered.
+// A heading that's already reported, for naming an instrument that isn't offered, is passed over.
 fn Draft.check_scales_reach_books(edit self) {
   claim @has_sections_of(old self) and @problems.size >= old @problems.size
   claim if @problems.size == 0 {
@@ -351,6 +351,7 @@ fn Draft.course(edit self, declared: Declared) -> Course? {
   known_problems = @problems.size
   var grades = List<Grade>()
   for done, number in numbers {
+    // The grades so far are right and in order, and only one that's not offered has been skipped.
     invariant every grade in grades { grade.follows(@blocks, declared.instrument) }
     invariant every grade in grades {
       every later in numbers[done..] { grade.number < later }
