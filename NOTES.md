@@ -5,13 +5,15 @@ None.
 
 ## Rules that must always hold
 1. I'm never asked to play a note outside my grade's range.
-2. A scale is never shortened or silently dropped: it's there in full, or it's reported. It's reported only if no starting octave fits.
+2. I play each scale in full, at a length that its line states, and at a shorter one only if no longer one on that line fits. It's reported only if no starting octave fits any of them.
 3. A seven-note scale uses each letter name once per octave, going up and coming down.
 4. The examiner's sounding pitches differ from my written ones by exactly my instrument's stated interval.
 5. The staff, read as a musician reads it, gives exactly the notes of the scale, in order.
 6. A grade's list of additions has every scale that wasn't in my book for the grade before, and no other.
 7. `write` never replaces a file that lacks its mark, and never removes a file.
 8. In a syllabus that's accepted, every heading reaches a book, and each grade with a heading gives a book to every instrument with a range there.
+9. Every key that a line gives and doesn't except is in my book or is reported.
+10. `check` lists every scale that fell back, and no other.
 
 ## Other rules
 - "Up to three sharps" takes in no flat keys: it's C, G, D and A. A writer who wants both says "up to three sharps and flats".
@@ -25,8 +27,12 @@ None.
 - Spelling is never simplified. C diminished seventh has B♭♭, written G♭ major sounds as F♭ major on a B♭ clarinet, and the standard chromatic scale has the harmonic spelling in both directions.
 - A key that would need more than seven sharps or flats is drawn with no signature.
 - A seven-note pattern that repeats a degree's number is refused, and the message gives the spelling to use, if there is one.
-- A scale that's set twice in a grade appears once. At another length it's another scale, and counts as an addition.
+- Scales are compared once their lengths are chosen. One that several lines come to appears, or is reported, once, for the first of those lines. At another length it's another scale, and counts as an addition.
 - A scale that doesn't fit is also named in the book, on the cards and in the list. It counts as added at the first grade where it fits. While it's still set, the list never says that it's dropped or replaced.
+- For each key, a line sets only the length that was chosen or, if none fits, all of its lengths. That holds even if an earlier line comes to the same scale.
+- Any of a line's lengths may begin with "to", as in "to two octaves, or else to a twelfth".
+- A key may be excepted twice, as it may be named twice. In that list, "A" is a key only if a comma or "and" follows it, so "except G, A twelfth" excepts G alone.
+- A pattern's name can't have "except" as a word of its own, in capitals or not. "Exceptional" and "except-4" are allowed.
 - Notes go four, three, two or one to a beat, whichever is the first to put the closing tonic on a beat. Three-note arpeggios try threes first.
 - A scale stays in the first listed clef that needs at most three ledger lines, and that makes its first note no harder than the usual clef does. If there's none, each beat gets the first clef that needs at most three, or else the one that needs fewest.
 - Whole octaves go by letters as well as semitones, so with no `clefs` line, an instrument that sounds an augmented seventh lower reads treble alone.
