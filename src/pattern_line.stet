@@ -20,7 +20,13 @@ pub fn standard_patterns() -> Patterns {
 }
 
 pub fn read_pattern(edit line: Words) -> Pattern {
-  name = line.eat_until([":", ",", "up to"])
+  name = line.eat_until([":", ",", "up to", "except"])
+  if line.is_at("except") {
+    fail Mistake {
+      message: "a pattern's name can't hold the word \"except\", which leaves keys out of a line",
+    }
+  }
+
   if name.is_empty() { fail line.expected("the pattern's name") }
   line.skip(":")
 

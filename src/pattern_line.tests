@@ -80,6 +80,13 @@ test "any rising degrees are read as they're typed" (up: Choices, down: Choices?
   expect read.mode == mode
 }
 
+test "a name can't hold \"except\" as a word of its own" {
+  expect mistake("{each("except", "Except 4", "major EXCEPT fourth", "major except")}: 1 5")
+    == "a pattern's name can't hold the word \"except\", which leaves keys out of a line"
+  name = each("exceptional", "except-4", "this or else that")
+  expect read_line("{name}: 1 5").name == name
+}
+
 test "a faulty pattern is explained" {
   expect mistake(": 1 3") == "expected the pattern's name, but found \":\""
   expect mistake("x: 1 3 9") == "expected a degree such as 1, b3 or #4, but found \"9\""
