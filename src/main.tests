@@ -449,6 +449,45 @@ test "with no clefs line, a low clarinet reads treble and a double bass reads ba
   with_syllabus(text, () => { expect run_command("show in") == CommandResult { stdout } })
 }
 
+const grade_1_flute = """
+  instrument Flute
+    sounds as written
+    range at grade 1: C4 to C7
+  grade 1
+
+  """
+
+test "a key that one line excepts may be set by another" with scenarios {
+  lines = """
+    all major arpeggios up to three sharps and one flat except G, C, A, a twelfth
+    G major arpeggio, one octave
+    """
+  stdout = """
+    Flute, grade 1 (range C4 to C7, sounds as written)
+
+    1. D major arpeggio, a twelfth (treble clef)
+       written  | D4 F♯4  | A4 D5  | F♯5 A5  | F♯5 D5  | A4 F♯4  | D4
+
+    2. F major arpeggio, a twelfth (treble clef)
+       written  | F4 A4  | C5 F5  | A5 C6  | A5 F5  | C5 A4  | F4
+
+    3. G major arpeggio, one octave (treble clef)
+       written  | G4 B4 D5  | G5 D5 B4  | G4
+
+
+    """
+  with_syllabus(grade_1_flute + lines, () => {
+    expect run_command("show in") == CommandResult { stdout }
+  })
+}
+
+test "excepting a key that the line spells another way is a mistake" with scenarios {
+  expect_mistake(
+    grade_1_flute + "C major, one octave\nall major keys except Gb, two octaves",
+    "in:6: G♭ can't be excepted, since the line's keys are C, G, D, A, E, B, F♯, F, B♭, E♭, A♭, D♭\n",
+  )
+}
+
 const example: Str = embed "../examples/riverside.txt"
 
 // Replaces one word of the example with another of its words, or with any text.

@@ -6,7 +6,10 @@ import ./pattern { Pattern }
 import ./pattern_line { Patterns }
 import ./pitch { Note }
 import ./scale { Scale }
-import ./wording { is_at_limit, limit_stated, name_end, notes_listed, sets_scales }
+import ./wording {
+  are_all_but, is_at_limit, is_before_length, keys_end, limit_stated, name_end, notes_listed,
+  sets_scales,
+}
 import ./words { Mistake, Words }
 
 pub fn is_scale_line(line: Words) -> Bool {
@@ -16,11 +19,7 @@ pub fn is_scale_line(line: Words) -> Bool {
 pub fn read_scales(edit line: Words, patterns: Patterns) -> List<Scale> {
   claim if succeeds { sets_scales(old line, result) }
 
-  named = if line.eat("all") { none } else { read_tonics(edit line) }
-  proof wording.means_the_same(old line, line)
-  pattern = read_pattern_name(edit line, patterns)
-  proof wording.means_the_same(old line, line)
-  tonics = named else read_key_limit(edit line, pattern)
+  (tonics, pattern) = read_keys(edit line, patterns)
   if not line.eat(",") {
     fail line.expected("a comma and a length, as in \", two octaves\"")
   }
@@ -40,8 +39,54 @@ pub fn read_scales(edit line: Words, patterns: Patterns) -> List<Scale> {
   scales
 }
 
-fn read_tonics(edit line: Words) -> List<Note> {
-  claim if notes_listed(old line, 0) is some(listed) {
+// Reads all that comes before the comma and the length.
+fn read_keys(edit line: Words, patterns: Patterns) -> (List<Note>, Pattern) {
+  claim if succeeds {
+    result.0.size > 0
+      and keys_end(old line, result.0, result.1) is some(end)
+      and line.is_past(old line, end)
+  }
+
+  if not line.eat("all") {
+    named = read_tonics(edit line, are_excepted: false)
+    proof wording.means_the_same(old line, line)
+    pattern = read_pattern_name(edit line, patterns)
+    if line.is_at("except") {
+      fail Mistake {
+        message: "\"except\" is only for a line that begins with \"all\", so name just the keys that you want",
+      }
+    }
+
+    return (named, pattern)
+  }
+
+  proof wording.means_the_same(old line, line)
+  pattern = read_pattern_name(edit line, patterns)
+  proof wording.means_the_same(old line, line)
+  given = read_key_limit(edit line, pattern)
+  if not line.eat("except") { return (given, pattern) }
+
+  (all_but(given, read_tonics(edit line, are_excepted: true)), pattern)
+}
+
+fn all_but(given: [Note], excepted: [Note]) -> List<Note> {
+  claim if succeeds { result.size > 0 and are_all_but(result, given, excepted) }
+
+  if excepted.first_where(tonic => not given.has(tonic)) is some(stray) {
+    keys = given.map(tonic => tonic.text()).join(", ")
+    fail Mistake { message: "{stray.text()} can't be excepted, since the line's keys are {keys}" }
+  }
+
+  kept = given.filter(tonic => not excepted.has(tonic))
+  if kept.is_empty() {
+    fail Mistake { message: "every key is excepted, so the line sets nothing" }
+  }
+
+  kept
+}
+
+fn read_tonics(edit line: Words, are_excepted: Bool) -> List<Note> {
+  claim if notes_listed(old line, 0, are_excepted) is some(listed) {
     succeeds and result == listed.notes and line.is_past(old line, listed.end)
   } else {
     fails
@@ -52,19 +97,30 @@ fn read_tonics(edit line: Words) -> List<Note> {
     spec done = (old line).left() - line.left()
 
     invariant line.is_past(old line, done) and done >= 0
-    invariant if notes_listed(old line, done) is some(rest) {
-      notes_listed(old line, 0) is some(whole)
+    invariant if notes_listed(old line, done, are_excepted) is some(rest) {
+      notes_listed(old line, 0, are_excepted) is some(whole)
         and whole.notes == tonics + rest.notes
         and whole.end == rest.end
     } else {
-      notes_listed(old line, 0) is none
+      notes_listed(old line, 0, are_excepted) is none
     }
 
     tonics.push(
       line.eat_with(pitch.parse_note) else fail line.expected("a note such as C, F# or Bb")
     )
+    if are_excepted and is_at_last_comma(line) { return tonics }
     if not line.eat_separator() { return tonics }
   }
+}
+
+// Tells the comma before a length from one between excepted keys. "A" may begin a length, as in
+// ", A twelfth", so it's a key only if a comma or "and" follows it.
+fn is_at_last_comma(line: Words) -> Bool {
+  claim result == is_before_length(line, 0)
+
+  if not line.is_at(",") or line.is_at(", and") { return false }
+  if line.is_at(", a") { return not (line.is_at(", a ,") or line.is_at(", a and")) }
+  pitch.parse_note(line.peek(ahead: 1) else "") is none
 }
 
 // A writer may make a pattern's name plural, or put one of these words after it.
@@ -87,14 +143,16 @@ pub fn confusable_with(name: Str, patterns: Patterns) -> Pattern? {
 fn read_pattern_name(edit line: Words, patterns: Patterns) -> Pattern {
   claim line.is_past(old line, name_end(old line, 0))
 
-  name = line.eat_until([",", "up to"])
+  name = line.eat_until([",", "up to", "except"])
   prove every at in 0..=(old line).left() {
     (old line).has_phrase(at, ",") == ((old line).word(at) == ",")
       and (old line).has_phrase(at, "up to") == is_at_limit(old line, at)
+      and (old line).has_phrase(at, "except") == ((old line).word(at) == "except")
   }
 
   prove line.has_phrase(0, ",") == (line.word(0) == ",")
   prove line.has_phrase(0, "up to") == is_at_limit(line, 0)
+  prove line.has_phrase(0, "except") == (line.word(0) == "except")
   prove line.is_past(old line, name_end(old line, 0))
   if name.is_empty() { fail line.expected("a pattern's name, such as \"major\"") }
 

@@ -38,6 +38,55 @@ test "tonics may be named" {
   expect read_line("A minor arpeggio, to a twelfth")[0].title() == "A minor arpeggio, a twelfth"
 }
 
+test "excepted keys are left out, and the rest keep their order" {
+  expect tonics("all major keys except F# and Db, two octaves") == "C G D A E B F B♭ E♭ A♭"
+  expect tonics("all major arpeggios up to three sharps and one flat except G, C, A, a twelfth")
+    == "D F"
+  expect tonics("all harmonic minors up to one sharp and flat EXCEPT D, and D, one octave") == "A E"
+  expect tonics("all chromatic except Eb, A and Ab, to a twelfth") == "C G D E B F♯ F B♭ D♭"
+}
+
+test "the key A is told from the \"A\" that begins a length" {
+  length = each("a twelfth", "A twelfth", "A major sixth", "An octave", "octave and a fifth")
+  expect tonics("all major keys up to three sharps except G, {length}") == "C D A"
+  expect tonics("all major keys up to three sharps except G, A, {length}") == "C D"
+  expect tonics("all major keys up to three sharps except A, {length}") == "C G D"
+}
+
+test "any keys may be excepted, if the line gives each of them and some other" {
+  given: List<Text> = ["C", "G", "D", "A"]
+  excepted: List<Text> = List.filled_by(each(1..=4), _ => each("C", "G", "D", "A", "A♭"))
+  list = excepted.join(each(", ", " and ", ", and "))
+  text = "all major keys up to three sharps except {list}, A twelfth"
+  if excepted.first_where(name => not given.has(name)) is some(stray) {
+    expect mistake(text).starts_with("{stray} can't be excepted")
+  } else if given.all(name => excepted.has(name)) {
+    expect mistake(text).starts_with("every key is excepted")
+  } else {
+    expect tonics(text) == given.filter(name => not excepted.has(name)).join(" ")
+  }
+}
+
+test "a faulty list of exceptions is explained" {
+  expect mistake("all major keys except Gb, two octaves")
+    == "G♭ can't be excepted, since the line's keys are C, G, D, A, E, B, F♯, F, B♭, E♭, A♭, D♭"
+  expect mistake("all major keys up to one sharp except G and C, one octave")
+    == "every key is excepted, so the line sets nothing"
+  expect mistake("C and G major except G, one octave")
+    == "\"except\" is only for a line that begins with \"all\", so name just the keys that you want"
+  expect mistake("all major keys except, one octave")
+    == "expected a note such as C, F# or Bb, but found \",\""
+  expect mistake(
+    each(
+      "all major keys except G up to two sharps, one octave",
+      "all major keys except G, D one octave",
+      "all major keys except G",
+    )
+  ).starts_with("expected a comma and a length")
+  expect mistake("all major keys, one octave except G")
+    == "expected the end of the line, but found \"except\""
+}
+
 test "a faulty line is explained" {
   expect mistake("C major")
     == "expected a comma and a length, as in \", two octaves\", but the line ends"

@@ -4,6 +4,7 @@ import ./degree { Distance, semitones_in, steps_in }
 import ./clef { Clef }
 import ./exercise { Range, Transposition, sounds_as }
 import ./key { Mode, are_all_keys, are_keys_up_to }
+import ./pattern { Pattern }
 import ./pitch { Note, Pitch, is_apart, note_named, pitch_named }
 import ./scale { Scale }
 import ./words { Words, number_named }
@@ -218,25 +219,80 @@ pub spec fn is_at_limit(line: Words, at: Int) -> Bool {
 // The notes of a list such as "C, F# and Bb", and where the list ends.
 pub spec data NoteList { notes: List<Note>, end: Int }
 
-pub spec fn notes_listed(line: Words, from: Int) -> NoteList? {
+pub spec fn notes_listed(line: Words, from: Int, are_excepted: Bool) -> NoteList? {
   decreases line.left() - from
 
   if from >= line.left() { return none }
   note = try note_named(line.typed(from))
-  if line.separator_size(from + 1) == 0 { return NoteList { notes: [note], end: from + 1 } }
-  rest = try notes_listed(line, from + 1 + line.separator_size(from + 1))
+  if line.separator_size(from + 1) == 0 or (are_excepted and is_before_length(line, from + 1)) {
+    return NoteList { notes: [note], end: from + 1 }
+  }
+
+  rest = try notes_listed(line, from + 1 + line.separator_size(from + 1), are_excepted)
   NoteList { notes: [note] + rest.notes, end: rest.end }
 }
 
-// A pattern's name runs up to a comma or a limit on the keys.
+// Whether this is a comma with no more keys after it, as in ", two octaves" or ", A twelfth".
+pub spec fn is_before_length(line: Words, at: Int) -> Bool {
+  line.word(at) == "," and match line.word(at + 1) {
+    "and" => false
+    "a" => line.separator_size(at + 2) == 0
+    else => note_named(line.typed(at + 1)) is none
+  }
+}
+
+// A pattern's name runs up to a comma, a limit on the keys or "except".
 pub spec fn name_end(line: Words, from: Int) -> Int {
   decreases line.left() - from
   claim from <= result <= max(from, line.left())
-  claim result >= line.left() or line.word(result) == "," or is_at_limit(line, result)
-  claim every at in from..result { line.word(at) != "," and not is_at_limit(line, at) }
+  claim result >= line.left() or is_after_name(line, result)
+  claim every at in from..result { not is_after_name(line, at) }
 
-  if from >= line.left() or line.word(from) == "," or is_at_limit(line, from) { return from }
+  if from >= line.left() or is_after_name(line, from) { return from }
   name_end(line, from + 1)
+}
+
+spec fn is_after_name(line: Words, at: Int) -> Bool {
+  line.word(at) is "," | "except" or is_at_limit(line, at)
+}
+
+// Whether each excepted key is a given one, by its spelling, and `tonics` are the rest, in order.
+pub spec fn are_all_but(tonics: [Note], given: [Note], excepted: [Note]) -> Bool {
+  (every tonic in excepted { given.has(tonic) })
+    and tonics == given.filter(tonic => not excepted.has(tonic))
+}
+
+// Whether these are the keys of a line that begins with "all", before any are excepted.
+spec fn are_given(tonics: [Note], pattern: Pattern, limit: KeyLimit?) -> Bool {
+  stated = limit else return are_all_keys(tonics, pattern.mode else Mode.major)
+  pattern.mode is some(mode) and are_keys_up_to(tonics, mode, stated.sharps, stated.flats)
+}
+
+// Where a line's keys and pattern end, or none unless `tonics` are exactly the keys that it states.
+pub spec fn keys_end(line: Words, tonics: [Note], pattern: Pattern) -> Int? {
+  opaque
+  if line.word(0) != "all" {
+    named = try notes_listed(line, 0, are_excepted: false)
+    return if tonics == named.notes { name_end(line, named.end) } else { none }
+  }
+
+  var end = name_end(line, 1), limit: KeyLimit? = none
+  if is_at_limit(line, end) {
+    stated = try limit_stated(line, end)
+    limit = stated
+    end += stated.word_count
+  }
+
+  if line.word(end) != "except" {
+    return if are_given(tonics, pattern, limit) { end } else { none }
+  }
+
+  excepted = try notes_listed(line, end + 1, are_excepted: true)
+  are_the_rest = any given: List<Note> {
+    are_given(given, pattern, limit) and are_all_but(tonics, given, excepted.notes)
+  }
+
+  if are_the_rest { excepted.end } else { none }
 }
 
 // Whether `scales` have exactly the keys and the length that a whole line states, and all have the
@@ -245,21 +301,7 @@ pub spec fn sets_scales(line: Words, scales: [Scale]) -> Bool {
   opaque
   if scales.size == 0 { return false }
   pattern = scales[0].pattern
-  tonics = scales.map(scale => scale.tonic)
-  var comma = name_end(line, 1)
-  if line.word(0) != "all" {
-    listed = notes_listed(line, 0) else return false
-    if tonics != listed.notes { return false }
-    comma = name_end(line, listed.end)
-  } else if is_at_limit(line, comma) {
-    limit = limit_stated(line, comma) else return false
-    mode = pattern.mode else return false
-    if not are_keys_up_to(tonics, mode, limit.sharps, limit.flats) { return false }
-    comma += limit.word_count
-  } else if not are_all_keys(tonics, pattern.mode else Mode.major) {
-    return false
-  }
-
+  comma = keys_end(line, scales.map(scale => scale.tonic), pattern) else return false
   from = if line.word(comma + 1) == "to" { comma + 2 } else { comma + 1 }
   length = distance_stated(line, from) else return false
   from + length.word_count == line.left()

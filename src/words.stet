@@ -41,7 +41,7 @@ pub fn Words.new(line: Str) -> Words {
   Words { items: parts.filter(part => not part.is_empty()).map(part => "{part}") }
 }
 
-pub fn Words.peek(self) -> Str? { try @items.get(@next) }
+pub fn Words.peek(self, ahead: Size = 0) -> Str? { try @items.get(@next + ahead) }
 
 pub fn Words.is_at_end(self) -> Bool { @next == @items.size }
 
