@@ -35,6 +35,11 @@ pub spec fn fits_from(scale: Scale, octave: Int, range: Range) -> Bool {
   height_of(range.low) <= start and start + semitones_in(scale.span) <= height_of(range.high)
 }
 
+pub spec fn can_fit(scale: Scale, range: Range) -> Bool {
+  opaque
+  any octave: Int { fits_from(scale, octave, range) }
+}
+
 // So a scale that doesn't fit from any octave can't be played in full within the range at all.
 pub proof fn playable_scales_fit(scale: Scale, notes: [Pitch], range: Range) {
   require is_in_full(scale, notes), every note in notes { is_within(note, range) }
@@ -60,6 +65,12 @@ pub fn lowest_start(scale: Scale, range: Range) -> Pitch {
   Pitch { note: scale.tonic, octave: (range.low.height() - in_octave_zero.height()).ceil_div(12) }
 }
 
+pub fn fits(scale: Scale, range: Range) -> Bool {
+  claim result == can_fit(scale, range)
+
+  scale.top_from(lowest_start(scale, range)).height() <= range.high.height()
+}
+
 // Starts the scale in the lowest octave that holds all of it. Returns none if no octave does.
 pub fn place(scale: Scale, range: Range, transposition: Transposition) -> Exercise? {
   claim if result is none {
@@ -75,10 +86,9 @@ pub fn place(scale: Scale, range: Range, transposition: Transposition) -> Exerci
       }
   }
 
-  start = lowest_start(scale, range)
-  if scale.top_from(start).height() > range.high.height() { return none }
+  if not fits(scale, range) { return none }
 
-  written = scale.notes(start.octave)
+  written = scale.notes(lowest_start(scale, range).octave)
   sounding = written.map(note => transposition.sounding(note))
   Exercise { scale, range, transposition, written, sounding }
 }

@@ -488,6 +488,45 @@ test "excepting a key that the line spells another way is a mistake" with scenar
   )
 }
 
+fn trumpet(range: Str, lines: Str) -> Text {
+  "instrument Trumpet\nsounds a major second lower\nrange at grade 1: {range}\ngrade 1\n{lines}\n"
+}
+
+test "each key takes the first length that fits" with scenarios {
+  line = "D, G and C major arpeggios, two octaves, or else a twelfth, or else one octave"
+  stdout = """
+    Trumpet, grade 1 (range G3 to G5, sounds a major second lower)
+
+    1. D major arpeggio, one octave (treble clef)
+       written   | D4 F♯4 A4  | D5 A4 F♯4  | D4
+       sounding  | C4 E4 G4   | C5 G4 E4   | C4
+
+    2. G major arpeggio, two octaves (treble clef)
+       written   | G3 B3 D4  | G4 B4 D5  | G5 D5 B4  | G4 D4 B3  | G3
+       sounding  | F3 A3 C4  | F4 A4 C5  | F5 C5 A4  | F4 C4 A3  | F3
+
+    3. C major arpeggio, a twelfth (treble clef)
+       written   | C4 E4   | G4 C5   | E5 G5  | E5 C5   | G4 E4  | C4
+       sounding  | B♭3 D4  | F4 B♭4  | D5 F5  | D5 B♭4  | F4 D4  | B♭3
+
+
+    """
+  with_syllabus(trumpet("G3 to G5", line), () => {
+    expect run_command("show in") == CommandResult { stdout }
+  })
+}
+
+test "a length that's no shorter is a mistake, even if it's never needed" with scenarios {
+  lines = """
+    C major, two octaves, or else a twelfth
+    G major, two octaves, or else a twelfth, or else an octave and a fifth
+    """
+  expect_mistake(
+    grade_1_flute + lines,
+    "in:6: each length has to be shorter than the one before, but a twelfth follows a twelfth\n",
+  )
+}
+
 const example: Str = embed "../examples/riverside.txt"
 
 // Replaces one word of the example with another of its words, or with any text.

@@ -1,5 +1,7 @@
 // Reads a line that sets scales, as in "all major keys up to three sharps, two octaves".
 import unicode
+import ./choice { Choice }
+import ./degree { Distance, semitones_in }
 import ./distances
 import ./key { Mode, Signature, are_all_keys, are_keys_up_to }
 import ./pattern { Pattern }
@@ -7,8 +9,8 @@ import ./pattern_line { Patterns }
 import ./pitch { Note }
 import ./scale { Scale }
 import ./wording {
-  are_all_but, is_at_limit, is_before_length, keys_end, limit_stated, name_end, notes_listed,
-  sets_scales,
+  are_all_but, is_at_lengths, is_at_limit, is_before_length, keys_end, limit_stated, name_end,
+  notes_listed, sets_scales, states_lengths,
 }
 import ./words { Mistake, Words }
 
@@ -16,7 +18,7 @@ pub fn is_scale_line(line: Words) -> Bool {
   line.is_at("all") or pitch.parse_note(line.peek() else "") is not none
 }
 
-pub fn read_scales(edit line: Words, patterns: Patterns) -> List<Scale> {
+pub fn read_scales(edit line: Words, patterns: Patterns) -> List<Choice> {
   claim if succeeds { sets_scales(old line, result) }
 
   (tonics, pattern) = read_keys(edit line, patterns)
@@ -24,22 +26,53 @@ pub fn read_scales(edit line: Words, patterns: Patterns) -> List<Scale> {
     fail line.expected("a comma and a length, as in \", two octaves\"")
   }
 
-  _ = line.eat("to")
-  proof wording.means_the_same(old line, line)
-  span = distances.read_distance(edit line)
-  line.finish()
-
-  scales = tonics.map(tonic => Scale(tonic, pattern, span) else fail Mistake {
-    message: "{pattern.name} can't turn round at {distances.describe(span)}, since it doesn't have {span.degree.text()} both going up and coming down",
-  })
-
-  prove scales.size > 0
-  prove every scale in scales { scale.pattern == pattern and scale.span == span }
-  prove identical(scales.map(scale => scale.tonic), tonics)
-  scales
+  spans = read_lengths(edit line)
+  tonics.map(tonic => at_each_length(tonic, pattern, spans))
 }
 
-// Reads all that comes before the comma and the length.
+fn at_each_length(tonic: Note, pattern: Pattern, spans: [Distance]) -> Choice {
+  proved require spans.size > 0 and get_shorter(spans)
+  claim if succeeds { is_at_lengths(result, tonic, pattern, spans) }
+
+  Choice(spans.map(span => Scale(tonic, pattern, span) else fail Mistake {
+    message: "{pattern.name} can't turn round at {distances.describe(span)}, since it doesn't have {span.degree.text()} both going up and coming down",
+  }))
+}
+
+spec fn get_shorter(spans: [Distance]) -> Bool {
+  every i, span in spans {
+    every j in 0..i { semitones_in(spans[j]) > semitones_in(span) }
+  }
+}
+
+// Reads the rest of the line, as in "two octaves, or else a twelfth".
+fn read_lengths(edit line: Words) -> List<Distance> {
+  claim if succeeds { result.size > 0 and get_shorter(result) }
+  claim if succeeds { states_lengths(old line, 0, result) }
+
+  var spans = List<Distance>()
+  loop {
+    _ = line.eat("to")
+    span = distances.read_distance(edit line)
+    if spans.last() is some(before) and span.interval().semitones >= before.interval().semitones {
+      fail Mistake {
+        message: "each length has to be shorter than the one before, but {distances.describe(span)} follows {distances.describe(before)}",
+      }
+    }
+
+    spans.push(span)
+    if not (line.eat(", or else") or line.eat("or else")) { break }
+  }
+
+  if line.is_at(", or") or line.is_at("or") {
+    fail Mistake { message: "put \"or else\" between lengths, in place of \"or\"" }
+  }
+
+  line.finish()
+  spans
+}
+
+// Reads all that comes before the comma and the lengths.
 fn read_keys(edit line: Words, patterns: Patterns) -> (List<Note>, Pattern) {
   claim if succeeds {
     result.0.size > 0

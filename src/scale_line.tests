@@ -1,6 +1,6 @@
 fn read_line(text: Str) -> List<Scale> {
   var line = Words(text)
-  read_scales(edit line, pattern_line.standard_patterns())
+  read_scales(edit line, pattern_line.standard_patterns()).flat_map(choice => choice.scales)
 }
 
 fn tonics(text: Str) -> Text { read_line(text).map(scale => scale.tonic.text()).join(" ") }
@@ -85,6 +85,36 @@ test "a faulty list of exceptions is explained" {
   ).starts_with("expected a comma and a length")
   expect mistake("all major keys, one octave except G")
     == "expected the end of the line, but found \"except\""
+}
+
+test "each key has all of the line's lengths" {
+  (or_else, to) = (each(", or else", " or else", " OR ELSE"), each("", "to"))
+  text = "D and F major, {to} two octaves{or_else} an octave and a fifth{or_else} {to} an octave"
+  expect read_line(text).map(scale => scale.title()) == [
+    "D major, two octaves",
+    "D major, a twelfth",
+    "D major, one octave",
+    "F major, two octaves",
+    "F major, a twelfth",
+    "F major, one octave",
+  ]
+}
+
+test "faulty lengths are explained" {
+  expect mistake("C major, one octave, or else two octaves")
+    == "each length has to be shorter than the one before, but two octaves follows one octave"
+  expect mistake(
+    each(
+      "C major, two octaves, or else a twelfth, or else an octave and a fifth",
+      "C major, two octaves, or else one octave, or else a twelfth",
+      "C major, a diminished fifth, or else an augmented fourth",
+    )
+  ).starts_with("each length has to be shorter")
+  expect mistake("B diminished seventh, two octaves, or else a twelfth, or else one octave")
+    .starts_with("diminished seventh can't turn round at a twelfth")
+  expect mistake("C major, two octaves{each("", " or else a twelfth")}{each("", ",")} or an octave")
+    == "put \"or else\" between lengths, in place of \"or\""
+  expect mistake("C major, two octaves, or else").starts_with("expected a distance")
 }
 
 test "a faulty line is explained" {

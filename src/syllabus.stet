@@ -1,5 +1,6 @@
 // Reads a whole syllabus, and works out what it asks of each instrument at each grade.
 import unicode
+import ./choice { Choice }
 import ./clef { Clef, Clefs }
 import ./exercise { Range, Transposition }
 import ./instrument { Fact, Instrument, Stage }
@@ -23,6 +24,7 @@ pub type Course {
     every j in 0..i { @grades[j].number < grade.number }
   }
 
+// `requirements` has each scale once, at the length that was chosen for this range.
 pub data Grade { number: Int, range: Range, clefs: Clefs, requirements: List<Requirement> }
 pub data Requirement { scale: Scale, line: Int }
 
@@ -30,7 +32,10 @@ pub data Problem { line: Int, message: Text }
 pub data Faulty { problems: List<Problem> }
 
 // A heading such as "grade 2 for Flute, Oboe", and the scales that are set below it.
-data Block { line: Int, grade: Int, audience: Audience, requirements: List<Requirement> = [] }
+data Block { line: Int, grade: Int, audience: Audience, entries: List<Entry> = [] }
+
+// One key of a line, whose length is yet to be chosen.
+data Entry { choice: Choice, line: Int }
 
 type Audience = all_but(List<Text>) | only(List<Text>)
 
@@ -201,8 +206,8 @@ fn Draft.read_in_section(edit self, edit line: Words, number: Int) {
         fail line.expected("\"all\", a note such as F# or a heading")
       }
 
-      scales = scale_line.read_scales(edit line, @patterns)
-      @blocks[index].requirements.append(scales.map(scale => Requirement { scale, line: number }))
+      choices = scale_line.read_scales(edit line, @patterns)
+      @blocks[index].entries.append(choices.map(choice => Entry { choice, line: number }))
     }
   }
 }
@@ -245,7 +250,7 @@ fn read_instrument_name(edit line: Words) -> Text {
 
 fn read_heading(edit line: Words, number: Int) -> Block {
   claim if succeeds {
-    result.line == number and result.requirements.size == 0 and result.is_headed_by(old line, 0)
+    result.line == number and result.entries.size == 0 and result.is_headed_by(old line, 0)
   }
 
   grade = instrument.read_grade_number(edit line)
@@ -279,7 +284,7 @@ fn Draft.check_headings(edit self) {
 
   if @instruments.is_empty() { @report(1, "the syllabus has no \"instrument\" heading") }
   for block in copy @blocks {
-    if block.requirements.is_empty() { @report(block.line, "no scales are set under this heading") }
+    if block.entries.is_empty() { @report(block.line, "no scales are set under this heading") }
     :all_but(names) | :only(names) = block.audience
     for name in names {
       if not @instruments.has(instrument.slug(name)) {
@@ -424,23 +429,30 @@ fn Draft.grade(edit self, declared: Declared, number: Int) -> Grade? {
     return none
   }
 
-  requirements = without_repeats(all_requirements(blocks))
+  requirements = without_repeats(at_chosen_lengths(all_entries(blocks), range))
   Grade { number, range, clefs: declared.instrument.clefs_at(number, range), requirements }
 }
 
-fn all_requirements(blocks: [Block]) -> List<Requirement> {
+fn all_entries(blocks: [Block]) -> List<Entry> {
   claim every block in blocks {
-    every set in block.requirements { result.has(set) }
+    every entry in block.entries { result.has(entry) }
   }
 
-  claim every set in result {
-    any block in blocks { block.requirements.has(set) }
+  claim every entry in result {
+    any block in blocks { block.entries.has(entry) }
   }
 
-  blocks.flat_map(block => block.requirements)
+  blocks.flat_map(block => block.entries)
 }
 
-// A scale that several lines set is played once.
+fn at_chosen_lengths(entries: [Entry], range: Range) -> List<Requirement> {
+  claim result.size == entries.size
+  claim every i, set in result { entries[i].comes_to(set, range) }
+
+  entries.map(entry => Requirement { scale: entry.choice.chosen(range), line: entry.line })
+}
+
+// A scale that several lines come to is played once.
 fn without_repeats(requirements: [Requirement]) -> List<Requirement> {
   claim every set in requirements { has_scale(result, set.scale) }
   claim every set in result { requirements.has(set) }

@@ -49,6 +49,27 @@ test "each instrument gets the scales of the headings that cover it, once each" 
   ]
 }
 
+test "scales are compared once their lengths are chosen, and no line borrows another's" {
+  text = """
+    instrument Oboe
+      sounds as written
+      range at grade 1: C4 to D6
+    grade 1
+      F major, a twelfth
+      D, F and F major, two octaves, or else a twelfth
+      D major, two octaves
+      F and B major, three octaves, or else two octaves
+      F and B major, two octaves
+    """
+  requirements = parse(text).courses[0].grades[0].requirements
+  expect requirements.map(set => "{set.line}: {set.scale.title()}") == [
+    "5: F major, a twelfth",
+    "6: D major, two octaves",
+    "8: F major, two octaves",
+    "8: B major, two octaves",
+  ]
+}
+
 test "a file from a Windows editor reads the same" {
   text = winds + "grade 2\n\tC major, one octave\n"
   expect parse("\u{feff}" + text.replace("\n", "\r\n")) == parse(text)

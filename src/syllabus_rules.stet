@@ -24,29 +24,29 @@ spec fn Block.is_headed_by(self, line: Words, from: Int) -> Bool {
   }
 }
 
-spec fn Block.has_all(self, scales: [Scale], number: Int) -> Bool {
-  every scale in scales {
-    any set in @requirements { set.scale == scale and set.line == number }
+spec fn Block.has_all(self, choices: [Choice], number: Int) -> Bool {
+  every choice in choices {
+    any entry in @entries { entry.choice == choice and entry.line == number }
   }
 }
 
 // `sets_scales` allows any pattern, so the line's number keeps another line with the same keys and
-// length from standing in for this one.
+// lengths from standing in for this one.
 spec fn Block.obeys(self, line: Words, number: Int) -> Bool {
-  any scales: List<Scale> { sets_scales(line, scales) and @has_all(scales, number) }
+  any choices: List<Choice> { sets_scales(line, choices) and @has_all(choices, number) }
 }
 
-spec fn is_set_by(line: Words, scale: Scale) -> Bool {
+spec fn is_set_by(line: Words, choice: Choice) -> Bool {
   opaque
-  any scales: List<Scale> { sets_scales(line, scales) and scales.has(scale) }
+  any choices: List<Choice> { sets_scales(line, choices) and choices.has(choice) }
 }
 
 // Whether each of the block's scales is set by the line that it names, under the block's heading.
 spec fn Block.has_nothing_extra(self, lines: [Line]) -> Bool {
-  every set in @requirements {
-    0 < set.line <= lines.size
-      and heading_above(lines, set.line - 1) == @line
-      and is_set_by(lines[set.line - 1].words, set.scale)
+  every entry in @entries {
+    0 < entry.line <= lines.size
+      and heading_above(lines, entry.line - 1) == @line
+      and is_set_by(lines[entry.line - 1].words, entry.choice)
   }
 }
 
@@ -130,7 +130,7 @@ spec fn Draft.has_opened(self, before: Draft, line: Words, number: Int) -> Bool 
       and index == before.blocks.size
       and identical(@blocks, before.blocks + [@blocks[index]])
       and @blocks[index].is_headed_by(line, 1)
-      and @blocks[index].requirements.size == 0
+      and @blocks[index].entries.size == 0
     else => false
   }
 }
@@ -154,9 +154,9 @@ spec fn Draft.has_added(self, before: Draft, line: Words, number: Int) -> Bool {
       and @blocks[index].obeys(line, number)
       and @blocks[index].keeps(before.blocks[index])
       and (every at, block in @blocks { at == index or identical(block, before.blocks[at]) })
-      and every at, set in @blocks[index].requirements {
-        at < before.blocks[index].requirements.size
-          or (set.line == number and is_set_by(line, set.scale))
+      and every at, entry in @blocks[index].entries {
+        at < before.blocks[index].entries.size
+          or (entry.line == number and is_set_by(line, entry.choice))
       }
     else => false
   }
@@ -166,7 +166,7 @@ spec fn Block.keeps(self, before: Block) -> Bool {
   @line == before.line
     and @grade == before.grade
     and @audience == before.audience
-    and before.requirements.is_prefix_of(@requirements)
+    and before.entries.is_prefix_of(@entries)
 }
 
 spec fn Audience.covers(self, name: Str) -> Bool {
@@ -190,8 +190,17 @@ spec fn has_no_repeats(requirements: [Requirement]) -> Bool {
   }
 }
 
-// Whether the grade has the player's range and clefs, and each scale of the headings that cover it,
-// once, and no other.
+spec fn Entry.comes_to(self, set: Requirement, range: Range) -> Bool {
+  set.line == @line and @choice.comes_to(set.scale, range)
+}
+
+// Whether the grade has this key, at the length that its own line gives it in the grade's range.
+spec fn Grade.has_key(self, entry: Entry) -> Bool {
+  any set in @requirements { entry.choice.comes_to(set.scale, @range) }
+}
+
+// Whether the grade has the player's range and clefs, and each scale that the headings which cover
+// it come to, once, and no other.
 spec fn Grade.follows(self, blocks: [Block], player: Instrument) -> Bool {
   opaque
   player.has_range(@number, @range)
@@ -199,14 +208,14 @@ spec fn Grade.follows(self, blocks: [Block], player: Instrument) -> Bool {
     and has_no_repeats(@requirements)
     and (every block in blocks {
       if block.grade == @number and block.audience.covers(player.name) {
-        every set in block.requirements { has_scale(@requirements, set.scale) }
+        every entry in block.entries { @has_key(entry) }
       }
     })
     and every set in @requirements {
       any block in blocks {
         block.grade == @number
           and block.audience.covers(player.name)
-          and block.requirements.has(set)
+          and any entry in block.entries { entry.comes_to(set, @range) }
       }
     }
 }
@@ -234,8 +243,7 @@ spec fn Syllabus.follows(self, draft: Draft) -> Bool {
 // Whether the course has a book at the heading's grade, with all of the heading's scales.
 spec fn Course.has_scales_of(self, block: Block) -> Bool {
   any grade in @grades {
-    grade.number == block.grade
-      and every set in block.requirements { has_scale(grade.requirements, set.scale) }
+    grade.number == block.grade and every entry in block.entries { grade.has_key(entry) }
   }
 }
 

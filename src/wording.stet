@@ -1,12 +1,12 @@
 // What a syllabus's phrases mean to a musician. Only claims use this, to judge the code that reads
 // them, so it has its own tables and calls none of that code.
 import ./degree { Distance, semitones_in, steps_in }
+import ./choice { Choice }
 import ./clef { Clef }
 import ./exercise { Range, Transposition, sounds_as }
 import ./key { Mode, are_all_keys, are_keys_up_to }
 import ./pattern { Pattern }
 import ./pitch { Note, Pitch, is_apart, note_named, pitch_named }
-import ./scale { Scale }
 import ./words { Words, number_named }
 
 // The size that a phrase states, and how many words it takes to say it.
@@ -295,17 +295,45 @@ pub spec fn keys_end(line: Words, tonics: [Note], pattern: Pattern) -> Int? {
   if are_the_rest { excepted.end } else { none }
 }
 
-// Whether `scales` have exactly the keys and the length that a whole line states, and all have the
-// same pattern. This doesn't say which pattern a name stands for.
-pub spec fn sets_scales(line: Words, scales: [Scale]) -> Bool {
+// Whether the rest of the line is exactly these lengths, as in "two octaves, or else a twelfth".
+pub spec fn states_lengths(line: Words, from: Int, spans: [Distance]) -> Bool {
+  decreases spans.size
+
+  span = spans.first() else return false
+  start = if line.word(from) == "to" { from + 1 } else { from }
+  length = distance_stated(line, start) else return false
+  if not length.is_size_of(span) { return false }
+
+  end = start + length.word_count
+  if spans.size == 1 { return end == line.left() }
+  next = if line.word(end) == "," { end + 1 } else { end }
+  line.word(next) == "or"
+    and line.word(next + 1) == "else"
+    and states_lengths(line, next + 2, spans[1..])
+}
+
+pub spec fn is_at_lengths(
+  choice: Choice,
+  tonic: Note,
+  pattern: Pattern,
+  spans: [Distance],
+) -> Bool {
+  choice.scales.size == spans.size and every i, scale in choice.scales {
+    scale.tonic == tonic and scale.pattern == pattern and scale.span == spans[i]
+  }
+}
+
+// Whether `choices` have exactly the keys that a whole line states, each at exactly its lengths,
+// and all have the same pattern. This doesn't say which pattern a name stands for.
+pub spec fn sets_scales(line: Words, choices: [Choice]) -> Bool {
   opaque
-  if scales.size == 0 { return false }
-  pattern = scales[0].pattern
-  comma = keys_end(line, scales.map(scale => scale.tonic), pattern) else return false
-  from = if line.word(comma + 1) == "to" { comma + 2 } else { comma + 1 }
-  length = distance_stated(line, from) else return false
-  from + length.word_count == line.left()
-    and every scale in scales { scale.pattern == pattern and length.is_size_of(scale.span) }
+  first = choices.first() else return false
+  pattern = first.scales[0].pattern
+  spans = first.scales.map(scale => scale.span)
+  tonics = choices.map(choice => choice.scales[0].tonic)
+  comma = keys_end(line, tonics, pattern) else return false
+  states_lengths(line, comma + 1, spans)
+    and every i, choice in choices { is_at_lengths(choice, tonics[i], pattern, spans) }
 }
 
 // A phrase means the same once the words before it have been read.

@@ -1,0 +1,47 @@
+// One key of a line of scales, at each length that the line states, and which of them a range
+// takes.
+import ./degree { semitones_in }
+import ./exercise { Range, can_fit, fits }
+import ./scale { Scale }
+
+pub type Choice { pub readonly scales: List<Scale> }
+  claim are_longest_first(@scales)
+
+pub spec fn is_longer(scale: Scale, other: Scale) -> Bool {
+  semitones_in(scale.span) > semitones_in(other.span)
+}
+
+pub spec fn are_longest_first(scales: [Scale]) -> Bool {
+  scales.size > 0 and every i, scale in scales {
+    every j in 0..i { is_longer(scales[j], scale) }
+  }
+}
+
+pub fn Choice.new(take scales: List<Scale>) -> Choice {
+  proved require are_longest_first(scales)
+  claim identical(result.scales, old scales)
+
+  Choice { scales }
+}
+
+// Whether `scale` is at the longest stated length that fits or, if none does, at the shortest.
+pub spec fn Choice.comes_to(self, scale: Scale, range: Range) -> Bool {
+  @scales.has(scale) and every other in @scales {
+    (if is_longer(other, scale) { not can_fit(other, range) })
+      and (if is_longer(scale, other) { can_fit(scale, range) })
+  }
+}
+
+// Returns the scale to play, or the one to report if no length fits.
+pub fn Choice.chosen(self, range: Range) -> Scale {
+  claim every scale: Scale { @comes_to(scale, range) == (scale == result) }
+
+  // No one is left with a scale that they can't play, while the line states one that they can.
+  claim if any scale in @scales { can_fit(scale, range) } { can_fit(result, range) }
+
+  @scales[@first_to_fit(range) else (@scales.size - 1)]
+}
+
+fn Choice.first_to_fit(self, range: Range) -> Int? {
+  @scales.find_where(scale => fits(scale, range))
+}
