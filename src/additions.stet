@@ -28,7 +28,9 @@ pub spec fn Changes.are_between(self, before: [Scale], now: [Scale], asked: [Sca
 
 spec fn scales_in(one: Book) -> List<Scale> { one.exercises.map(placed => placed.scale) }
 
-spec fn scales_set_for(one: Book) -> List<Scale> { one.grade.requirements.map(set => set.scale) }
+spec fn scales_set_for(one: Book) -> List<Scale> {
+  one.grade.requirements.map(set => set.scale) + one.grade.longer_misfits
+}
 
 // Whether `earlier` has the highest grade that's below `later`'s.
 spec fn is_book_before(earlier: Book, later: Book, books: [Book]) -> Bool {
@@ -104,14 +106,14 @@ pub fn by_grade(books: [Book]) -> List<Changes> {
 
   // No one is told to stop learning a scale that the syllabus still sets, even if it doesn't fit.
   claim every i, one in books {
-    every set in one.grade.requirements {
-      not result[i].dropped.has(set.scale)
-        and every addition in result[i].added { not addition.replaces.has(set.scale) }
+    every scale in scales_set_for(one) {
+      not result[i].dropped.has(scale)
+        and every addition in result[i].added { not addition.replaces.has(scale) }
     }
   }
 
   scales = books.map(one => one.exercises.map(placed => placed.scale))
-  asked = books.map(one => one.grade.requirements.map(set => set.scale))
+  asked = books.map(one => one.grade.requirements.map(set => set.scale) + one.grade.longer_misfits)
   List.filled_by(
     books.size,
     i => changes(if i == 0 { [] } else { scales[i - 1] }, scales[i], asked[i]),

@@ -32,6 +32,12 @@ pub spec fn Choice.comes_to(self, scale: Scale, range: Range) -> Bool {
   }
 }
 
+// A line sets only the length that's chosen or, if none fits, all of its lengths.
+pub spec fn Choice.sets(self, scale: Scale, range: Range) -> Bool {
+  @comes_to(scale, range)
+    or (@scales.has(scale) and every other in @scales { not can_fit(other, range) })
+}
+
 // Returns the scale to play, or the one to report if no length fits.
 pub fn Choice.chosen(self, range: Range) -> Scale {
   claim every scale: Scale { @comes_to(scale, range) == (scale == result) }
@@ -40,6 +46,15 @@ pub fn Choice.chosen(self, range: Range) -> Scale {
   claim if any scale in @scales { can_fit(scale, range) } { can_fit(result, range) }
 
   @scales[@first_to_fit(range) else (@scales.size - 1)]
+}
+
+// If no length fits, returns those before the last, which are set though they aren't reported.
+pub fn Choice.longer_misfits(self, range: Range) -> List<Scale> {
+  claim every scale: Scale {
+    result.has(scale) == (@sets(scale, range) and not @comes_to(scale, range))
+  }
+
+  if @first_to_fit(range) is none { copy @scales[..@scales.size - 1] } else { [] }
 }
 
 fn Choice.first_to_fit(self, range: Range) -> Int? {

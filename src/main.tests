@@ -527,6 +527,52 @@ test "a length that's no shorter is a mistake, even if it's never needed" with s
   )
 }
 
+const oboe = """
+  instrument Oboe
+    sounds as written
+    range at grade 1: D4 to A5
+    range at grade 2: C4 to D6
+    range at grade 3: C4 to C6
+  grade 1
+    D major, two octaves, or else a twelfth
+  grade 2
+    D major, two octaves, or else a twelfth
+  grade 3
+    D major, two octaves, or else a twelfth
+  """
+
+test "additions compare the chosen lengths" with scenarios {
+  with_syllabus(oboe, () => {
+    expect run_command("write in out")
+      == CommandResult { stdout: "Wrote 3 books. Open out/index.html\n" }
+    expect page("out/oboe/additions.html").contains("""
+      <h2>Grade 2</h2><p>Range: C4 to D6 (was D4 to A5)</p>
+      <ul>
+      <li>D major, two octaves (was a twelfth)</li>
+      </ul></section>
+      <section><h2>Grade 3</h2><p>Range: C4 to C6 (was C4 to D6)</p>
+      <ul>
+      <li>D major, a twelfth (was two octaves)</li>
+      </ul></section>
+      """)
+  })
+}
+
+test "a key that fits at no length isn't dropped, even if it's reported for another line"
+    with scenarios {
+  earlier = each("", "D major, a twelfth\n")
+  text = oboe.replace("C4 to C6", "C4 to C5").replace("grade 3\n", "grade 3\n{earlier}")
+  with_syllabus(text, () => {
+    expect run_command("write in out") == CommandResult {
+      exit_code: 1,
+      stdout: "Wrote 3 books. Open out/index.html\n",
+      stderr: "in:11: Oboe, grade 3: D major, a twelfth doesn't fit C4 to C5: from D4 it would reach A5\n",
+    }
+
+    expect page("out/oboe/additions.html").contains("<p>Nothing new.</p><section class='misfits'>")
+  })
+}
+
 const example: Str = embed "../examples/riverside.txt"
 
 // Replaces one word of the example with another of its words, or with any text.

@@ -24,8 +24,14 @@ pub type Course {
     every j in 0..i { @grades[j].number < grade.number }
   }
 
-// `requirements` has each scale once, at the length that was chosen for this range.
-pub data Grade { number: Int, range: Range, clefs: Clefs, requirements: List<Requirement> }
+pub data Grade {
+  number: Int,
+  range: Range,
+  clefs: Clefs,
+  requirements: List<Requirement>,  // each scale once, at the length that was chosen for this range
+  longer_misfits: List<Scale>,      // the earlier lengths of each key that fits at none
+}
+
 pub data Requirement { scale: Scale, line: Int }
 
 pub data Problem { line: Int, message: Text }
@@ -429,8 +435,14 @@ fn Draft.grade(edit self, declared: Declared, number: Int) -> Grade? {
     return none
   }
 
-  requirements = without_repeats(at_chosen_lengths(all_entries(blocks), range))
-  Grade { number, range, clefs: declared.instrument.clefs_at(number, range), requirements }
+  entries = all_entries(blocks)
+  Grade {
+    number,
+    range,
+    clefs: declared.instrument.clefs_at(number, range),
+    requirements: without_repeats(at_chosen_lengths(entries, range)),
+    longer_misfits: entries.flat_map(entry => entry.choice.longer_misfits(range)),
+  }
 }
 
 fn all_entries(blocks: [Block]) -> List<Entry> {

@@ -199,25 +199,33 @@ spec fn Grade.has_key(self, entry: Entry) -> Bool {
   any set in @requirements { entry.choice.comes_to(set.scale, @range) }
 }
 
-// Whether the grade has the player's range and clefs, and each scale that the headings which cover
-// it come to, once, and no other.
+// Whether the grade has each scale that these keys come to, once, and no other. The same goes for
+// all that they set, which may be more.
+spec fn Grade.is_made_of(self, entries: [Entry]) -> Bool {
+  has_no_repeats(@requirements)
+    and (every entry in entries { @has_key(entry) })
+    and (every set in @requirements {
+      any entry in entries { entry.comes_to(set, @range) }
+    })
+    and every scale: Scale {
+      (has_scale(@requirements, scale) or @longer_misfits.has(scale))
+        == any entry in entries { entry.choice.sets(scale, @range) }
+    }
+}
+
+// The keys of the headings that cover a player at a grade.
+spec fn entries_for(blocks: [Block], player: Instrument, grade: Int) -> [Entry] {
+  blocks
+    .filter(block => block.grade == grade and block.audience.covers(player.name))
+    .flat_map(block => block.entries)
+}
+
+// Whether the grade has the player's range and clefs, and the scales of the headings that cover it.
 spec fn Grade.follows(self, blocks: [Block], player: Instrument) -> Bool {
   opaque
   player.has_range(@number, @range)
     and (every clef: Clef { @clefs.has(clef) == player.reads(clef, @number) })
-    and has_no_repeats(@requirements)
-    and (every block in blocks {
-      if block.grade == @number and block.audience.covers(player.name) {
-        every entry in block.entries { @has_key(entry) }
-      }
-    })
-    and every set in @requirements {
-      any block in blocks {
-        block.grade == @number
-          and block.audience.covers(player.name)
-          and any entry in block.entries { entry.comes_to(set, @range) }
-      }
-    }
+    and @is_made_of(entries_for(blocks, player, @number))
 }
 
 // Whether the course has each grade that has a heading for the player, unless it's "not offered".
