@@ -38,6 +38,11 @@ pub spec fn Choice.sets(self, scale: Scale, range: Range) -> Bool {
     or (@scales.has(scale) and every other in @scales { not can_fit(other, range) })
 }
 
+// Whether `scale` is played in place of the line's first length.
+pub spec fn Choice.falls_back_to(self, scale: Scale, range: Range) -> Bool {
+  @comes_to(scale, range) and can_fit(scale, range) and scale != @scales[0]
+}
+
 // Returns the scale to play, or the one to report if no length fits.
 pub fn Choice.chosen(self, range: Range) -> Scale {
   claim every scale: Scale { @comes_to(scale, range) == (scale == result) }
@@ -46,6 +51,14 @@ pub fn Choice.chosen(self, range: Range) -> Scale {
   claim if any scale in @scales { can_fit(scale, range) } { can_fit(result, range) }
 
   @scales[@first_to_fit(range) else (@scales.size - 1)]
+}
+
+// Returns none if the first length fits, or if no length does.
+pub fn Choice.fallback(self, range: Range) -> Scale? {
+  claim every scale: Scale { @falls_back_to(scale, range) == (result == scale) }
+
+  at = try @first_to_fit(range)
+  if at > 0 { @scales[at] } else { none }
 }
 
 // If no length fits, returns those before the last, which are set though they aren't reported.

@@ -1,9 +1,11 @@
-// A book as plain text, for a look at its notes in the terminal.
+// A book as plain text, for a look in the terminal at its notes, or at what fell back.
 import unicode
 import ./book { Book }
 import ./exercise { Exercise }
 import ./pitch { Pitch }
 import ./score { Score }
+import ./syllabus { Requirement }
+import ./distances
 import ./instrument
 
 pub fn listing(book: Book) -> Text {
@@ -24,4 +26,32 @@ fn row(label: Str, notes: [Pitch], placed: Exercise) -> List<Text> {
   var cells: List<Text> = ["   {label}"]
   cells.append(score.beat_names(notes, placed).map(beat => "| {beat}"))
   cells
+}
+
+// Returns rows such as "line 8: D, F major, a twelfth".
+pub fn fallback_rows(book: Book) -> List<Text> {
+  by_line_and_length(book.grade.fallbacks).map(group => {
+    first = group[0]
+    tonics = group.map(set => set.scale.tonic.text()).join(", ")
+    "line {first.line}: {tonics} {first.scale.pattern.name}, {distances.describe(first.scale.span)}"
+  })
+}
+
+// Groups go by line and then longest first. Each has its keys once, in the line's order.
+fn by_line_and_length(fallbacks: [Requirement]) -> List<List<Requirement>> {
+  claim every set in fallbacks {
+    any group in result { group.has(set) }
+  }
+
+  claim every group in result {
+    group.size > 0 and every set in group {
+      fallbacks.has(set) and set.line == group[0].line and set.scale.span == group[0].scale.span
+    }
+  }
+
+  Set.of(fallbacks)
+    .keys()
+    .sorted_by(set => (set.line, -set.scale.span.interval().semitones))
+    .group_by(set => (set.line, set.scale.span))
+    .values()
 }

@@ -71,6 +71,7 @@ fn check(file: cli.File) -> Int {
   for course in read_syllabus(file).courses {
     for one in book.books_of(course) {
       Console.print("{one.title()}: {one.exercises.size} of {one.grade.requirements.size} fit")
+      for row in listing.fallback_rows(one) { Console.print("  {row}") }
       misfits += report_misfits(file, one)
     }
   }

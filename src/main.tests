@@ -573,6 +573,64 @@ test "a key that fits at no length isn't dropped, even if it's reported for anot
   })
 }
 
+test "check lists what fell back under each book's count" with scenarios {
+  text = """
+    instrument Flute
+      sounds as written
+      range at grade 3: C4 to A6
+    instrument Trumpet
+      sounds a major second lower
+      range at grade 3: F#3 to C6
+    grade 3
+      all major keys up to three sharps and flats except G, two octaves, or else a twelfth, or else one octave
+      E harmonic minor, two octaves or else one octave
+    """
+  stdout = """
+    Flute, grade 3: 7 of 7 fit
+      line 8: B♭ major, a twelfth
+    Trumpet, grade 3: 7 of 7 fit
+      line 8: D, F, E♭ major, a twelfth
+      line 9: E harmonic minor, one octave
+
+    """
+  with_syllabus(text, () => { expect run_command("check in") == CommandResult { stdout } })
+}
+
+test "rows go longest first, and a misfit is only reported, at its last length" with scenarios {
+  line = "C, F, A and Bb major, two octaves or else a twelfth or else one octave"
+  stdout = """
+    Trumpet, grade 1: 3 of 4 fit
+      line 5: A major, a twelfth
+      line 5: C, B♭ major, one octave
+
+    """
+  stderr =
+    "in:5: Trumpet, grade 1: F major, one octave doesn't fit A3 to E5: from F4 it would reach F5\n"
+  with_syllabus(trumpet("A3 to E5", line), () => {
+    expect run_command("check in") == CommandResult { exit_code: 1, stdout, stderr }
+  })
+}
+
+test "a key that fell back is listed once, even if another line sets that scale" with scenarios {
+  text = """
+    instrument Oboe
+      sounds as written
+      range at grade 1: C4 to D6
+    grade 1
+      F major, a twelfth
+      D, F and F major, two octaves, or else a twelfth
+      D major, two octaves
+      F major, two octaves
+    """
+  with_syllabus(text, () => {
+    expect run_command("check in") == CommandResult {
+      exit_code: 1,
+      stdout: "Oboe, grade 1: 2 of 3 fit\n  line 6: F major, a twelfth\n",
+      stderr: "in:8: Oboe, grade 1: F major, two octaves doesn't fit C4 to D6: from F4 it would reach F6\n",
+    }
+  })
+}
+
 const example: Str = embed "../examples/riverside.txt"
 
 // Replaces one word of the example with another of its words, or with any text.

@@ -30,6 +30,7 @@ pub data Grade {
   clefs: Clefs,
   requirements: List<Requirement>,  // each scale once, at the length that was chosen for this range
   longer_misfits: List<Scale>,      // the earlier lengths of each key that fits at none
+  fallbacks: List<Requirement>,     // each key that took a later length, even if it's a repeat
 }
 
 pub data Requirement { scale: Scale, line: Int }
@@ -442,6 +443,7 @@ fn Draft.grade(edit self, declared: Declared, number: Int) -> Grade? {
     clefs: declared.instrument.clefs_at(number, range),
     requirements: without_repeats(at_chosen_lengths(entries, range)),
     longer_misfits: entries.flat_map(entry => entry.choice.longer_misfits(range)),
+    fallbacks: fallbacks_in(entries, range),
   }
 }
 
@@ -462,6 +464,15 @@ fn at_chosen_lengths(entries: [Entry], range: Range) -> List<Requirement> {
   claim every i, set in result { entries[i].comes_to(set, range) }
 
   entries.map(entry => Requirement { scale: entry.choice.chosen(range), line: entry.line })
+}
+
+fn fallbacks_in(entries: [Entry], range: Range) -> List<Requirement> {
+  claim are_fallbacks_of(result, entries, range)
+
+  entries.filter_map(entry => Requirement {
+    scale: try entry.choice.fallback(range),
+    line: entry.line,
+  })
 }
 
 // A scale that several lines come to is played once.

@@ -213,6 +213,15 @@ spec fn Grade.is_made_of(self, entries: [Entry]) -> Bool {
     }
 }
 
+// Whether these are all the keys that took a later length than their line's first, and no others.
+spec fn are_fallbacks_of(fallbacks: [Requirement], entries: [Entry], range: Range) -> Bool {
+  every set: Requirement {
+    fallbacks.has(set) == any entry in entries {
+      entry.line == set.line and entry.choice.falls_back_to(set.scale, range)
+    }
+  }
+}
+
 // The keys of the headings that cover a player at a grade.
 spec fn entries_for(blocks: [Block], player: Instrument, grade: Int) -> [Entry] {
   blocks
@@ -223,9 +232,11 @@ spec fn entries_for(blocks: [Block], player: Instrument, grade: Int) -> [Entry] 
 // Whether the grade has the player's range and clefs, and the scales of the headings that cover it.
 spec fn Grade.follows(self, blocks: [Block], player: Instrument) -> Bool {
   opaque
+  entries = entries_for(blocks, player, @number)
   player.has_range(@number, @range)
     and (every clef: Clef { @clefs.has(clef) == player.reads(clef, @number) })
-    and @is_made_of(entries_for(blocks, player, @number))
+    and @is_made_of(entries)
+    and are_fallbacks_of(@fallbacks, entries, @range)
 }
 
 // Whether the course has each grade that has a heading for the player, unless it's "not offered".
