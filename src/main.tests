@@ -1,6 +1,7 @@
 // These tests run the real main on a simulated machine.
 import tasks
 import server/scenarios { CommandResult, run_command }
+import ./additions
 
 const winds = """
   title Winds
@@ -629,6 +630,156 @@ test "a key that fell back is listed once, even if another line sets that scale"
       stderr: "in:8: Oboe, grade 1: F major, two octaves doesn't fit C4 to D6: from F4 it would reach F6\n",
     }
   })
+}
+
+// C♭ and B sound the same, but are different keys.
+table Tonic | text: Str | above_c: Int {
+  c         | "C"       | 0
+  f         | "F"       | 5
+  b         | "B"       | 11
+  c_flat    | "C♭"      | 11
+}
+
+table Length  | text: Str     | semitones: Int {
+  two_octaves | "two octaves" | 24
+  twelfth     | "a twelfth"   | 19
+  octave      | "one octave"  | 12
+}
+
+type Tonics = List<Tonic> where 1 <= it.size <= 4
+type Lengths = List<Length> where 1 <= it.size <= 3
+data DrawnLine { tonics: Tonics, drawn_lengths: Lengths }
+type DrawnLines = List<DrawnLine> where 1 <= it.size <= 3
+
+// Its range goes from `low` in octave 4 to `high` in octave 5 or 6.
+data DrawnGrade { low: Tonic, high: Tonic, is_wide: Bool, lines: DrawnLines }
+
+fn DrawnLine.lengths(self) -> List<Length> {
+  Length.all.filter(length => @drawn_lengths.has(length))
+}
+
+fn DrawnLine.text(self) -> Text {
+  tonics = @tonics.map(tonic => tonic.text).join(", ")
+  "{tonics} major, {@lengths().map(length => length.text).join(" or else ")}\n"
+}
+
+fn DrawnGrade.range(self) -> Text { "{@low.text}4 to {@high.text}{if @is_wide { 6 } else { 5 }}" }
+
+// Tries every octave, and takes the lengths in the line's order.
+fn DrawnGrade.length_for(self, tonic: Tonic, line: DrawnLine) -> Length? {
+  low = 48 + @low.above_c - (if @low is :c_flat { 12 } else { 0 })
+  high = (if @is_wide { 72 } else { 60 }) + @high.above_c - (if @high is :c_flat { 12 } else { 0 })
+  for length in line.lengths() {
+    for start in tonic.above_c..100 by 12 {
+      if low <= start and start + length.semitones <= high { return length }
+    }
+  }
+
+  none
+}
+
+fn title(tonic: Tonic, length: Length) -> Text { "{tonic.text} major, {length.text}" }
+
+// What a plain reading of the rules gives for one grade.
+data Modeled {
+  by_hand: Text = "",  // a line for each key, at a single length
+  played: List<(Tonic, Length)> = [],
+  asked: List<(Tonic, Length)> = [],
+  misfits: List<(Int, Text)> = [],
+  rows: Text = "",
+}
+
+fn DrawnGrade.modeled(self, first_line: Int) -> Modeled {
+  var model = Modeled {}
+  for i, line in @lines {
+    lengths = line.lengths()
+    for tonic in line.tonics {
+      length = @length_for(tonic, line) else lengths[lengths.size - 1]
+      model.by_hand.add("{title(tonic, length)}\n")
+      if @length_for(tonic, line) is not none {
+        model.played.push_unique((tonic, length))
+        model.asked.push((tonic, length))
+      } else {
+        for stated in lengths { model.asked.push((tonic, stated)) }
+        if not model.misfits.any(other => other.1 == title(tonic, length)) {
+          model.misfits.push((first_line + i, title(tonic, length)))
+        }
+      }
+    }
+
+    for length in lengths[1..] {
+      var keys = List<Text>()
+      for tonic in line.tonics {
+        if @length_for(tonic, line) == length { keys.push_unique(tonic.text) }
+      }
+
+      if keys.is_empty() { continue }
+      model.rows.add("  line {first_line + i}: {keys.join(", ")} major, {length.text}\n")
+    }
+  }
+
+  model
+}
+
+// The first line of scales is line 6.
+fn two_grades(grades: [DrawnGrade; 2], lines: [Text]) -> Text {
+  ranges = "range at grade 1: {grades[0].range()}\nrange at grade 2: {grades[1].range()}"
+  "instrument Flute\nsounds as written\n{ranges}\ngrade 1\n{lines[0]}grade 2\n{lines[1]}"
+}
+
+fn drawn_syllabus(grades: [DrawnGrade; 2]) -> Text {
+  two_grades(grades, grades.map(grade => grade.lines.map(line => line.text()).join("")))
+}
+
+fn models_of(grades: [DrawnGrade; 2]) -> List<Modeled> {
+  [grades[0].modeled(6), grades[1].modeled(7 + grades[0].lines.size)]
+}
+
+test "check counts, lists and reports what a plain model does" (grades: [DrawnGrade; 2])
+    with scenarios {
+  var stdout = "", reports = List<Text>()
+  for i, model in models_of(grades) {
+    (name, fit) = ("Flute, grade {i + 1}", model.played.size)
+    stdout.add("{name}: {fit} of {fit + model.misfits.size} fit\n{model.rows}")
+    for (line, scale) in model.misfits { reports.push("in:{line}: {name}: {scale}") }
+  }
+
+  with_syllabus(drawn_syllabus(grades), () => {
+    run = run_command("check in")
+    expect run.stdout == stdout and run.exit_code == (if reports.is_empty() { 0 } else { 1 })
+    expect run.stderr.lines().map(line => "{line.cut_text(" doesn't fit").0}") == reports
+  })
+}
+
+test "books, cards and show are just as if each chosen length had been typed alone" (
+  grades: [DrawnGrade; 2],
+) with scenarios {
+  with_syllabus(drawn_syllabus(grades), () => {
+    scenarios.write_file(
+      "by-hand",
+      two_grades(grades, models_of(grades).map(model => model.by_hand)),
+    )
+    expect run_command("show in").stdout == run_command("show by-hand").stdout
+    expect run_command("write in out").exit_code == run_command("write by-hand typed").exit_code
+    for name in flute_pages[..4] { expect page("out/{name}") == page("typed/{name}") }
+  })
+}
+
+test "a grade adds and drops what a plain model does" (grades: [DrawnGrade; 2]) {
+  [before, now] = models_of(grades) else panic("two grades")
+  gone = before.played.filter(scale => not now.asked.has(scale))
+  new = now.played.filter(scale => not before.played.has(scale))
+  books = book.books_of(syllabus.parse(drawn_syllabus(grades)).courses[0])
+  changes = additions.by_grade(books)[1]
+  expect changes.added.map(addition => addition.scale.title())
+    == new.map(one => title(one.0, one.1))
+  for i, addition in changes.added {
+    expect addition.replaces.map(scale => scale.title())
+      == gone.filter(one => one.0 == new[i].0).map(one => title(one.0, one.1))
+  }
+
+  expect changes.dropped.map(scale => scale.title())
+    == gone.filter(one => not new.any(other => other.0 == one.0)).map(one => title(one.0, one.1))
 }
 
 const example: Str = embed "../examples/riverside.txt"
