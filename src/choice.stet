@@ -44,7 +44,7 @@ pub spec fn Choice.falls_back_to(self, scale: Scale, range: Range) -> Bool {
 }
 
 // Returns the scale to play, or the one to report if no length fits.
-pub fn Choice.chosen(self, range: Range) -> Scale {
+pub fn Choice.chosen(self, range: Range) -> read Scale {
   claim every scale: Scale { @comes_to(scale, range) == (scale == result) }
 
   // No one is left with a scale that they can't play, while the line states one that they can.

@@ -417,7 +417,6 @@ fn Draft.grade(edit self, declared: Declared, number: Int) -> Grade? {
   }
 
   name = declared.instrument.name
-  blocks = @blocks.filter(block => block.grade == number and block.audience.includes(name))
   stage = declared.instrument.stage_at(number) else {
     @report(
       declared.line,
@@ -427,7 +426,7 @@ fn Draft.grade(edit self, declared: Declared, number: Int) -> Grade? {
   }
 
   range = stage.range else {
-    for block in blocks {
+    for block in @blocks.filter(block => block.applies_to(name, number)) {
       if block.audience is :only(_) {
         @report(block.line, "{name} isn't offered at grade {number}")
       }
@@ -436,34 +435,53 @@ fn Draft.grade(edit self, declared: Declared, number: Int) -> Grade? {
     return none
   }
 
-  entries = all_entries(blocks)
+  entries = all_entries(@blocks, name, number)
   Grade {
     number,
     range,
     clefs: declared.instrument.clefs_at(number, range),
-    requirements: without_repeats(at_chosen_lengths(entries, range)),
+    requirements: at_chosen_lengths(entries, range),
     longer_misfits: entries.flat_map(entry => entry.choice.longer_misfits(range)),
     fallbacks: fallbacks_in(entries, range),
   }
 }
 
-fn all_entries(blocks: [Block]) -> List<Entry> {
-  claim every block in blocks {
-    every entry in block.entries { result.has(entry) }
-  }
-
-  claim every entry in result {
-    any block in blocks { block.entries.has(entry) }
-  }
-
-  blocks.flat_map(block => block.entries)
+fn Block.applies_to(self, name: Str, grade: Int) -> Bool {
+  @grade == grade and @audience.includes(name)
 }
 
-fn at_chosen_lengths(entries: [Entry], range: Range) -> List<Requirement> {
-  claim result.size == entries.size
-  claim every i, set in result { entries[i].comes_to(set, range) }
+fn all_entries(blocks: [Block], name: Str, grade: Int) -> List<Entry> {
+  claim identical(result, entries_for(blocks, name, grade))
 
-  entries.map(entry => Requirement { scale: entry.choice.chosen(range), line: entry.line })
+  var entries = List<Entry>()
+  for block in blocks {
+    if block.applies_to(name, grade) { entries.extend(block.entries) }
+  }
+
+  entries
+}
+
+// A scale that several lines come to is played once, for the first of them.
+fn at_chosen_lengths(entries: [Entry], range: Range) -> List<Requirement> {
+  claim every entry in entries {
+    any set in result { entry.choice.comes_to(set.scale, range) }
+  }
+
+  claim every set in result {
+    any entry in entries { entry.comes_to(set, range) }
+  }
+
+  claim has_no_repeats(result)
+
+  var seen = Set<Scale>(), kept = List<Requirement>()
+  for entry in entries {
+    invariant every scale: Scale { seen.has(scale) == has_scale(kept, scale) }
+
+    chosen = entry.choice.chosen(range)
+    if seen.add(chosen) { kept.push(Requirement { scale: chosen, line: entry.line }) }
+  }
+
+  kept
 }
 
 fn fallbacks_in(entries: [Entry], range: Range) -> List<Requirement> {
@@ -473,20 +491,4 @@ fn fallbacks_in(entries: [Entry], range: Range) -> List<Requirement> {
     scale: try entry.choice.fallback(range),
     line: entry.line,
   })
-}
-
-// A scale that several lines come to is played once.
-fn without_repeats(requirements: [Requirement]) -> List<Requirement> {
-  claim every set in requirements { has_scale(result, set.scale) }
-  claim every set in result { requirements.has(set) }
-  claim has_no_repeats(result)
-
-  var seen = Set<Scale>(), kept = List<Requirement>()
-  for set in requirements {
-    invariant every scale: Scale { seen.has(scale) == has_scale(kept, scale) }
-
-    if seen.add(set.scale) { kept.push(set) }
-  }
-
-  kept
 }

@@ -223,16 +223,16 @@ spec fn are_fallbacks_of(fallbacks: [Requirement], entries: [Entry], range: Rang
 }
 
 // The keys of the headings that cover a player at a grade.
-spec fn entries_for(blocks: [Block], player: Instrument, grade: Int) -> [Entry] {
+spec fn entries_for(blocks: [Block], name: Str, grade: Int) -> [Entry] {
   blocks
-    .filter(block => block.grade == grade and block.audience.covers(player.name))
+    .filter(block => block.grade == grade and block.audience.covers(name))
     .flat_map(block => block.entries)
 }
 
 // Whether the grade has the player's range and clefs, and the scales of the headings that cover it.
 spec fn Grade.follows(self, blocks: [Block], player: Instrument) -> Bool {
   opaque
-  entries = entries_for(blocks, player, @number)
+  entries = entries_for(blocks, player.name, @number)
   player.has_range(@number, @range)
     and (every clef: Clef { @clefs.has(clef) == player.reads(clef, @number) })
     and @is_made_of(entries)
