@@ -403,7 +403,8 @@ fn grades_set_for(blocks: [Block], name: Str) -> List<Int> {
     every j in 0..i { result[j] < number }
   }
 
-  var numbers = blocks.filter(block => block.audience.includes(name)).map(block => block.grade)
+  var numbers =
+    blocks.filter_map(block => if block.audience.includes(name) { block.grade } else { none })
   numbers.sort()
   numbers.dedup()
   numbers
