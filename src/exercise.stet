@@ -68,7 +68,10 @@ pub fn lowest_start(scale: Scale, range: Range) -> Pitch {
 pub fn fits(scale: Scale, range: Range) -> Bool {
   claim result == can_fit(scale, range)
 
-  scale.top_from(lowest_start(scale, range)).height() <= range.high.height()
+  start = lowest_start(scale, range)
+  is_in_reach = scale.top_from(start).height() <= range.high.height()
+  prove is_in_reach == fits_from(scale, start.octave, range)
+  is_in_reach
 }
 
 // Starts the scale in the lowest octave that holds all of it. Returns none if no octave does.

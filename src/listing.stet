@@ -49,9 +49,18 @@ fn by_line_and_length(fallbacks: [Requirement]) -> List<List<Requirement>> {
     }
   }
 
-  Set.of(fallbacks)
-    .keys()
-    .sorted_by(set => (set.line, -set.scale.span.interval().semitones))
-    .group_by(set => (set.line, set.scale.span))
-    .values()
+  var ordered = Set.of(fallbacks).keys()
+  prove every set: Requirement { ordered.has(set) == fallbacks.has(set) }
+  ordered.sort_by(set => (set.line, -set.scale.span.interval().semitones))
+  prove every set: Requirement { ordered.has(set) == fallbacks.has(set) }
+  groups = ordered.group_by(set => (set.line, set.scale.span))
+  prove every set in ordered {
+    groups.get((set.line, set.scale.span)) is some(group) and group.has(set)
+  }
+
+  prove every key, group in groups {
+    every set in group { ordered.has(set) and key == (set.line, set.scale.span) }
+  }
+
+  groups.values()
 }

@@ -10,7 +10,7 @@ import ./pitch { Note }
 import ./scale { Scale }
 import ./wording {
   are_all_but, is_at_lengths, is_at_limit, is_before_length, keys_end, limit_stated, name_end,
-  notes_listed, sets_scales, states_lengths,
+  notes_listed, sets_scales, length_end, lengths_end, or_else_end,
 }
 import ./words { Mistake, Words }
 
@@ -26,8 +26,17 @@ pub fn read_scales(edit line: Words, patterns: Patterns) -> List<Choice> {
     fail line.expected("a comma and a length, as in \", two octaves\"")
   }
 
+  spec after_comma = line
   spans = read_lengths(edit line)
-  tonics.map(tonic => at_each_length(tonic, pattern, spans))
+  proof wording.are_the_same_lengths(old line, after_comma, spans)
+
+  choices = tonics.map(tonic => at_each_length(tonic, pattern, spans))
+  prove choices.size > 0
+  prove every i, choice in choices { is_at_lengths(choice, tonics[i], pattern, spans) }
+  prove choices[0].scales[0].pattern == pattern
+  prove identical(choices.map(choice => choice.scales[0].tonic), tonics)
+  prove identical(choices[0].scales.map(scale => scale.span), spans)
+  choices
 }
 
 fn at_each_length(tonic: Note, pattern: Pattern, spans: [Distance]) -> Choice {
@@ -48,12 +57,22 @@ spec fn get_shorter(spans: [Distance]) -> Bool {
 // Reads the rest of the line, as in "two octaves, or else a twelfth".
 fn read_lengths(edit line: Words) -> List<Distance> {
   claim if succeeds { result.size > 0 and get_shorter(result) }
-  claim if succeeds { states_lengths(old line, 0, result) }
+  claim if succeeds { lengths_end(old line, 0, result) == (old line).left() }
 
   var spans = List<Distance>()
   loop {
-    _ = line.eat("to")
-    span = distances.read_distance(edit line)
+    spec done = (old line).left() - line.left()
+
+    invariant line.is_further(old line) and get_shorter(spans)
+    invariant if spans.size == 0 {
+      done == 0
+    } else {
+      lengths_end(old line, 0, spans) is some(end) and or_else_end(old line, end) == done
+    }
+
+    spec start = line
+    span = read_length(edit line)
+    proof wording.is_the_same_length(old line, start, 0, span)
     if spans.last() is some(before) and span.interval().semitones >= before.interval().semitones {
       fail Mistake {
         message: "each length has to be shorter than the one before, but {distances.describe(span)} follows {distances.describe(before)}",
@@ -61,7 +80,8 @@ fn read_lengths(edit line: Words) -> List<Distance> {
     }
 
     spans.push(span)
-    if not (line.eat(", or else") or line.eat("or else")) { break }
+    prove lengths_end(old line, 0, spans) == (old line).left() - line.left()
+    if not eat_or_else(edit line) { break }
   }
 
   if line.is_at(", or") or line.is_at("or") {
@@ -72,12 +92,29 @@ fn read_lengths(edit line: Words) -> List<Distance> {
   spans
 }
 
+fn read_length(edit line: Words) -> Distance {
+  claim if succeeds {
+    length_end(old line, 0, result) is some(end) and end >= 0 and line.is_past(old line, end)
+  }
+
+  _ = line.eat("to")
+  proof wording.means_the_same(old line, line)
+  distances.read_distance(edit line)
+}
+
+fn eat_or_else(edit line: Words) -> Bool {
+  claim result == (or_else_end(old line, 0) is not none)
+  claim line.is_past(old line, or_else_end(old line, 0) else 0)
+
+  line.eat(", or else") or line.eat("or else")
+}
+
 // Reads all that comes before the comma and the lengths.
 fn read_keys(edit line: Words, patterns: Patterns) -> (List<Note>, Pattern) {
   claim if succeeds {
     result.0.size > 0
-      and keys_end(old line, result.0, result.1) is some(end)
-      and line.is_past(old line, end)
+      and line.is_further(old line)
+      and keys_end(old line, result.0, result.1) == (old line).left() - line.left()
   }
 
   if not line.eat("all") {
@@ -96,9 +133,24 @@ fn read_keys(edit line: Words, patterns: Patterns) -> (List<Note>, Pattern) {
   proof wording.means_the_same(old line, line)
   pattern = read_pattern_name(edit line, patterns)
   proof wording.means_the_same(old line, line)
+  spec after_name = (old line).left() - line.left()
+  prove after_name == name_end(old line, 1)
+  prove is_at_limit(line, 0) == is_at_limit(old line, after_name)
   given = read_key_limit(edit line, pattern)
+  spec limit: wording.KeyLimit? = if is_at_limit(old line, after_name) {
+    limit_stated(old line, after_name)
+  } else {
+    none
+  }
+
+  spec after_limit = (old line).left() - line.left()
+  prove if is_at_limit(old line, after_name) { limit is not none }
+  prove after_limit == after_name + (limit?.word_count else 0) and after_limit >= 0
+  prove wording.are_given(given, pattern, limit)
+  prove line.has_phrase(0, "except") == ((old line).word(after_limit) == "except")
   if not line.eat("except") { return (given, pattern) }
 
+  proof wording.lists_the_same(old line, line, 0, are_excepted: true)
   (all_but(given, read_tonics(edit line, are_excepted: true)), pattern)
 }
 

@@ -125,6 +125,23 @@ fn expand(take draft: Draft) -> Syllabus {
 
   draft.check_scales_reach_books()
   draft.stop_if_faulty()
+  spec players = (old draft).instruments.values()
+  prove courses.size == players.size
+  prove every i, course in courses { course.follows((old draft).blocks, players[i].instrument) }
+  prove every block in (old draft).blocks {
+    any declared in players { block.is_for(declared.instrument) }
+  }
+
+  prove every block in (old draft).blocks {
+    any course in courses {
+      block.audience.covers(course.instrument) and course.has_scales_of(block)
+    }
+  } by {
+    if players.find_where(declared => block.is_for(declared.instrument)) is some(i) {
+      heading_reaches_course(courses[i], (old draft).blocks, players[i].instrument, block)
+    }
+  }
+
   Syllabus { title: draft.title else "Scale syllabus", courses }
 }
 
@@ -436,13 +453,32 @@ fn Draft.grade(edit self, declared: Declared, number: Int) -> Grade? {
     return none
   }
 
-  entries = all_entries(@blocks, name, number)
+  clefs = declared.instrument.clefs_at(number, range)
+  grade_of(all_entries(@blocks, name, number), number, range, clefs)
+}
+
+fn grade_of(entries: [Entry], number: Int, range: Range, clefs: Clefs) -> Grade {
+  claim result.number == number and result.range == range and result.clefs == clefs
+  claim result.is_made_of(entries) and are_fallbacks_of(result.fallbacks, entries, range)
+
+  requirements = at_chosen_lengths(entries, range)
+  longer_misfits = entries.flat_map(entry => entry.choice.longer_misfits(range))
+  prove every scale: Scale {
+    has_scale(requirements, scale) == any entry in entries { entry.choice.comes_to(scale, range) }
+  }
+
+  prove every scale: Scale {
+    longer_misfits.has(scale) == any entry in entries {
+      entry.choice.sets(scale, range) and not entry.choice.comes_to(scale, range)
+    }
+  }
+
   Grade {
     number,
     range,
-    clefs: declared.instrument.clefs_at(number, range),
-    requirements: at_chosen_lengths(entries, range),
-    longer_misfits: entries.flat_map(entry => entry.choice.longer_misfits(range)),
+    clefs,
+    requirements,
+    longer_misfits,
     fallbacks: fallbacks_in(entries, range),
   }
 }

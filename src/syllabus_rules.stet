@@ -224,6 +224,12 @@ spec fn are_fallbacks_of(fallbacks: [Requirement], entries: [Entry], range: Rang
 
 // The keys of the headings that cover a player at a grade.
 spec fn entries_for(blocks: [Block], name: Str, grade: Int) -> [Entry] {
+  claim every block in blocks {
+    if block.grade == grade and block.audience.covers(name) {
+      every entry in block.entries { result.has(entry) }
+    }
+  }
+
   blocks
     .filter(block => block.grade == grade and block.audience.covers(name))
     .flat_map(block => block.entries)
@@ -263,6 +269,18 @@ spec fn Syllabus.follows(self, draft: Draft) -> Bool {
 spec fn Course.has_scales_of(self, block: Block) -> Bool {
   any grade in @grades {
     grade.number == block.grade and every entry in block.entries { grade.has_key(entry) }
+  }
+}
+
+proof fn heading_reaches_course(course: Course, blocks: [Block], player: Instrument, block: Block) {
+  require course.follows(blocks, player), blocks.has(block), block.is_for(player)
+
+  claim block.audience.covers(course.instrument) and course.has_scales_of(block)
+
+  if course.grades.first_where(grade => grade.number == block.grade) is some(grade) {
+    prove grade.follows(blocks, player)
+    prove every entry in entries_for(blocks, player.name, grade.number) { grade.has_key(entry) }
+    prove every entry in block.entries { grade.has_key(entry) }
   }
 }
 

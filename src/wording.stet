@@ -263,7 +263,7 @@ pub spec fn are_all_but(tonics: [Note], given: [Note], excepted: [Note]) -> Bool
 }
 
 // Whether these are the keys of a line that begins with "all", before any are excepted.
-spec fn are_given(tonics: [Note], pattern: Pattern, limit: KeyLimit?) -> Bool {
+pub spec fn are_given(tonics: [Note], pattern: Pattern, limit: KeyLimit?) -> Bool {
   stated = limit else return are_all_keys(tonics, pattern.mode else Mode.major)
   pattern.mode is some(mode) and are_keys_up_to(tonics, mode, stated.sharps, stated.flats)
 }
@@ -295,21 +295,26 @@ pub spec fn keys_end(line: Words, tonics: [Note], pattern: Pattern) -> Int? {
   if are_the_rest { excepted.end } else { none }
 }
 
-// Whether the rest of the line is exactly these lengths, as in "two octaves, or else a twelfth".
-pub spec fn states_lengths(line: Words, from: Int, spans: [Distance]) -> Bool {
+// Where a phrase such as "two octaves, or else a twelfth" ends, or none unless it states `spans`.
+pub spec fn lengths_end(line: Words, from: Int, spans: [Distance]) -> Int? {
   decreases spans.size
 
-  span = spans.first() else return false
-  start = if line.word(from) == "to" { from + 1 } else { from }
-  length = distance_stated(line, start) else return false
-  if not length.is_size_of(span) { return false }
+  span = try spans.last()
+  if spans.size == 1 { return length_end(line, from, span) }
+  before = try lengths_end(line, from, spans[..spans.size - 1])
+  length_end(line, try or_else_end(line, before), span)
+}
 
-  end = start + length.word_count
-  if spans.size == 1 { return end == line.left() }
-  next = if line.word(end) == "," { end + 1 } else { end }
-  line.word(next) == "or"
-    and line.word(next + 1) == "else"
-    and states_lengths(line, next + 2, spans[1..])
+pub spec fn length_end(line: Words, from: Int, span: Distance) -> Int? {
+  opaque
+  start = if line.word(from) == "to" { from + 1 } else { from }
+  length = try distance_stated(line, start)
+  if length.is_size_of(span) { start + length.word_count } else { none }
+}
+
+pub spec fn or_else_end(line: Words, from: Int) -> Int? {
+  at = if line.word(from) == "," { from + 1 } else { from }
+  if line.word(at) == "or" and line.word(at + 1) == "else" { at + 2 } else { none }
 }
 
 pub spec fn is_at_lengths(
@@ -332,7 +337,7 @@ pub spec fn sets_scales(line: Words, choices: [Choice]) -> Bool {
   spans = first.scales.map(scale => scale.span)
   tonics = choices.map(choice => choice.scales[0].tonic)
   comma = keys_end(line, tonics, pattern) else return false
-  states_lengths(line, comma + 1, spans)
+  lengths_end(line, comma + 1, spans) == line.left()
     and every i, choice in choices { is_at_lengths(choice, tonics[i], pattern, spans) }
 }
 
@@ -352,5 +357,53 @@ pub proof fn means_the_same(whole: Words, rest: Words) {
   claim limit_stated(rest, 0) == limit_stated(whole, done)
   claim done + name_end(rest, 0) == name_end(whole, done) by {
     prove every at in 0..=rest.left() { rest.word(at) == whole.word(done + at) }
+  }
+}
+
+pub proof fn lists_the_same(whole: Words, rest: Words, from: Int, are_excepted: Bool) {
+  require rest.is_further(whole)
+  decreases rest.left() - from
+
+  spec done = whole.left() - rest.left()
+  claim match notes_listed(rest, from, are_excepted) {
+    some(listed) => notes_listed(whole, done + from, are_excepted) is some(same)
+      and same.notes == listed.notes
+      and same.end == done + listed.end
+    none => notes_listed(whole, done + from, are_excepted) is none
+  }
+
+  if from < rest.left() {
+    lists_the_same(whole, rest, from + 1 + rest.separator_size(from + 1), are_excepted)
+  }
+}
+
+pub proof fn is_the_same_length(whole: Words, rest: Words, from: Int, span: Distance) {
+  require rest.is_further(whole)
+
+  spec done = whole.left() - rest.left()
+  claim if length_end(rest, from, span) is some(end) {
+    length_end(whole, done + from, span) == done + end
+  }
+
+  prove distance_stated(rest, from) == distance_stated(whole, done + from)
+  prove distance_stated(rest, from + 1) == distance_stated(whole, done + from + 1)
+}
+
+pub proof fn are_the_same_lengths(whole: Words, rest: Words, spans: [Distance]) {
+  require rest.is_further(whole)
+  decreases spans.size
+
+  spec done = whole.left() - rest.left()
+  claim if lengths_end(rest, 0, spans) is some(end) {
+    lengths_end(whole, done, spans) == done + end
+  }
+
+  if spans.last() is some(span) {
+    is_the_same_length(whole, rest, 0, span)
+    earlier = spans[..spans.size - 1]
+    are_the_same_lengths(whole, rest, earlier)
+    if lengths_end(rest, 0, earlier) is some(before) and or_else_end(rest, before) is some(from) {
+      is_the_same_length(whole, rest, from, span)
+    }
   }
 }
