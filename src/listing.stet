@@ -50,7 +50,6 @@ fn by_line_and_length(fallbacks: [Requirement]) -> List<List<Requirement>> {
   }
 
   var ordered = Set.of(fallbacks).keys()
-  prove every set: Requirement { ordered.has(set) == fallbacks.has(set) }
   ordered.sort_by(set => (set.line, -set.scale.span.interval().semitones))
   prove every set: Requirement { ordered.has(set) == fallbacks.has(set) }
   groups = ordered.group_by(set => (set.line, set.scale.span))
@@ -58,6 +57,7 @@ fn by_line_and_length(fallbacks: [Requirement]) -> List<List<Requirement>> {
     groups.get((set.line, set.scale.span)) is some(group) and group.has(set)
   }
 
+  // A group has only keys of its own line and length.
   prove every key, group in groups {
     every set in group { ordered.has(set) and key == (set.line, set.scale.span) }
   }

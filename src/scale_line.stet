@@ -31,11 +31,8 @@ pub fn read_scales(edit line: Words, patterns: Patterns) -> List<Choice> {
   proof wording.are_the_same_lengths(old line, after_comma, spans)
 
   choices = tonics.map(tonic => at_each_length(tonic, pattern, spans))
-  prove choices.size > 0
   prove every i, choice in choices { is_at_lengths(choice, tonics[i], pattern, spans) }
-  prove choices[0].scales[0].pattern == pattern
   prove identical(choices.map(choice => choice.scales[0].tonic), tonics)
-  prove identical(choices[0].scales.map(scale => scale.span), spans)
   choices
 }
 
@@ -63,7 +60,6 @@ fn read_lengths(edit line: Words) -> List<Distance> {
   loop {
     spec done = (old line).left() - line.left()
 
-    invariant line.is_further(old line) and get_shorter(spans)
     invariant if spans.size == 0 {
       done == 0
     } else {
@@ -80,7 +76,6 @@ fn read_lengths(edit line: Words) -> List<Distance> {
     }
 
     spans.push(span)
-    prove lengths_end(old line, 0, spans) == (old line).left() - line.left()
     if not eat_or_else(edit line) { break }
   }
 

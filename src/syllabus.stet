@@ -463,6 +463,8 @@ fn grade_of(entries: [Entry], number: Int, range: Range, clefs: Clefs) -> Grade 
 
   requirements = at_chosen_lengths(entries, range)
   longer_misfits = entries.flat_map(entry => entry.choice.longer_misfits(range))
+
+  // Between them, these two lists have all that the keys set.
   prove every scale: Scale {
     has_scale(requirements, scale) == any entry in entries { entry.choice.comes_to(scale, range) }
   }

@@ -279,8 +279,6 @@ proof fn heading_reaches_course(course: Course, blocks: [Block], player: Instrum
 
   if course.grades.first_where(grade => grade.number == block.grade) is some(grade) {
     prove grade.follows(blocks, player)
-    prove every entry in entries_for(blocks, player.name, grade.number) { grade.has_key(entry) }
-    prove every entry in block.entries { grade.has_key(entry) }
   }
 }
 

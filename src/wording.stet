@@ -360,6 +360,7 @@ pub proof fn means_the_same(whole: Words, rest: Words) {
   }
 }
 
+// So do a list of notes, a length and a run of lengths.
 pub proof fn lists_the_same(whole: Words, rest: Words, from: Int, are_excepted: Bool) {
   require rest.is_further(whole)
   decreases rest.left() - from
@@ -400,10 +401,6 @@ pub proof fn are_the_same_lengths(whole: Words, rest: Words, spans: [Distance]) 
 
   if spans.last() is some(span) {
     is_the_same_length(whole, rest, 0, span)
-    earlier = spans[..spans.size - 1]
-    are_the_same_lengths(whole, rest, earlier)
-    if lengths_end(rest, 0, earlier) is some(before) and or_else_end(rest, before) is some(from) {
-      is_the_same_length(whole, rest, from, span)
-    }
+    are_the_same_lengths(whole, rest, spans[..spans.size - 1])
   }
 }
