@@ -3,7 +3,7 @@
 Expands a music syllabus into correctly spelled scales and arpeggios for each instrument and grade. It writes candidates' books with staff drawings, examiners' prompt cards and lists of what each grade adds, as HTML pages to print from a browser.
 
     stet build                                           # builds tmp/main
-    tmp/main check examples/riverside.txt                # reports mistakes, and scales that don't fit
+    tmp/main check examples/riverside.txt                # reports mistakes, and scales that fell back or don't fit
     tmp/main show examples/riverside.txt -i cello -g 2   # prints the notes
     tmp/main write examples/riverside.txt tmp/books      # then open tmp/books/index.html
 
@@ -39,7 +39,7 @@ Nothing is ever removed. After writing, `write` names on standard error each mar
       F and G major arpeggios, a twelfth
 
     grade 2
-      all major keys up to three sharps, two octaves
+      all major keys up to three sharps except G, two octaves, or else a twelfth
       A, E and D melodic minor, one octave
 
     grade 2 except Cello
@@ -49,11 +49,18 @@ Nothing is ever removed. After writing, `write` names on standard error each mar
 
 **Grades** are stated in full. A heading covers every instrument unless it ends with `for Flute, Oboe` or `except Flute, Oboe`, and a grade may have several headings. It's a mistake if a heading's scales reach no book, or if a grade has headings and none covers an instrument with a range there. A grade may have ranges and no heading yet.
 
-**A line of scales** has keys, a pattern, a comma and a length. All keys are written keys.
+**A line of scales** has keys, a pattern, a comma and one or more lengths. All keys are written keys.
 - Keys are named, as in `C, F# and Bb major`, or counted, as in `all harmonic minor keys up to two sharps and one flat` or `… up to two sharps and flats`. Plain `all major keys` gives twelve.
+- A line that begins with `all` may leave keys out, after any limit: `all major keys except F# and Db`. Keys go by spelling. It's a mistake to except a key that the line doesn't give, such as G♭ there, or to except them all.
 - A length is any distance that ends on a note of the pattern: `two octaves`, `a twelfth`, `a major sixth`, `two octaves and a fifth`.
+- Several lengths are joined by `or else`, and each spans fewer semitones than the one before: `two octaves, or else a twelfth, or else one octave`. For each instrument and grade, a key takes the first that fits, just as if that had been typed alone. If none fits, it's reported at the last.
 
-**Patterns** are degrees of the major scale, or for a seven-note scale, steps of `T`, `S` and `T+S`. One may come down another way, given in degrees, and may say what key signature it takes: major, minor, dorian, phrygian, lydian, mixolydian or locrian. The [standard patterns](src/standard_patterns.txt) need no definition, but a syllabus may replace one by defining exactly its name. Two patterns' names, standard or your own, may not differ only by an ending that a line may add: "s", "key", "keys", "scale" or "scales".
+Under each book's count, `check` lists the scales that fell back to a later length, by line and then longest first. They aren't misfits, and don't change the exit code.
+
+    Trumpet, grade 3: 7 of 7 fit
+      line 8: D, F, E♭ major, a twelfth
+
+**Patterns** are degrees of the major scale, or for a seven-note scale, steps of `T`, `S` and `T+S`. One may come down another way, given in degrees, and may say what key signature it takes: major, minor, dorian, phrygian, lydian, mixolydian or locrian. The [standard patterns](src/standard_patterns.txt) need no definition, but a syllabus may replace one by defining exactly its name. Two patterns' names, standard or your own, may not differ only by an ending that a line may add: "s", "key", "keys", "scale" or "scales". A name can't hold the word "except".
 
     pattern melodic minor: 1 2 b3 4 5 6 7, down b7 b6 5 4 b3 2 1, minor key
     pattern dorian: T S T T T S T, dorian key
@@ -64,8 +71,10 @@ The proofs start from the words of each line, and end at the notes, beats and li
 
 **Proved of any syllabus that's accepted:**
 - Every line of scales, every range, and every `sounds` or `clefs` line counts under the heading above it. A heading has nothing but what its own lines state.
-- A line of scales gives exactly the keys and the length that it states. "Up to three sharps" gives every key with such a signature and no other, and "all keys" gives twelve that sound different.
-- Each instrument has a book for each grade with a heading that covers it, unless it's `not offered` there. The book has that grade's range. It accounts for each scale of those headings once, and for no other.
+- A line of scales gives exactly the keys and the lengths that it states, and each length is shorter than the one before. "Up to three sharps" gives every key with such a signature and no other, and "all keys" gives twelve that sound different. "Except" names only keys among those, and leaves out just the ones that it names.
+- Each instrument has a book for each grade with a heading that covers it, unless it's `not offered` there. The book has that grade's range. It accounts once for each scale that those headings come to, and for no other.
+- A key comes to the longest length on its own line that fits from some starting octave or, if none does, to the shortest.
+- The list of what fell back has each key that fits at a later length than its line's first, with that line and length, and no other. Grouping it into rows loses none and adds none.
 - Every note lies within that range.
 - Every heading reaches a book, and each grade with a heading gives a book to every instrument with a range there.
 - Each of those scales is there in full, up and down, with each note spelled as its pattern says. Otherwise it's in the list to report, and then no starting octave fits. It starts in the lowest octave that does.
@@ -74,17 +83,19 @@ The proofs start from the words of each line, and end at the notes, beats and li
 - A scale's beats, and the lines that they're broken into, hold exactly its notes in order. Every beat is full but the last, which has the closing tonic alone.
 - The signature is the key's own, or is empty if there's no such key. With the accidentals it gives every note, whether a reader carries an accidental to the same octave or to all octaves, and wherever they forget it. In any clef, a note's place on the staff is its own, and a signature's signs fall on the right letters.
 - A grade's clefs are those that the `clefs` line has allowed by then. With no such line they're treble alone if the instrument transposes by anything but whole octaves, and otherwise treble and bass. A score uses only the clefs that it's given.
-- A grade's additions are exactly the scales in its book that weren't in the instrument's book before. A scale of that book which the grade no longer sets is given as "was one octave" beside each addition with its tonic and pattern. If there's none, it's "No longer asked for". Neither is said of a scale that's still set.
+- A grade's additions are exactly the scales in its book that weren't in the instrument's book before. A scale of that book which the grade no longer sets is given as "was one octave" beside each addition with its tonic and pattern. If there's none, it's "No longer asked for". Neither is said of a scale that's still set. A line sets the length that a key comes to or, if none fits, all of its lengths.
 
 **Proved of any run:** no page is saved to a path until that has been found not to be the syllabus, and either to be free or to hold a file with the mark. No file is removed.
 
 **Only tested:**
 - Splitting the file into lines and words, and telling which lines are comments.
 - Names: an instrument's own, those in a heading and when two are the same, which pattern a name stands for, and when two patterns' names are too alike. Generated syllabuses are compared with a plain model for these.
+- Which spelling "all keys" takes where there are two, the order of a line's counted keys, and that a repeated scale goes with the first line that comes to it.
 - Reading a pattern's degrees or steps, and the standard patterns. Every run of seven steps is tried, and so are generated degrees.
 - That a valid syllabus is accepted, and what's said of a faulty one. Acceptance is proved only for a distance, a limit on keys, a list of notes and a `sounds` line.
 - Which of the player's clefs is chosen, how many notes go to a beat, the order and octaves of a signature's signs, and spacing.
 - That every page has the mark, that a run which finds a file in its way at the start names it and writes nothing, and which pages are named as no longer in the syllabus.
+- That `check` prints the rows of what fell back, in order and with each key once. Generated lines of several lengths are compared with a plain model, and their books and cards with those of the chosen lengths typed by hand.
 - Everything that's printed, drawn or saved, including that a page is given its own book's scales and clefs, and that a scale which doesn't fit is reported. One test reads over 10,000 drawn scales back from where their marks are. It compares their notes, clefs and beats, the cards, the lists, the reports and the output of `show` with an independent model.
 
 Nothing checks the shapes of the signs, or how a browser lays out a page.
