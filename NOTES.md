@@ -1,7 +1,7 @@
 # Notes
 
 ## Open questions
-None.
+- What should a scale do if it would leave the range from the tonic that a `start` line asks for? The ticket doesn't say, and rules 1 and 2 forbid playing it there, shortening it or leaving it out. So it starts in the nearest octave that fits, and nothing is reported. With the range G3 to B5 and `start from D4`, one octave of C major starts on C4, not C5, and two octaves of A major start on A3, even if the line adds "or else one octave". Would the owner like `check` to list such scales, or rule 2 changed so that a shorter length is taken?
 
 ## Rules that must always hold
 1. I'm never asked to play a note outside my grade's range.
@@ -14,11 +14,15 @@ None.
 8. In a syllabus that's accepted, every heading reaches a book, and each grade with a heading gives a book to every instrument with a range there.
 9. Every key that a line gives and doesn't except is in my book or is reported.
 10. `check` lists every scale that fell back, and no other.
+11. My book, my examiner's card and `show` start each scale on the same written note.
+12. A book that no `start` line covers is just as it would be with no such lines, and so are its cards.
 
 ## Other rules
 - "Up to three sharps" takes in no flat keys: it's C, G, D and A. A writer who wants both says "up to three sharps and flats".
 - A grade inherits no scales from the grade before. Each is stated in full, and what it adds is worked out by comparing it with the instrument's grade before.
-- When several octaves fit, a scale starts in the lowest.
+- When several octaves fit, a scale starts in the lowest, unless a `start` line covers the book. Then it starts on the first tonic at or above that line's pitch or, if it doesn't fit from there, on the nearest tonic from which it does.
+- A `start` line chooses only the octave. It has no say in lengths, in what's reported, in additions or in which clef is the usual one. A scale that fits nowhere is still explained from the lowest tonic in range.
+- A `start` line's pitch may lie outside the range. Two such lines can't cover the same grade, even if they agree or the instrument has no book there.
 - A scale that can't fit doesn't stop the books. It's reported and left out, and the rest is written.
 - A scale that's dropped at one grade and set again later is an addition, since only the grade before is compared.
 - A range goes by sound, so C♭4 is within a range that starts at B3.
