@@ -40,6 +40,21 @@ pub spec fn can_fit(scale: Scale, range: Range) -> Bool {
   any octave: Int { fits_from(scale, octave, range) }
 }
 
+// Whether this is the lowest octave that fits. With `start_from`, it's the lowest that fits with
+// the tonic at or above that pitch or, if there's none, the highest that fits.
+pub spec fn is_octave_for(scale: Scale, octave: Int, range: Range, start_from: Pitch?) -> Bool {
+  floor = height_of(start_from else range.low)
+  fits_from(scale, octave, range) and every other: Int {
+    if fits_from(scale, other, range) {
+      if height_of(Pitch { note: scale.tonic, octave: other }) >= floor {
+        height_of(Pitch { note: scale.tonic, octave }) >= floor and octave <= other
+      } else {
+        other <= octave
+      }
+    }
+  }
+}
+
 // So a scale that doesn't fit from any octave can't be played in full within the range at all.
 pub proof fn playable_scales_fit(scale: Scale, notes: [Pitch], range: Range) {
   require is_in_full(scale, notes), every note in notes { is_within(note, range) }
@@ -59,11 +74,13 @@ pub type Exercise {
   claim @sounding.size == @written.size
   claim every i, note in @written { sounds_as(note, @sounding[i], @transposition) }
 
-// Returns the lowest tonic that isn't below the range.
-pub fn lowest_start(scale: Scale, range: Range) -> Pitch {
+// Returns the lowest tonic that doesn't sound below `low`.
+fn first_tonic_from(scale: Scale, low: Pitch) -> Pitch {
   in_octave_zero = Pitch { note: scale.tonic, octave: 0 }
-  Pitch { note: scale.tonic, octave: (range.low.height() - in_octave_zero.height()).ceil_div(12) }
+  Pitch { note: scale.tonic, octave: (low.height() - in_octave_zero.height()).ceil_div(12) }
 }
+
+pub fn lowest_start(scale: Scale, range: Range) -> Pitch { first_tonic_from(scale, range.low) }
 
 pub fn fits(scale: Scale, range: Range) -> Bool {
   claim result == can_fit(scale, range)
@@ -74,8 +91,26 @@ pub fn fits(scale: Scale, range: Range) -> Bool {
   is_in_reach
 }
 
-// Starts the scale in the lowest octave that holds all of it. Returns none if no octave does.
-pub fn place(scale: Scale, range: Range, transposition: Transposition) -> Exercise? {
+// The range outranks `start_from`, so a scale that would leave it takes the nearest octave that
+// fits.
+fn starting_octave(scale: Scale, range: Range, start_from: Pitch?) -> Int {
+  proved require can_fit(scale, range)
+  claim is_octave_for(scale, result, range, start_from)
+
+  lowest = lowest_start(scale, range)
+  wanted = start_from else return lowest.octave
+  spare_octaves = (range.high.height() - scale.top_from(lowest).height()) / 12
+  first_tonic_from(scale, wanted).octave.clamp(lowest.octave, lowest.octave + spare_octaves)
+}
+
+// Starts the scale on the first tonic at or above `start_from`, or without one in the lowest octave
+// that holds all of it. Returns none if no octave does.
+pub fn place(
+  scale: Scale,
+  range: Range,
+  transposition: Transposition,
+  start_from: Pitch? = none,
+) -> Exercise? {
   claim if result is none {
     every octave: Int { not fits_from(scale, octave, range) }
   }
@@ -84,14 +119,12 @@ pub fn place(scale: Scale, range: Range, transposition: Transposition) -> Exerci
     placed.scale == scale
       and placed.range == range
       and placed.transposition == transposition
-      and every octave: Int {
-        if fits_from(scale, octave, range) { placed.written[0].octave <= octave }
-      }
+      and is_octave_for(scale, placed.written[0].octave, range, start_from)
   }
 
   if not fits(scale, range) { return none }
 
-  written = scale.notes(lowest_start(scale, range).octave)
+  written = scale.notes(starting_octave(scale, range, start_from))
   sounding = written.map(note => transposition.sounding(note))
   Exercise { scale, range, transposition, written, sounding }
 }

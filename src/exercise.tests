@@ -31,6 +31,29 @@ test "the range goes by sound and not by spelling" {
   expect start("B#", 1, "C4", "C5") == "B♯3"
 }
 
+fn start_above(wanted: Str, tonic: Str, octaves: Octaves, low: Str, high: Str) -> Text? {
+  range = Range { low: at(low), high: at(high) }
+  placed = try place(arpeggio(tonic, octaves), range, as_written, at(wanted))
+  placed.written[0].text()
+}
+
+test "a scale starts on the first tonic at or above the pitch that's asked for, by sound" {
+  expect start_above("D4", "D", 1, "C2", "C7") == "D4"
+  expect start_above("D4", "Db", 1, "C2", "C7") == "D♭5"
+  expect start_above("B3", "Cb", 1, "C2", "C7") == "C♭4"
+  expect start_above("C4", "Cb", 1, "C2", "C7") == "C♭5"
+  expect start_above("Cb4", "B", 1, "C2", "C7") == "B3"
+  expect start_above("C4", "B#", 1, "C2", "C7") == "B♯3"
+}
+
+test "a scale that would leave the range from there takes the nearest octave that fits" {
+  expect start_above("D4", "A", 2, "G2", "A6") == "A4"
+  expect start_above("D4", "A", 2, "G2", "Ab6") == "A3"
+  expect start_above("B9", "A", 1, "G2", "A6") == "A5"
+  expect start_above("C0", "A", 1, "G2", "A6") == "A2"
+  expect start_above(each("C0", "D4", "B9"), "B", 2, "C4", "A6") is none
+}
+
 fn sounded(tonic: Str, octaves: Octaves, degree: Str, is_lower: Bool) -> Text? {
   transposition = Transposition {
     distance: Distance { octaves, degree: degree_of(degree) },
