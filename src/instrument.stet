@@ -5,7 +5,10 @@ import ./degree { semitones_in, steps_in }
 import ./distances
 import ./exercise { Range, Transposition }
 import ./pitch { Pitch }
-import ./wording { RangeLine, grades_stated, names_clef, range_line, shift_stated, sounds_line }
+import ./wording {
+  RangeLine, StartLine, grades_stated, names_clef, range_line, shift_stated, sounds_line,
+  start_line,
+}
 import ./words { Mistake, Words }
 
 // `range` is none at grades where the instrument isn't offered.
@@ -15,6 +18,15 @@ pub spec fn Stage.is_as_stated(self, stated: RangeLine) -> Bool {
   @first_grade == stated.grades.first
     and @last_grade == stated.grades.last
     and @range == stated.range
+}
+
+// At these grades, scales start on the first tonic at or above `pitch`.
+pub data Start { first_grade: Int, last_grade: Int, pitch: Pitch } where first_grade <= last_grade
+
+pub spec fn Start.is_as_stated(self, stated: StartLine) -> Bool {
+  @first_grade == stated.grades.first
+    and @last_grade == stated.grades.last
+    and @pitch == stated.pitch
 }
 
 pub data KnownClef { clef: Clef, from_grade: Int }
@@ -36,12 +48,19 @@ pub type Instrument {
   pub readonly name: Text,
   pub readonly transposition: Transposition? = none,
   pub readonly stages: List<Stage> = [],
+  pub readonly starts: List<Start> = [],
   pub readonly clefs: List<KnownClef> = [],
 }
   // No grade has two ranges.
   claim every i, stage in @stages {
     every j in 0..i {
       stage.last_grade < @stages[j].first_grade or @stages[j].last_grade < stage.first_grade
+    }
+  }
+  // Nor has any two pitches to start from.
+  claim every i, start in @starts {
+    every j in 0..i {
+      start.last_grade < @starts[j].first_grade or @starts[j].last_grade < start.first_grade
     }
   }
 
@@ -79,6 +98,19 @@ pub fn Instrument.stage_at(self, grade: Int) -> Stage? {
   try @stages.first_where(stage => stage.first_grade <= grade <= stage.last_grade)
 }
 
+// With none for `from`, this says that no "start" line covers the grade.
+pub spec fn Instrument.starts_from(self, grade: Int, from: Pitch?) -> Bool {
+  (every start in @starts {
+    if start.first_grade <= grade <= start.last_grade { from == start.pitch }
+  }) and (from is none or any start in @starts { start.first_grade <= grade <= start.last_grade })
+}
+
+pub fn Instrument.start_at(self, grade: Int) -> Pitch? {
+  claim @starts_from(grade, result)
+
+  @starts.first_where(start => start.first_grade <= grade <= start.last_grade)?.pitch
+}
+
 // Whether it sounds as written or whole octaves away, in letters and in semitones.
 spec fn Instrument.keeps_note_names(self) -> Bool {
   distance = @transposition?.distance else return true
@@ -110,7 +142,8 @@ pub fn Instrument.clefs_at(self, grade: Int, range: Range) -> Clefs {
   if is_low { [:bass, :treble] } else { [:treble, :bass] }
 }
 
-// Whether the instrument has the transposition, the range or the clefs that a line states.
+// Whether the instrument has the transposition, the range, the start or the clefs that a line
+// states.
 pub spec fn Instrument.obeys(self, line: Words) -> Bool {
   opaque
   match line.word(0) {
@@ -119,18 +152,21 @@ pub spec fn Instrument.obeys(self, line: Words) -> Bool {
       and stated.is_shift_of(read)
     "range" | "not" => range_line(line) is some(stated)
       and any stage in @stages { stage.is_as_stated(stated) }
+    "start" => start_line(line) is some(stated)
+      and any start in @starts { start.is_as_stated(stated) }
     "clef" | "clefs" => are_named_by(@clefs, line)
     else => false
   }
 }
 
 // What a line about an instrument can state.
-pub spec type Fact = sounds | stage(Stage) | clefs
+pub spec type Fact = sounds | stage(Stage) | start(Start) | clefs
 
 pub spec fn Instrument.has_fact(self, fact: Fact) -> Bool {
   match fact {
     :sounds => @transposition is not none
     :stage(stage) => @stages.has(stage)
+    :start(start) => @starts.has(start)
     :clefs => @clefs.size > 0
   }
 }
@@ -140,6 +176,7 @@ pub spec fn Fact.is_stated_by(self, line: Words) -> Bool {
   match self {
     :sounds => line.word(0) == "sounds"
     :stage(stage) => range_line(line) is some(stated) and stage.is_as_stated(stated)
+    :start(start) => start_line(line) is some(stated) and start.is_as_stated(stated)
     :clefs => line.word(0) is "clef" | "clefs"
   }
 }
@@ -179,6 +216,15 @@ pub fn Instrument.read_line(edit self, edit line: Words) {
     @stages == old @stages
   }
 
+  claim if succeeds and (old line).word(0) == "start" {
+    start_line(old line) is some(stated)
+      and @starts.size == old @starts.size + 1
+      and (old @starts).is_prefix_of(@starts)
+      and @starts[@starts.size - 1].is_as_stated(stated)
+  } else if succeeds {
+    @starts == old @starts
+  }
+
   claim if succeeds and (old line).word(0) is "clef" | "clefs" {
     old @clefs.size == 0 and are_named_by(@clefs, old line)
   } else if succeeds {
@@ -200,6 +246,8 @@ pub fn Instrument.read_line(edit self, edit line: Words) {
     proof wording.means_the_same(old line, line)
     (first_grade, last_grade) = read_grades(edit line)
     @add_stage(Stage { first_grade, last_grade, range: none })
+  } else if line.eat("start from") {
+    @add_start(read_start(edit line))
   } else if line.eat("clef") or line.eat("clefs") {
     if not @clefs.is_empty() {
       fail Mistake { message: "{@name} already has a \"clefs\" line" }
@@ -208,7 +256,9 @@ pub fn Instrument.read_line(edit self, edit line: Words) {
     proof wording.means_the_same(old line, line)
     @clefs = read_clefs(edit line)
   } else {
-    fail line.expected("\"sounds\", \"range at\", \"not offered at\", \"clefs\" or a heading")
+    fail line.expected(
+      "\"sounds\", \"range at\", \"not offered at\", \"start from\", \"clefs\" or a heading"
+    )
   }
 
   line.finish()
@@ -225,6 +275,19 @@ fn Instrument.add_stage(edit self, stage: Stage) {
   }
 
   @stages.push(stage)
+}
+
+fn Instrument.add_start(edit self, start: Start) {
+  claim if succeeds { @starts == old @starts + [start] }
+
+  for other in @starts {
+    shared_grade = max(start.first_grade, other.first_grade)
+    if shared_grade <= min(start.last_grade, other.last_grade) {
+      fail Mistake { message: "{@name} already has a \"start\" line for grade {shared_grade}" }
+    }
+  }
+
+  @starts.push(start)
 }
 
 fn read_transposition(edit line: Words) -> Transposition {
@@ -279,6 +342,14 @@ fn read_range(edit line: Words) -> Range {
   high = read_pitch(edit line)
   if high.height() < low.height() { fail Mistake { message: "give the lower note first" } }
   Range { low, high }
+}
+
+// Reads "D4 at grades 1 to 2".
+fn read_start(edit line: Words) -> Start {
+  from = read_pitch(edit line)
+  line.skip("at")
+  (first_grade, last_grade) = read_grades(edit line)
+  Start { first_grade, last_grade, pitch: from }
 }
 
 fn read_pitch(edit line: Words) -> Pitch {

@@ -29,6 +29,35 @@ test "each grade has its own range" {
   expect cello.stage_at(5)?.range == range("C2", "F#4")
 }
 
+test "a start line covers just its own grades, whatever the ranges are" {
+  cello = described([
+    "start from G2 at grade 5",
+    "range at grades 1 to 2: C2 to D4",
+    "Start From Eb3 At Grades two to 4",
+  ])
+  expect cello.start_at(each(1, 6)) is none
+  expect cello.start_at(each(2, 3, 4)) == at("Eb3")
+  expect cello.start_at(5) == at("G2")
+}
+
+test "two start lines can't cover the same grade, even if they agree" {
+  first = "start from D3 at grades 2 to 4"
+  (grades, shared) =
+    each(("grades 1 to 2", 2), ("grade 3", 3), ("grades 4 to 5", 4), ("grades 1 to 8", 2))
+  expect mistake([first, "start from A3 at grade 9", "start from D3 at {grades}"])
+    == "Cello already has a \"start\" line for grade {shared}"
+}
+
+test "a faulty start line is explained" {
+  expect mistake(["start from D at grade 1"])
+    == "expected a pitch such as C4 (middle C) or F#3, but found \"D\""
+  expect mistake(["start from D3"]) == "expected \"at\", but the line ends"
+  expect mistake(["start from D3 at grades 3 to 1"]) == "give the lower grade first"
+  expect mistake(["start from D3 at grades 1, 2"])
+    == "expected the end of the line, but found \",\""
+  expect mistake(["start on D3 at grade 1"]).contains("\"start from\"")
+}
+
 test "a transposition reads back as it's described" {
   text = each("as written", "a major second lower", "a minor third higher", "two octaves lower")
   expect described(["sounds {text}"]).transposition.map(read => describe_transposition(read))

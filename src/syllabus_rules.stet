@@ -50,7 +50,7 @@ spec fn Block.has_nothing_extra(self, lines: [Line]) -> Bool {
   }
 }
 
-// Whether the instrument has no range, transposition or clefs but from a line under its heading.
+// Whether the instrument has no range, start, transposition or clefs but from its own lines.
 spec fn Declared.has_nothing_extra(self, lines: [Line]) -> Bool {
   every fact: Fact {
     not @instrument.has_fact(fact) or is_stated_under(lines, @line, fact)

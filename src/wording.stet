@@ -169,6 +169,15 @@ pub spec fn range_line(line: Words) -> RangeLine? {
   RangeLine { grades, range: Range { low, high } }
 }
 
+pub spec data StartLine { grades: GradeSpan, pitch: Pitch }
+
+// What a line such as "start from D4 at grades 1 to 2" states.
+pub spec fn start_line(line: Words) -> StartLine? {
+  opaque
+  if line.word(0) != "start" { return none }
+  StartLine { grades: try grades_stated(line, 4), pitch: try pitch_named(line.typed(2)) }
+}
+
 // Whether a line such as "clefs bass, tenor from grade 5" names this clef, from this grade on.
 pub spec fn names_clef(line: Words, clef: Clef, from_grade: Int) -> Bool {
   any at in 0..line.left() { names_clef_at(line, at, clef, from_grade) }
