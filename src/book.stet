@@ -1,5 +1,6 @@
 // What one instrument plays at one grade, and what it was set but can't reach.
-import ./exercise { Exercise, Range, fits_from, is_within, sounds_as }
+import ./exercise { Exercise, Range, fits_from, is_octave_for, is_within, sounds_as }
+import ./pitch { Pitch, height_of }
 import ./scale { Scale, is_in_full }
 import ./syllabus { Course, Grade, Requirement }
 
@@ -25,12 +26,25 @@ pub type Book {
   }
   claim every set in @misfits { @grade.requirements.has(set) }
   claim @exercises.size + @misfits.size == @grade.requirements.size
-  // A scale starts in the lowest octave that fits, and is reported only if it fits in none.
+  claim every placed in @exercises {
+    is_octave_for(placed.scale, placed.written[0].octave, @grade.range, @grade.start_from)
+  }
+  // So with no "start" line, a scale starts in the lowest octave that fits. With one, it starts on
+  // the tonic that's less than an octave above the line's pitch, whenever it fits from there.
   claim every placed in @exercises {
     every octave: Int {
-      if fits_from(placed.scale, octave, @grade.range) { placed.written[0].octave <= octave }
+      if fits_from(placed.scale, octave, @grade.range) {
+        tonic = Pitch { note: placed.scale.tonic, octave }
+        match @grade.start_from {
+          none => placed.written[0].octave <= octave
+          some(from) => if 0 <= height_of(tonic) - height_of(from) < 12 {
+            placed.written[0] == tonic
+          }
+        }
+      }
     }
   }
+  // A scale is reported only if it fits in no octave, whatever a "start" line asks for.
   claim every set in @misfits {
     every octave: Int { not fits_from(set.scale, octave, @grade.range) }
   }
@@ -44,7 +58,7 @@ pub fn Book.new(course: Course, grade: Grade) -> Book {
 
   var exercises = List<Exercise>(), misfits = List<Requirement>()
   for set in grade.requirements {
-    match exercise.place(set.scale, grade.range, course.transposition) {
+    match exercise.place(set.scale, grade.range, course.transposition, grade.start_from) {
       some(placed) => exercises.push(placed)
       none => misfits.push(set)
     }

@@ -5,6 +5,7 @@ import ./clef { Clef, Clefs }
 import ./exercise { Range, Transposition }
 import ./instrument { Fact, Instrument, Stage }
 import ./pattern_line { Patterns }
+import ./pitch { Pitch }
 import ./scale { Scale }
 import ./wording { sets_scales }
 import ./words { Mistake, Words }
@@ -27,6 +28,7 @@ pub type Course {
 pub data Grade {
   number: Int,
   range: Range,
+  start_from: Pitch?,  // none if no "start" line covers the grade
   clefs: Clefs,
   requirements: List<Requirement>,  // each scale once, at the length that was chosen for this range
   longer_misfits: List<Scale>,      // the earlier lengths of each key that fits at none
@@ -454,11 +456,19 @@ fn Draft.grade(edit self, declared: Declared, number: Int) -> Grade? {
   }
 
   clefs = declared.instrument.clefs_at(number, range)
-  grade_of(all_entries(@blocks, name, number), number, range, clefs)
+  start_from = declared.instrument.start_at(number)
+  grade_of(all_entries(@blocks, name, number), number, range, start_from, clefs)
 }
 
-fn grade_of(entries: [Entry], number: Int, range: Range, clefs: Clefs) -> Grade {
+fn grade_of(
+  entries: [Entry],
+  number: Int,
+  range: Range,
+  start_from: Pitch?,
+  clefs: Clefs,
+) -> Grade {
   claim result.number == number and result.range == range and result.clefs == clefs
+  claim result.start_from == start_from
   claim result.is_made_of(entries) and are_fallbacks_of(result.fallbacks, entries, range)
 
   requirements = at_chosen_lengths(entries, range)
@@ -478,6 +488,7 @@ fn grade_of(entries: [Entry], number: Int, range: Range, clefs: Clefs) -> Grade 
   Grade {
     number,
     range,
+    start_from,
     clefs,
     requirements,
     longer_misfits,

@@ -235,11 +235,12 @@ spec fn entries_for(blocks: [Block], name: Str, grade: Int) -> [Entry] {
     .flat_map(block => block.entries)
 }
 
-// Whether the grade has the player's range and clefs, and the scales of the headings that cover it.
+// Whether the grade has the player's range, start and clefs, and the scales of its headings.
 spec fn Grade.follows(self, blocks: [Block], player: Instrument) -> Bool {
   opaque
   entries = entries_for(blocks, player.name, @number)
   player.has_range(@number, @range)
+    and player.starts_from(@number, @start_from)
     and (every clef: Clef { @clefs.has(clef) == player.reads(clef, @number) })
     and @is_made_of(entries)
     and are_fallbacks_of(@fallbacks, entries, @range)
