@@ -979,6 +979,30 @@ test "a start line never takes a scale out of range, shortens it or leaves it ou
   })
 }
 
+type StartOctave = Int where 3 <= it <= 6
+
+test "a start line changes no report, no list of additions and no other grade's pages" (
+  grades: [DrawnGrade; 2],
+  from: Tonic,
+  octave: StartOctave,
+  is_at_first: Bool,
+) with scenarios {
+  (covered, other) = if is_at_first { (1, 2) } else { (2, 1) }
+  text = drawn_syllabus(grades)
+
+  // The comment keeps the lines' numbers the same.
+  with_syllabus(text.replace("written\n", "written\n#\n"), () => {
+    before = (run_command("check in"), run_command("write in out"))
+    names = ["grade-{other}-book", "grade-{other}-cards", "additions"]
+    pages_before = names.map(name => page("out/flute/{name}.html"))
+
+    start = "start from {from.text}{octave} at grade {covered}"
+    scenarios.write_file("in", text.replace("written\n", "written\n{start}\n"))
+    expect (run_command("check in"), run_command("write in out")) == before
+    expect names.map(name => page("out/flute/{name}.html")) == pages_before
+  })
+}
+
 const example: Str = embed "../examples/riverside.txt"
 
 // Replaces one word of the example with another of its words, or with any text.

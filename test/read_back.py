@@ -43,7 +43,11 @@ INSTRUMENTS = {
     "bass": ("an octave lower", (0, -12), "bass, tenor, treble", ["E2 D4", "E2 G4", "E2 G6"]),
     "cello": ("as written", (0, 0), "bass, tenor from grade 2, treble from grade 3", ["C2 A5"] * 3),
     "organ": ("two octaves higher", (0, 24), "treble, bass", ["C0 C2", "C8 B9", "C0 B9"]),
+    "violin": ("as written", (0, 0), "treble", ["G3 B5", "G3 D6", "G3 A7"]),
+    "horn": ("a fifth lower", (-1, -7), "treble, bass", ["C3 C6", "F2 G5", "C2 C7"]),
 }
+# The pitches of the "start" lines, by grade. The horn's last two lie outside its ranges.
+STARTS = {"violin": {1: "D4", 3: "B#3"}, "horn": {1: "Cb4", 2: "A6", 3: "F#0"}}
 CLEFS = {("treble", -10): "treble", ("c-clef", -20): "alto", ("c-clef", -30): "tenor", ("bass", -30): "bass"}
 TONICS = range(-15, 20)  # From F double flat to B double sharp, counted in fifths from C.
 
@@ -70,9 +74,13 @@ def title(tonic, pattern, span):
     return f"{name(tonic)} {pattern}, {span}"
 
 
-def model(tonic, pattern, span, bounds):
+def height_of(note):
+    return height_in_octave_zero(note[:-1]) + 12 * int(note[-1])
+
+
+def model(tonic, pattern, span, bounds, start_from):
     """Returns the notes as (fifths, height), or None if no octave fits."""
-    low, high = (height_in_octave_zero(note[:-1]) + 12 * int(note[-1]) for note in bounds.split())
+    low, high = map(height_of, bounds.split())
     up, down, _ = PATTERNS[pattern]
 
     def climb(intervals, start):
@@ -80,8 +88,12 @@ def model(tonic, pattern, span, bounds):
                 for octave in range(10) for fifths, semitones in map(INTERVALS.get, intervals.split())
                 if 12 * octave + semitones <= SPANS[span]]
 
-    for octave in range(-2, 11):
-        start = height_in_octave_zero(name(tonic)) + 12 * octave
+    starts = [height_in_octave_zero(name(tonic)) + 12 * octave for octave in range(-2, 11)]
+    if start_from:
+        wanted = next(start for start in starts if start >= height_of(start_from))
+        starts.sort(key=lambda start: abs(start - wanted))
+
+    for start in starts:
         notes = climb(up, start) + climb(down or up, start)[-2::-1]
         if all(low <= height <= high for _, height in notes):
             return notes
@@ -194,6 +206,8 @@ def write_syllabus():
             print(f"instrument {instrument}\nsounds {sounds}\nclefs {clefs}", file=file)
             for grade, bounds in zip(GRADES, ranges):
                 print(f"range at grade {grade}: {bounds.replace(' ', ' to ')}", file=file)
+            for grade, start_from in STARTS.get(instrument, {}).items():
+                print(f"start from {start_from} at grade {grade}", file=file)
         for grade in GRADES:
             print(f"grade {grade}", *(title(*scale) for scale in scales_at(grade)), sep="\n", file=file)
 
@@ -210,7 +224,8 @@ def check_instrument(instrument, reported):
     for grade, bounds, additions, shown_book in zip(GRADES, ranges, lists, shown, strict=True):
         known_clefs = [clef for clef, first in re.findall(r"(\w+)(?: from grade (\d))?", clefs)
                        if int(first or 0) <= grade]
-        expected = {scale: model(*scale, bounds) for scale in scales_at(grade)}
+        start_from = STARTS.get(instrument, {}).get(grade)
+        expected = {scale: model(*scale, bounds, start_from) for scale in scales_at(grade)}
         fitting = {scale: notes for scale, notes in expected.items() if notes}
         misfits = [title(*scale) for scale in expected if scale not in fitting]
         paths = [f"out/{instrument}/grade-{grade}-{kind}.html" for kind in ["book", "cards"]]
@@ -247,7 +262,7 @@ def check_instrument(instrument, reported):
 
 write_syllabus()
 run = run_program("write", "syllabus.txt", "out")
-assert run.returncode == 1 and run.stdout == "Wrote 24 books. Open out/index.html\n", run.stderr[-500:]
+assert run.returncode == 1 and run.stdout == "Wrote 30 books. Open out/index.html\n", run.stderr[-500:]
 for each in INSTRUMENTS:
     check_instrument(each, run.stderr)
 for link in re.findall("href='(.*?)'", read("out/index.html")):
