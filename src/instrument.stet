@@ -246,7 +246,7 @@ pub fn Instrument.read_line(edit self, edit line: Words) {
     proof wording.means_the_same(old line, line)
     (first_grade, last_grade) = read_grades(edit line)
     @add_stage(Stage { first_grade, last_grade, range: none })
-  } else if line.eat("start from") {
+  } else if line.is_at("start from") {
     @add_start(read_start(edit line))
   } else if line.eat("clef") or line.eat("clefs") {
     if not @clefs.is_empty() {
@@ -344,10 +344,16 @@ fn read_range(edit line: Words) -> Range {
   Range { low, high }
 }
 
-// Reads "D4 at grades 1 to 2".
+// Reads "start from D4 at grades 1 to 2".
 fn read_start(edit line: Words) -> Start {
+  claim if succeeds {
+    start_line(old line) is some(stated) and result.is_as_stated(stated)
+  }
+
+  line.skip("start from")
   from = read_pitch(edit line)
   line.skip("at")
+  proof wording.means_the_same(old line, line)
   (first_grade, last_grade) = read_grades(edit line)
   Start { first_grade, last_grade, pitch: from }
 }
