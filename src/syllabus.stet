@@ -479,6 +479,7 @@ fn grade_of(
     has_scale(requirements, scale) == any entry in entries { entry.choice.comes_to(scale, range) }
   }
 
+  // The second has just the lengths that are set without being chosen.
   prove every scale: Scale {
     longer_misfits.has(scale) == any entry in entries {
       entry.choice.sets(scale, range) and not entry.choice.comes_to(scale, range)
