@@ -34,6 +34,7 @@ Nothing is ever removed. After writing, `write` names on standard error each mar
       clefs bass, tenor from grade 2
       not offered at grade 1
       range at grade 2: C2 to D5
+      start from G2 at grade 2
 
     grade 1
       F and G major arpeggios, a twelfth
@@ -46,6 +47,12 @@ Nothing is ever removed. After writing, `write` names on standard error each mar
       G blues, one octave
 
 **Instruments** need a `sounds` line, such as `sounds an octave and a major sixth lower`, and a range or `not offered` for each grade that sets scales for them. Ranges are at written pitch, and middle C is C4. `clefs` is optional, and lists the usual clef first: treble, alto, tenor or bass. Without it, an instrument that transposes by anything but whole octaves reads treble alone. The others read treble and bass, and bass is the usual one if the range is mostly below middle C. Any other reader, such as a violist, needs the line.
+
+**A scale starts** in the lowest octave that fits, unless the instrument has a line such as `start from D4 at grade 1` or `start from C4 at grades 2 to 3`. At those grades, each scale and arpeggio starts on the first tonic at or above that pitch: from D4, A major starts on A4 and not A3.
+- The pitch is a written one, needs its octave, and is compared by sound, so C♭4 counts as at B3.
+- An instrument may have several such lines, anywhere among its others, but no two may cover the same grade. A line does nothing at a grade where the instrument has no book.
+- The range comes first. A scale that would leave it from that tonic starts in the nearest octave that fits, and isn't shortened or reported. With the range G3 to B5 and `start from D4`, C major starts on C4.
+- Sounding pitches and clefs follow the notes. A scale in another octave is the same scale, so it's no addition.
 
 **Grades** are stated in full. A heading covers every instrument unless it ends with `for Flute, Oboe` or `except Flute, Oboe`, and a grade may have several headings. It's a mistake if a heading's scales reach no book, or if a grade has headings and none covers an instrument with a range there. A grade may have ranges and no heading yet.
 
@@ -70,14 +77,15 @@ Under each book's count, `check` lists the scales that fell back to a later leng
 The proofs start from the words of each line, and end at the notes, beats and lists that go on a page. [src/wording.stet](src/wording.stet) says what they take a phrase to mean. They're about runs that finish, and don't rule out a crash.
 
 **Proved of any syllabus that's accepted:**
-- Every line of scales, every range, and every `sounds` or `clefs` line counts under the heading above it. A heading has nothing but what its own lines state.
+- Every line of scales, every range, and every `sounds`, `start` or `clefs` line counts under the heading above it. A heading has nothing but what its own lines state.
 - A line of scales gives exactly the keys and the lengths that it states, and each length is shorter than the one before. "Up to three sharps" gives every key with such a signature and no other, and "all keys" gives twelve that sound different. "Except" names only keys among those, and leaves out just the ones that it names.
 - Each instrument has a book for each grade with a heading that covers it, unless it's `not offered` there. The book has that grade's range. It accounts once for each scale that those headings come to, and for no other.
 - A key comes to the longest length on its own line that fits from some starting octave or, if none does, to the shortest.
 - The list of what fell back has each key that fits at a later length than its line's first, with that line and length, and no other. Grouping it into rows loses none and adds none.
 - Every note lies within that range.
 - Every heading reaches a book, and each grade with a heading gives a book to every instrument with a range there.
-- Each of those scales is there in full, up and down, with each note spelled as its pattern says. Otherwise it's in the list to report, and then no starting octave fits. It starts in the lowest octave that does.
+- Each of those scales is there in full, up and down, with each note spelled as its pattern says. Otherwise it's in the list to report, and then no starting octave fits.
+- With no `start` line for its book, a scale starts in the lowest octave that fits. With one, it starts on the first tonic at or above that line's pitch or, if it doesn't fit from there, in the nearest octave that does. No two of an instrument's `start` lines cover the same grade.
 - In a seven-note scale, no letter comes twice in seven notes in a row on the way up, or on the way down.
 - Each sounding pitch differs from the written one by exactly the interval in the `sounds` line, in letters and in semitones.
 - A scale's beats, and the lines that they're broken into, hold exactly its notes in order. Every beat is full but the last, which has the closing tonic alone.
@@ -96,6 +104,7 @@ The proofs start from the words of each line, and end at the notes, beats and li
 - Which of the player's clefs is chosen, how many notes go to a beat, the order and octaves of a signature's signs, and spacing.
 - That every page has the mark, that a run which finds a file in its way at the start names it and writes nothing, and which pages are named as no longer in the syllabus.
 - That `check` prints the rows of what fell back, in order and with each key once. Generated lines of several lengths are compared with a plain model, and their books and cards with those of the chosen lengths typed by hand.
+- That the book, the cards and `show` start each scale on the same note, and that a `start` line leaves the other grades' pages, the lists and the reports as they were.
 - Everything that's printed, drawn or saved, including that a page is given its own book's scales and clefs, and that a scale which doesn't fit is reported. One test reads over 10,000 drawn scales back from where their marks are. It compares their notes, clefs and beats, the cards, the lists, the reports and the output of `show` with an independent model.
 
 Nothing checks the shapes of the signs, or how a browser lays out a page.
