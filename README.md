@@ -74,37 +74,57 @@ Under each book's count, `check` lists the scales that fell back to a later leng
 
 ## What's proved and what's tested
 
-The proofs start from the words of each line, and end at the notes, beats and lists that go on a page. [src/wording.stet](src/wording.stet) says what they take a phrase to mean. They're about runs that finish, and don't rule out a crash.
+The proofs start from the words of each line, and end at the notes and lists that are worked out from them. [src/wording.stet](src/wording.stet) says what they take a phrase to mean. They're about runs that finish, and don't rule out a crash. They rely on three jobs that are only tested: matching names, reading patterns, and putting the results on a page or the screen.
 
-**Proved of any syllabus that's accepted:**
+### Proved of any syllabus that's accepted
+
+**Reading it**
 - Every line of scales, every range, and every `sounds`, `start` or `clefs` line counts under the heading above it. A heading has nothing but what its own lines state.
-- A line of scales gives exactly the keys and the lengths that it states, and each length is shorter than the one before. "Up to three sharps" gives every key with such a signature and no other, and "all keys" gives twelve that sound different. "Except" names only keys among those, and leaves out just the ones that it names.
-- Each instrument has a book for each grade with a heading that covers it, unless it's `not offered` there. The book has that grade's range. It accounts once for each scale that those headings come to, and for no other.
-- A key comes to the longest length on its own line that fits from some starting octave or, if none does, to the shortest.
-- The list of what fell back has each key that fits at a later length than its line's first, with that line and length, and no other. Grouping it into rows loses none and adds none.
-- Every note lies within that range.
-- Every heading reaches a book, and each grade with a heading gives a book to every instrument with a range there.
-- Each of those scales is there in full, up and down, with each note spelled as its pattern says. Otherwise it's in the list to report, and then no starting octave fits.
-- With no `start` line for its book, a scale starts in the lowest octave that fits. With one, it starts on the first tonic at or above that line's pitch or, if it doesn't fit from there, in the nearest octave that does. No two of an instrument's `start` lines cover the same grade.
-- In a seven-note scale, no letter comes twice in seven notes in a row on the way up, or on the way down.
+- A line of scales gives exactly the keys and the lengths that it states, and each length is shorter than the one before.
+- "Up to three sharps" gives every key with such a signature and no other, and "all keys" gives twelve that sound different. "Except" names only keys that the line gives, and leaves out just those.
+- No two of an instrument's `start` lines cover the same grade.
+
+**What's in a book**
+- An instrument has a book for each grade with a heading that covers it, unless it's `not offered` there.
+- Every grade heading reaches a book, and each grade with a heading gives a book to every instrument with a range there.
+- Each key takes the longest length on its own line that fits the range from some octave or, if none does, the shortest.
+- At that length, each scale under a book's headings is either in the book or listed as not fitting, just once. The book has no other scale.
+- A scale is listed as not fitting only if it fits in no octave.
+- A key is listed as having fallen back exactly when it fits at a later length on its line, but not at the first. The list has that line and length.
+
+**The notes**
+- Every written note lies within the instrument's range for that grade.
+- Each scale in a book is there in full, up and down, with each note spelled as its pattern says.
+- A seven-note scale uses each letter name once per octave, going up and coming down.
+- With no `start` line for its book, a scale starts in the lowest octave that fits. With one, it starts on the first tonic at or above that line's pitch or, if it doesn't fit from there, in the nearest octave that does.
 - Each sounding pitch differs from the written one by exactly the interval in the `sounds` line, in letters and in semitones.
-- A scale's beats, and the lines that they're broken into, hold exactly its notes in order. Every beat is full but the last, which has the closing tonic alone.
-- The signature is the key's own, or is empty if there's no such key. With the accidentals it gives every note, whether a reader carries an accidental to the same octave or to all octaves, and wherever they forget it. In any clef, a note's place on the staff is its own, and a signature's signs fall on the right letters.
-- A grade's clefs are those that the `clefs` line has allowed by then. With no such line they're treble alone if the instrument transposes by anything but whole octaves, and otherwise treble and bass. A score uses only the clefs that it's given.
-- A grade's additions are exactly the scales in its book that weren't in the instrument's book before. A scale of that book which the grade no longer sets is given as "was one octave" beside each addition with its tonic and pattern. If there's none, it's "No longer asked for". Neither is said of a scale that's still set. A line sets the length that a key comes to or, if none fits, all of its lengths.
 
-**Proved of any run:** no page is saved to a path until that has been found not to be the syllabus, and either to be free or to hold a file with the mark. No file is removed.
+**The staff**
+- It has exactly the scale's notes, in order, each on the right line or space for its clef. Every beat is full but the last, which has the closing tonic alone.
+- The signature is the key's own, with its signs on the right letters. It's empty if there's no such key.
+- The signature and the accidentals give every note correctly. That holds whether a reader applies an accidental to one octave or to all, and however soon they forget it.
+- A grade's clefs are those that the `clefs` line allows by that grade. With no such line, they're treble alone if the instrument transposes by anything but whole octaves, and otherwise treble and bass. A staff uses only the clefs that it's given.
 
-**Only tested:**
+**What a grade adds**
+- The additions are exactly the scales in the grade's book that weren't in the instrument's book before.
+- A scale of that earlier book which is no longer set is named beside each addition with the same tonic and pattern, as in "was one octave". If there's no such addition, it's "No longer asked for".
+- Neither is said of a scale that's still set, even if it doesn't fit. When none of a line's lengths fits, they all count as set.
+
+### Proved of any run
+A page is saved only after a check that its place isn't the syllabus, and is either free or holds a file with the mark. No file is removed.
+
+### Only tested
 - Splitting the file into lines and words, and telling which lines are comments.
-- Names: an instrument's own, those in a heading and when two are the same, which pattern a name stands for, and when two patterns' names are too alike. Generated syllabuses are compared with a plain model for these.
-- Which spelling "all keys" takes where there are two, the order of a line's counted keys, and that a repeated scale goes with the first line that comes to it.
-- Reading a pattern's degrees or steps, and the standard patterns. Every run of seven steps is tried, and so are generated degrees.
+- Names: which instruments a heading names, which pattern a line names, and when two names are the same or too alike. Generated syllabuses are compared with a plain model for these.
+- Reading a pattern's degrees or steps and its kind of key, and the standard patterns. Every run of seven steps is tried, and so are generated degrees.
+- Which spelling "all keys" takes where there are two, the order of a line's counted keys, and that a repeated scale goes with the first line that sets it.
 - That a valid syllabus is accepted, and what's said of a faulty one. Acceptance is proved only for a distance, a limit on keys, a list of notes and a `sounds` line.
-- Which of the player's clefs is chosen, how many notes go to a beat, the order and octaves of a signature's signs, and spacing.
-- That every page has the mark, that a run which finds a file in its way at the start names it and writes nothing, and which pages are named as no longer in the syllabus.
-- That `check` prints the rows of what fell back, in order and with each key once. Generated lines of several lengths are compared with a plain model, and their books and cards with those of the chosen lengths typed by hand.
+- Which clef is the usual one and which is chosen, how many notes go to a beat, the order and octaves of a signature's signs, and spacing.
+- The beats on the cards and in `show`. The proof about beats covers only the staff.
+- That every page has the mark, and which pages are named as no longer in the syllabus.
+- That nothing is written if, at the start, a file without the mark is in a page's place.
+- That `check` prints what fell back, in order and with each key once. Generated lines of several lengths are compared with a plain model, and their books and cards with those of the chosen lengths typed by hand.
 - That the book, the cards and `show` start each scale on the same note, and that a `start` line leaves the other grades' pages, the lists and the reports as they were.
-- Everything that's printed, drawn or saved, including that a page is given its own book's scales and clefs, and that a scale which doesn't fit is reported. One test reads over 10,000 drawn scales back from where their marks are. It compares their notes, clefs and beats, the cards, the lists, the reports and the output of `show` with an independent model.
+- Everything that's printed, drawn or saved, including that a page is given its own book's scales and clefs, and that a scale which doesn't fit is reported. One test reads the notes of over 10,000 scales back from their drawings. It compares their notes, clefs and beats, the cards, the lists, the reports and the output of `show` with an independent model.
 
 Nothing checks the shapes of the signs, or how a browser lays out a page.
