@@ -2,6 +2,7 @@
 import tasks
 import server/scenarios { CommandResult, run_command }
 import ./additions
+import ./pattern_line
 
 const winds = """
   title Winds
@@ -1001,6 +1002,48 @@ test "a start line changes no report, no list of additions and no other grade's 
     expect (run_command("check in"), run_command("write in out")) == before
     expect names.map(name => page("out/flute/{name}.html")) == pages_before
   })
+}
+
+test "m7, M7, m and M are four patterns" with scenarios {
+  patterns = "pattern m7: 1 b3 5 b7\npattern M7: 1 3 5 7\npattern m: 1 b3 5\npattern M: 1 3 5\n"
+  lines = """
+    C M7, one octave
+    C m7 Scale, one octave
+    C M, one octave
+    C m, one octave
+    D Major Arpeggio, one octave
+    """
+  stdout = """
+    Flute, grade 1 (range C4 to C7, sounds as written)
+
+    1. C M7, one octave (treble clef)
+       written  | C4 E4 G4 B4  | C5 B4 G4 E4  | C4
+
+    2. C m7, one octave (treble clef)
+       written  | C4 E♭4 G4 B♭4  | C5 B♭4 G4 E♭4  | C4
+
+    3. C M, one octave (treble clef)
+       written  | C4 E4 G4  | C5 G4 E4  | C4
+
+    4. C m, one octave (treble clef)
+       written  | C4 E♭4 G4  | C5 G4 E♭4  | C4
+
+    5. D major arpeggio, one octave (treble clef)
+       written  | D4 F♯4 A4  | D5 A4 F♯4  | D4
+
+
+    """
+  with_syllabus(patterns + grade_1_flute + lines, () => {
+    expect run_command("show in") == CommandResult { stdout }
+  })
+}
+
+test "with only m7 defined, M7 names no pattern" with scenarios {
+  standards = pattern_line.standard_patterns().keys().join(", ")
+  expect_mistake(
+    "pattern m7: 1 b3 5 b7\n{grade_1_flute}C m7, one octave\nC M7, one octave",
+    "in:7: no pattern is called \"M7\". There are: {standards}, m7\n",
+  )
 }
 
 const example: Str = embed "../examples/riverside.txt"
