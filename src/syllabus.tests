@@ -137,6 +137,78 @@ test "a pattern is refused just if a line could mean either it or a standard one
   }
 }
 
+// These have words whose capitals count and words whose don't, and some look like plurals.
+const short_names: List<Text> = [
+  "m", "M", "ms", "Ms", "MS", "m7", "M7", "m7s", "m7S", "M7s", "7b", "7B", "7bs", "m key", "M Key",
+  "mode m", "MODE m", "mode M", "Mode Ms", "m7 mode", "M7 mode", "m7 MODE",
+]
+
+fn is_same_name(name: Str, typed: Str) -> Bool {
+  if not name.equals_no_case_ascii(typed) { return false }
+  typed_words = typed.split(' ').list()
+  for i, word in name.split(' ').list() {
+    if word != typed_words[i] and (word.size == 1 or word.contains("7")) { return false }
+  }
+
+  true
+}
+
+fn is_mention_of(name: Str, typed: Str) -> Bool {
+  endings.any(ending => typed.equals_no_case_ascii("{name}{ending}"))
+    and is_same_name(name, typed[..name.size])
+}
+
+test "a line gives the one pattern that it names, or is refused" {
+  (first, second) = (short_names[each(0..short_names.size)], short_names[each(0..short_names.size)])
+  typings = short_names
+    .filter(name => name[0].lower_ascii() == first[0].lower_ascii())
+    .flat_map(name => mentions(name) + endings.map(ending => "{name}{ending.upper_ascii()}"))
+
+  definitions = "pattern {first}: 1 3\npattern {second}: 1 5\n"
+  if is_same_name(first, second) {
+    expect problems(definitions) == ["2: {second} is already defined"]
+    return
+  }
+
+  if typings.any(typed => is_mention_of(first, typed) and is_mention_of(second, typed)) {
+    expect is_refused_for(definitions, 2, first, second)
+    return
+  }
+
+  var known = "", unknown = "", meant = List<Text>(), refusals = List<Text>()
+  for typed in typings {
+    if [first, second].first_where(name => is_mention_of(name, typed)) is some(name) {
+      known.add("C {typed}, one octave\n")
+      meant.push(name)
+    } else {
+      unknown.add("C {typed}, one octave\n")
+      refusals.push("{12 + refusals.size}: no pattern is called \"{typed}\"")
+    }
+  }
+
+  top = "{definitions}{winds}grade 2\n"
+  entries = read_draft(split_lines(top + known)).blocks[0].entries
+  expect entries.map(entry => entry.choice.scales[0].pattern.name) == meant
+  if unknown.is_empty() { return }
+  expect problems(top + unknown).map(problem => "{problem.cut('.').0}") == refusals
+}
+
+test "a letter or a digit may be in any script, and an accent may be typed either way" {
+  (small, capital, typed) = each(
+    ("é", "É", "E\u{301}"),
+    ("e\u{301}", "E\u{301}", "É"),
+    ("δ", "Δ", "ΔS"),
+    ("m٧", "M٧", "M٧"),
+    ("m⁷", "M⁷", "M⁷s"),
+    ("é7 étude", "É7 étude", "E\u{301}7 E\u{301}TUDE"),
+  )
+
+  text = "pattern {small}: 1 3\n{winds}grade 2\nC {typed}, one octave\n"
+  expect problems(text) is [problem] and problem.starts_with("11: no pattern is called")
+  both = parse("{text}pattern {capital}: 1 5")
+  expect both.courses[0].grades[0].requirements[0].scale.pattern.name == capital
+}
+
 test "every faulty line is reported, apart from those under a faulty heading" {
   expect problems(
     "C major\n"
