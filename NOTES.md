@@ -16,6 +16,7 @@
 10. `check` lists every scale that fell back, and no other.
 11. My book, my examiner's card and `show` start each scale on the same written note.
 12. A book that no `start` line covers is just as it would be with no such lines, and so are its cards.
+13. A line gives me the pattern that it names, or is refused.
 
 ## Other rules
 - "Up to three sharps" takes in no flat keys: it's C, G, D and A. A writer who wants both says "up to three sharps and flats".
@@ -43,7 +44,8 @@
 - There are no bar lines. Every note that differs from the signature has an accidental, and so does one that cancels an earlier accidental.
 - Pitches have the octaves 0 to 9, so a distance has at most ten octaves. Grades are whole numbers.
 - Instruments' names ignore capitals, take any punctuation as a space, and can't hold a comma or a colon.
-- A line may make a pattern's name plural, or put "key", "keys", "scale" or "scales" after it. Two names clash only if one is the other with such an ending, so "blues key" and "blues scale" may both be defined, as no line could mean either.
+- A line may make a pattern's name plural, or put "key", "keys", "scale" or "scales" after it. Two names clash only if one is the other with such an ending, so "blues key" and "blues scale" may both be defined, as no line could mean either. "M" and "ms" clash, since "Ms" could mean both, and so do "m7" and "m7S".
+- Only spaces part the words of a pattern's name, so capitals count in all of "Mode-2", and in none of "M+". A letter may have an accent, a digit may be raised, as in "M⁷", and either may be in any script.
 - A comment takes a whole line. In a title or a name, a # and what follows are part of it.
 - Lines end with LF or CR LF. Any other line break within a line is a mistake, even in a comment, where it could hide a scale.
 - If the syllabus has a mistake, nothing is written. Mistakes in patterns are reported first, then those in other lines, and then what's missing.

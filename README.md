@@ -72,6 +72,8 @@ Under each book's count, `check` lists the scales that fell back to a later leng
     pattern melodic minor: 1 2 b3 4 5 6 7, down b7 b6 5 4 b3 2 1, minor key
     pattern dorian: T S T T T S T, dorian key
 
+In a pattern's name, capitals count in any word that holds a digit or is a single letter, so `m7`, `M7`, `m` and `M` are four names. They're ignored in other words and in the endings, as in `D Major Arpeggio` and `C m7 Scale`.
+
 ## What's proved and what's tested
 
 The proofs start from the words of each line, and end at the notes and lists that are worked out from them. [src/wording.stet](src/wording.stet) says what they take a phrase to mean. They're about runs that finish, and don't rule out a crash. They rely on three jobs that are only tested: matching names, reading patterns, and putting the results on a page or the screen.
@@ -115,7 +117,7 @@ A page is saved only after a check that its place isn't the syllabus, and is eit
 
 ### Only tested
 - Splitting the file into lines and words, and telling which lines are comments.
-- Names: which instruments a heading names, which pattern a line names, and when two names are the same or too alike. Generated syllabuses are compared with a plain model for these.
+- Names: which instruments a heading names, which pattern a line names, and when two names are the same or too alike. Generated syllabuses are compared with a plain model for these, and so is every pair of some short names such as m, M, m7 and M7.
 - Reading a pattern's degrees or steps and its kind of key, and the standard patterns. Every run of seven steps is tried, and so are generated degrees.
 - Which spelling "all keys" takes where there are two, the order of a line's counted keys, and that a repeated scale goes with the first line that sets it.
 - That a valid syllabus is accepted, and what's said of a faulty one. Acceptance is proved only for a distance, a limit on keys, a list of notes and a `sounds` line.

@@ -5,8 +5,24 @@ import ./key { Mode }
 import ./pattern { Degrees, Flaw, Pattern }
 import ./words { Mistake, Words }
 
-// Patterns by the `unicode.name_key` of their names.
+// Patterns by the `name_key` of their names.
 pub type Patterns = Map<Text, Pattern>
+
+// Two names with the same key are the same pattern's.
+pub fn name_key(name: Str) -> Text { recased(name, unicode.name_key) }
+
+// Changes the case of just those words of a name whose capitals don't count.
+pub fn recased(name: Str, recase: fn(Str) -> Text) -> Text {
+  name.split(' ')
+    .map(word => if do_capitals_count(word) { unicode.nfc(word) } else { recase(word) })
+    .join(" ")
+}
+
+// They tell m7 from M7, and m from M. `nfkd` turns a raised digit, as in M⁷, into a plain one.
+fn do_capitals_count(word: Str) -> Bool {
+  unicode.nfkd(word).chars.any(unicode.is_digit)
+    or (unicode.grapheme_count(word) == 1 and word.chars.any(unicode.is_letter))
+}
 
 const standard_lines: Str = embed "standard_patterns.txt"
 
@@ -15,7 +31,7 @@ pub fn standard_patterns() -> Patterns {
   Map.of(standard_lines.lines(), text => {
     var line = Words(text)
     standard = read_pattern(edit line) catch e { panic("a standard pattern is wrong: {e.message}") }
-    (unicode.name_key(standard.name), standard)
+    (name_key(standard.name), standard)
   })
 }
 

@@ -206,14 +206,24 @@ fn is_at_last_comma(line: Words) -> Bool {
 // A writer may make a pattern's name plural, or put one of these words after it.
 const name_endings = ["", "s", " key", " keys", " scale", " scales"]
 
+// The ending comes off first, since capitals count in the "M" of "Ms" but not in the whole word.
+fn named_with_ending(typed: Str, ending: Str, patterns: Patterns) -> Pattern? {
+  if not typed.last_bytes(ending.size).equals_no_case_ascii(ending) { return none }
+  try patterns.get(pattern_line.name_key(typed[..typed.size - ending.size]))
+}
+
 // Finds a pattern whose name differs from this one only by an ending, so a line could mean either.
+// What may be typed in capitals is tried both ways: "m7S" is a plural of m7, and "MS" is one of M.
 pub fn confusable_with(name: Str, patterns: Patterns) -> Pattern? {
-  own = unicode.name_key(name)
+  typings = [pattern_line.name_key(name), pattern_line.recased(name, unicode.upper)]
   for ending in name_endings {
     if ending.is_empty() { continue }
-    if patterns.get("{own}{ending}") is some(longer) { return longer }
-    if own.strip_suffix(ending) is some(stem) and patterns.get(stem) is some(shorter) {
-      return shorter
+    for longer in ["{name}{ending}", "{name}{ending.upper_ascii()}"] {
+      if patterns.get(pattern_line.name_key(longer)) is some(other) { return other }
+    }
+
+    for typed in typings {
+      if named_with_ending(typed, ending, patterns) is some(other) { return other }
     }
   }
 
@@ -236,11 +246,8 @@ fn read_pattern_name(edit line: Words, patterns: Patterns) -> Pattern {
   prove line.is_past(old line, name_end(old line, 0))
   if name.is_empty() { fail line.expected("a pattern's name, such as \"major\"") }
 
-  typed = unicode.name_key(name)
   for ending in name_endings {
-    if typed.strip_suffix(ending) is some(stem) and patterns.get(stem) is some(found) {
-      return found
-    }
+    if named_with_ending(name, ending, patterns) is some(found) { return found }
   }
 
   known = patterns.map((_, pattern) => pattern.name).join(", ")

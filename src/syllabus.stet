@@ -240,7 +240,7 @@ fn Draft.read_in_section(edit self, edit line: Words, number: Int) {
 
 fn Draft.define_pattern(edit self, edit line: Words) {
   defined = pattern_line.read_pattern(edit line)
-  name = unicode.name_key(defined.name)
+  name = pattern_line.name_key(defined.name)
   if not @own_patterns.add(name) {
     fail Mistake { message: "{defined.name} is already defined" }
   }

@@ -115,7 +115,7 @@ fn each_tail() -> Str {
 test "two of a writer's patterns are refused just if a line could mean either" {
   (first, second) = ("Étude{each_tail()}", "ÉTUDE{each_tail().upper_ascii()}")
   definitions = "pattern {first}: 1 3\npattern {second}: 1 5\n"
-  if first.equals_no_case_ascii(second) {
+  if is_same_name(first, second) {
     expect problems(definitions) == ["2: {second} is already defined"]
   } else if are_confusable(first, second) {
     expect is_refused_for(definitions, 2, first, second)
