@@ -1046,6 +1046,53 @@ test "with only m7 defined, M7 names no pattern" with scenarios {
   )
 }
 
+test "a harmonic minor that's defined again still has the minor keys" with scenarios {
+  lines = """
+    all harmonic minor keys except A, E, B, F#, D, G, C, F, Bb and Eb, one octave
+    pattern harmonic minor: T S T T S T+S S
+    """
+  stdout = """
+    Flute, grade 1 (range C4 to C7, sounds as written)
+
+    1. C♯ harmonic minor, one octave (treble clef)
+       written  | C♯4 D♯4  | E4 F♯4  | G♯4 A4  | B♯4 C♯5  | B♯4 A4  | G♯4 F♯4  | E4 D♯4  | C♯4
+
+    2. G♯ harmonic minor, one octave (treble clef)
+       written  | G♯4 A♯4  | B4 C♯5  | D♯5 E5  | F♯♯5 G♯5  | F♯♯5 E5  | D♯5 C♯5  | B4 A♯4  | G♯4
+
+
+    """
+  with_syllabus(grade_1_flute + lines, () => {
+    expect run_command("show in") == CommandResult { stdout }
+  })
+}
+
+test "a stated kind of key wins, and a standard pattern's way down isn't kept" with scenarios {
+  lines = """
+    all melodic minor keys up to one flat except A, one octave
+    all dominant sevenths up to one sharp, one octave
+    pattern melodic minor: 1 2 b3 4 5 6 7
+    pattern dominant seventh: 1 3 5 b7, major key
+    """
+  stdout = """
+    Flute, grade 1 (range C4 to C7, sounds as written)
+
+    1. D melodic minor, one octave (treble clef)
+       written  | D4 E4  | F4 G4  | A4 B4  | C♯5 D5  | C♯5 B4  | A4 G4  | F4 E4  | D4
+
+    2. C dominant seventh, one octave (treble clef)
+       written  | C4 E4 G4 B♭4  | C5 B♭4 G4 E4  | C4
+
+    3. G dominant seventh, one octave (treble clef)
+       written  | G4 B4 D5 F5  | G5 F5 D5 B4  | G4
+
+
+    """
+  with_syllabus(grade_1_flute + lines, () => {
+    expect run_command("show in") == CommandResult { stdout }
+  })
+}
+
 const example: Str = embed "../examples/riverside.txt"
 
 // Replaces one word of the example with another of its words, or with any text.
