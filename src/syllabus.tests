@@ -1,3 +1,7 @@
+import ./key { Mode }
+import ./pattern { Pattern }
+import ./samples { degrees }
+
 const winds = """
   title Winds, 2027: a sample
   instrument Flute
@@ -80,6 +84,37 @@ test "a syllabus may replace a standard pattern, but not its own" {
   text = winds + "grade 2\nC chromatic, one octave\npattern Chromatic: 1 #1 2\n"
   expect parse(text).courses[0].grades[0].requirements[0].scale.pattern.up.items.size == 3
   expect problems(text + "pattern chromatic: 1") == ["12: chromatic is already defined"]
+}
+
+fn scales_set_by(definitions: Str, line: Str) -> List<Scale> {
+  grade = parse("{definitions}\n{winds}grade 2\n{line}, one octave").courses[0].grades[0]
+  grade.requirements.map(set => set.scale)
+}
+
+test "replacing a standard pattern's notes changes neither its keys nor their signatures" {
+  standards = pattern_line.standard_patterns().values()
+  standard = standards[each(0..standards.size)]
+  limit = if standard.mode is none { "" } else { each("", "up to seven sharps and two flats") }
+  line = "all {standard.name} keys {limit}"
+  definition = "pattern {standard.name.upper_ascii()}: {each("1 b3 5", "T S T T S T+S S")}"
+  expect scales_set_by(definition, line).map(scale => (scale.tonic, scale.signature()))
+    == scales_set_by("", line).map(scale => (scale.tonic, scale.signature()))
+}
+
+test "a pattern is just what its line states, apart from a standard one's kind of key" {
+  standards = pattern_line.standard_patterns()
+  names = standards.keys() + ["minor", "harmonic minor 2"]
+  name = names[each(0..names.size)]
+  (down, down_stated) = each(("1 b3 5", ""), ("1 4", ", down 4 1"))
+  mode = Mode.all.get(each(0..=Mode.all.size))
+  mode_stated = if mode is some(kind) { ", {kind.name} key" } else { "" }
+  definitions = "pattern other: 1 5, lydian key\npattern {name}: 1 b3 5{down_stated}{mode_stated}"
+  expect scales_set_by(definitions, "C {name}")[0].pattern == Pattern {
+    name,
+    up: degrees("1 b3 5"),
+    down: degrees(down),
+    mode: if mode is none { standards.get(name)?.mode } else { mode },
+  }
 }
 
 const endings: List<Text> = ["", "s", " key", " keys", " scale", " scales"]
