@@ -28,7 +28,8 @@
 - A scale that's dropped at one grade and set again later is an addition, since only the grade before is compared.
 - A range goes by sound, so C♭4 is within a range that starts at B3.
 - "All keys" take F♯ major rather than G♭, and E♭ minor rather than D♯. A pattern with no key signature takes the major keys' tonics.
-- The note that's named is always the starting note: "G dominant seventh" is G B D F, with the signature of C major.
+- The note that's named is always the starting note. "G dominant seventh" is drawn with the signature of C major.
+- A pattern that replaces a standard one keeps its kind of key however different its notes are. There's no way to say that it has none.
 - Spelling is never simplified. C diminished seventh has B♭♭, written G♭ major sounds as F♭ major on a B♭ clarinet, and the standard chromatic scale has the harmonic spelling in both directions.
 - A key that would need more than seven sharps or flats is drawn with no signature.
 - A seven-note pattern that repeats a degree's number is refused, and the message gives the spelling to use, if there is one.

@@ -67,10 +67,12 @@ Under each book's count, `check` lists the scales that fell back to a later leng
     Trumpet, grade 3: 7 of 7 fit
       line 8: D, F, E♭ major, a twelfth
 
-**Patterns** are degrees of the major scale, or for a seven-note scale, steps of `T`, `S` and `T+S`. One may come down another way, given in degrees, and may say what key signature it takes: major, minor, dorian, phrygian, lydian, mixolydian or locrian. The [standard patterns](src/standard_patterns.txt) need no definition, but a syllabus may replace one by defining exactly its name. Two patterns' names, standard or your own, may not differ only by an ending that a line may add: "s", "key", "keys", "scale" or "scales". A name can't hold the word "except".
+**Patterns** are degrees of the major scale, or for a seven-note scale, steps of `T`, `S` and `T+S`. One may come down another way, given in degrees, and may say what key signature it takes: major, minor, dorian, phrygian, lydian, mixolydian or locrian. The [standard patterns](src/standard_patterns.txt) need no definition, but a syllabus may replace one by defining exactly its name. The new pattern keeps the standard one's kind of key unless it states another, and keeps nothing else, such as the melodic minor's way down. Two patterns' names, standard or your own, may not differ only by an ending that a line may add: "s", "key", "keys", "scale" or "scales". A name can't hold the word "except".
 
     pattern melodic minor: 1 2 b3 4 5 6 7, down b7 b6 5 4 b3 2 1, minor key
     pattern dorian: T S T T T S T, dorian key
+
+A dominant seventh is named by its first note, and not by its key: `C dominant seventh` is C E G B♭, and the one in the key of C is `G dominant seventh`.
 
 In a pattern's name, capitals count in any word that holds a digit or is a single letter, so `m7`, `M7`, `m` and `M` are four names. They're ignored in other words and in the endings, as in `D Major Arpeggio` and `C m7 Scale`.
 
@@ -118,7 +120,7 @@ A page is saved only after a check that its place isn't the syllabus, and is eit
 ### Only tested
 - Splitting the file into lines and words, and telling which lines are comments.
 - Names: which instruments a heading names, which pattern a line names, and when two names are the same or too alike. Generated syllabuses are compared with a plain model for these, and so is every pair of some short names such as m, M, m7 and M7.
-- Reading a pattern's degrees or steps and its kind of key, and the standard patterns. Every run of seven steps is tried, and so are generated degrees.
+- Reading a pattern's degrees or steps and its kind of key, the standard patterns, and what's kept when one is replaced. Every run of seven steps is tried, and so are generated degrees.
 - Which spelling "all keys" takes where there are two, the order of a line's counted keys, and that a repeated scale goes with the first line that sets it.
 - That a valid syllabus is accepted, and what's said of a faulty one. Acceptance is proved only for a distance, a limit on keys, a list of notes and a `sounds` line.
 - Which clef is the usual one and which is chosen, how many notes go to a beat, the order and octaves of a signature's signs, and spacing.

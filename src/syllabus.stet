@@ -239,11 +239,14 @@ fn Draft.read_in_section(edit self, edit line: Words, number: Int) {
 }
 
 fn Draft.define_pattern(edit self, edit line: Words) {
-  defined = pattern_line.read_pattern(edit line)
+  var defined = pattern_line.read_pattern(edit line)
   name = pattern_line.name_key(defined.name)
   if not @own_patterns.add(name) {
     fail Mistake { message: "{defined.name} is already defined" }
   }
+
+  // One that replaces a standard pattern keeps its kind of key, unless it states another.
+  if defined.mode is none { defined.mode = @patterns.get(name)?.mode }
 
   // It's kept even if it's refused, so that a later name that's too like it is reported as well.
   @patterns[name] = defined
