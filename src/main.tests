@@ -1,4 +1,5 @@
 // These tests run the real main on a simulated machine.
+import file_details
 import tasks
 import server/scenarios { CommandResult, run_command }
 import ./additions
@@ -227,6 +228,53 @@ test "write replaces all the pages if each is missing or marked, and otherwise n
       expect run == CommandResult { exit_code: 3, stderr }
       expect flute_files("out") == before
     }
+  })
+}
+
+fn make_link(target: Str, at: Str) {
+  scenarios.main_host().edit_disk(disk => {
+    with Fs, Disk, FileInfo, FileControl = edit disk {
+      file_details.make_symlink(system.any_path(target), system.any_path(at))
+    }
+  })
+}
+
+fn link_refusal(name: Str) -> Text {
+  "scalebooks: \"out/{name}\" is a link, so move it or choose another folder\n"
+}
+
+fn folder_refusal(name: Str) -> Text {
+  "scalebooks: \"out/{name}\" isn't a folder, so move it or choose another folder\n"
+}
+
+const flute_and_oboe = """
+  instrument Flute
+    sounds as written
+    range at grades 1 to 8: C4 to C7
+  instrument Oboe
+    sounds as written
+    range at grades 1 to 8: C4 to D6
+  grade 1
+    F major, one octave
+  """
+
+test "write doesn't put one instrument's pages over another's through a link" with scenarios {
+  with_syllabus(flute_and_oboe, () => {
+    scenarios.write_file("out/flute/notes.html", "<p>My own notes</p>\n")
+    make_link("flute", "out/oboe")
+    expect run_command("write in out")
+      == CommandResult { exit_code: 3, stderr: link_refusal("oboe") }
+    expect flute_files("out").all(file => file is none)
+  })
+}
+
+test "write names a file in a folder's place with the rest, and writes nothing" with scenarios {
+  with_syllabus(flute_and_oboe, () => {
+    scenarios.write_file("out/oboe", "My list of reeds\n")
+    scenarios.write_file("out/index.html", "<p>Term dates</p>\n")
+    expect run_command("write in out")
+      == CommandResult { exit_code: 3, stderr: folder_refusal("oboe") + refusal("index.html") }
+    expect scenarios.read_file("out/flute/grade-1-book.html") is none
   })
 }
 
