@@ -239,6 +239,14 @@ fn make_link(target: Str, at: Str) {
   })
 }
 
+fn make_pipe(at: Str) {
+  scenarios.main_host().edit_disk(disk => {
+    with Fs, Disk, FileInfo, FileControl = edit disk {
+      file_details.make_pipe(system.any_path(at), 0o644)
+    }
+  })
+}
+
 fn link_refusal(name: Str) -> Text {
   "scalebooks: \"out/{name}\" is a link, so move it or choose another folder\n"
 }
@@ -275,6 +283,85 @@ test "write names a file in a folder's place with the rest, and writes nothing" 
     expect run_command("write in out")
       == CommandResult { exit_code: 3, stderr: folder_refusal("oboe") + refusal("index.html") }
     expect scenarios.read_file("out/flute/grade-1-book.html") is none
+  })
+}
+
+table Target | path: Str {
+  neighbor   | "/here/out/flute"
+  page       | "/here/out/index.html"
+  outside    | "/here/fresh/oboe"
+  their_page | "/here/fresh/index.html"
+  syllabus   | "/here/in"
+  nowhere    | "nowhere"
+}
+
+// What has the name of a page or of an instrument's folder before a run.
+type Thing = page | own_file | folder | pipe | link(Target)
+
+// In the order that `write` names them, each folder before its pages.
+const places: List<Text> = [
+  "flute", "flute/grade-1-book.html", "flute/grade-1-cards.html", "flute/additions.html", "oboe",
+  "oboe/grade-1-book.html", "oboe/grade-1-cards.html", "oboe/additions.html", "index.html",
+]
+
+type Place = Int where 0 <= it < 9
+type Clutter = List<(Place, Thing)> where it.size <= 5
+
+fn Thing.put_at(self, path: Str) {
+  match self {
+    :page => scenarios.write_file(path, pages.mark.text())
+    :own_file => scenarios.write_file(path, "Mine\n")
+    :folder => scenarios.main_host().edit_disk(disk => { disk.folders[path] = true })
+    :pipe => make_pipe(path)
+    :link(target) => make_link(target.path, path)
+  }
+}
+
+fn Thing.refusal_at(self, name: Str) -> Text {
+  if self is :link(_) { return link_refusal(name) }
+  if name.ends_with(".html") {
+    return if self is :page { "" } else { refusal(name) }
+  }
+
+  if self is :folder { "" } else { folder_refusal(name) }
+}
+
+fn disk_changes() -> Int { scenarios.main_host().edit_disk(disk => disk.changes_tried) }
+
+test "write names all that's in the way of a page or its folder, and then changes nothing" (
+  clutter: Clutter,
+  is_out_a_link: Bool,
+) with scenarios {
+  with_syllabus(flute_and_oboe, () => {
+    _ = run_command("write in fresh")
+    out = if is_out_a_link { "elsewhere" } else { "out" }
+    Thing.folder.put_at(out)
+    if is_out_a_link { make_link(out, "out") }
+
+    things = Map.of(clutter, ((place, thing)) => (places[place], thing))
+    var stderr = ""
+    for name in places {
+      thing = things.get(name) else continue
+      if name.cut('/') is (parent, some(_)) {
+        if (things.get(parent) else Thing.folder) is not :folder { continue }
+        Thing.folder.put_at("{out}/{parent}")
+      }
+
+      thing.put_at("{out}/{name}")
+      stderr.add(thing.refusal_at(name))
+    }
+
+    changes_before = disk_changes()
+    run = run_command("write in out")
+    if stderr.is_empty() {
+      expect run == CommandResult { stdout: "Wrote 2 books. Open out/index.html\n" }
+      for name in places.filter(name => name.ends_with(".html")) {
+        expect page("{out}/{name}") == page("fresh/{name}")
+      }
+    } else {
+      expect run == CommandResult { exit_code: 3, stderr }
+      expect disk_changes() == changes_before
+    }
   })
 }
 
