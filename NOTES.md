@@ -17,6 +17,7 @@
 11. My book, my examiner's card and `show` start each scale on the same written note.
 12. A book that no `start` line covers is just as it would be with no such lines, and so are its cards.
 13. A line gives me the pattern that it names, or is refused.
+14. If anything is in the way of a page or its folder at the start, `write` changes nothing.
 
 ## Other rules
 - "Up to three sharps" takes in no flat keys: it's C, G, D and A. A writer who wants both says "up to three sharps and flats".
@@ -51,4 +52,5 @@
 - Lines end with LF or CR LF. Any other line break within a line is a mistake, even in a comment, where it could hide a scale.
 - If the syllabus has a mistake, nothing is written. Mistakes in patterns are reported first, then those in other lines, and then what's missing.
 - A file counts as marked if the mark is anywhere in it. A link, a folder or a pipe never does, and `write` never replaces the syllabus, even one that quotes the mark.
+- What's in the way is named in the order that the pages are written. Nothing behind a link in a folder's place is looked at, and a link whose name `write` doesn't need is in nobody's way.
 - Leftover pages are looked for in every folder one level down, whatever it's called, but not through a link. Their paths are sorted as plain text, so grade 10 comes before grade 2.

@@ -11,10 +11,11 @@ It exits with 1 if a scale doesn't fit, with 2 for a faulty syllabus or command 
 
 ## The folder that's written
 
-Every page carries a mark, an HTML comment that doesn't show or print. If a file that `write` would replace lacks the mark or can't be read, it names each such file, writes nothing and exits with 3. That has limits:
+Every page carries a mark, an HTML comment that doesn't show or print. If anything is in the way, `write` names each such place once, writes nothing and exits with 3. In a page's place, that's a link or anything else but a readable file with the mark. In the place of an instrument's folder, it's a link, wherever it points, or anything else that isn't a folder. The output folder itself may be a link. That has limits:
+- The mark doesn't say which syllabus a page came from. `write` replaces another syllabus's pages, so each syllabus needs its own folder.
 - A marked page that someone has edited is still replaced.
 - Pages that were written before there was a mark must be moved away once. So must a page that a power cut has left empty.
-- Each place is checked again just before its page is saved. If a file has turned up there during the run, `write` stops at it, and the earlier pages stay written. One that arrives in the instant between that check and the save is replaced.
+- Each place is checked again just before its page is saved. If something has turned up there during the run, `write` stops at it, and the earlier pages stay written. So it does if a save fails, as on a full disk or without permission to write. A file that arrives in the instant between that check and the save is replaced.
 
 Nothing is ever removed. After writing, `write` names on standard error each marked page that's no longer in the syllabus, such as a dropped grade's book. It looks only one folder down, under the kinds of name that it gives pages, and passes over what it can't read. This doesn't change the exit code.
 
@@ -126,7 +127,7 @@ A page is saved only after a check that its place isn't the syllabus, and is eit
 - Which clef is the usual one and which is chosen, how many notes go to a beat, the order and octaves of a signature's signs, and spacing.
 - The beats on the cards and in `show`. The proof about beats covers only the staff.
 - That every page has the mark, and which pages are named as no longer in the syllabus.
-- That nothing is written if, at the start, a file without the mark is in a page's place.
+- That nothing is changed if, at the start, anything is in the way of a page or its folder, and that each such place is named once. Generated folders with files, pipes and links are tried.
 - That `check` prints what fell back, in order and with each key once. Generated lines of several lengths are compared with a plain model, and their books and cards with those of the chosen lengths typed by hand.
 - That the book, the cards and `show` start each scale on the same note, and that a `start` line leaves the other grades' pages, the lists and the reports as they were.
 - Everything that's printed, drawn or saved, including that a page is given its own book's scales and clefs, and that a scale which doesn't fit is reported. One test reads the notes of over 10,000 scales back from their drawings. It compares their notes, clefs and beats, the cards, the lists, the reports and the output of `show` with an independent model.

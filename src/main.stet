@@ -107,7 +107,8 @@ fn write(file: cli.File, out: cli.File) -> Int {
 
   parsed = read_syllabus(file)
   names = folder.document_names(parsed)
-  refusals = names.filter_map(name => refusal_to_save(name, out, file))
+  var refusals = names.filter_map(name => refusal_to_save(name, out, file))
+  refusals.dedup()  // Whatever is in a folder's place is in the way of all its pages.
   for why in refusals { report(why) }
   if not refusals.is_empty() { fail Stop { exit_code: write_failed } }
 
@@ -136,7 +137,7 @@ fn write(file: cli.File, out: cli.File) -> Int {
 }
 
 // Returns the marked pages that this run didn't write, in order of path. One that it did write may
-// be listed under another name, through a link or on a disk that ignores capitals.
+// be listed under another name, on a disk that ignores capitals.
 fn leftover_pages(out: cli.File, written: [Text]) -> List<Text> {
   written_names = Set.of(written)
   written_files = Set.of(written.filter_map(name => identity(path_in(out, name))))
@@ -174,10 +175,30 @@ fn is_marked(path: Path) -> Bool {
   io.stat_no_follow(path)?.kind == :file and io.read(path).contains(pages.mark.text())
 }
 
+// Returns none if nothing has this name. A link isn't followed, since it may lead anywhere.
+fn kind_at(path: Path) -> system.FileKind? {
+  io.stat_no_follow(path)?.kind catch io.Error { reason: :not_folder, .. } { none }
+}
+
+// Returns the instrument's folder that a page goes in, or none for the index.
+fn subfolder_of(name: Str, out: cli.File) -> Path? {
+  if name.cut('/') is (subfolder, some(_)) { path_in(out, subfolder) } else { none }
+}
+
+fn in_the_way(path: Path, why: Str) -> Text {
+  "\"{path.display()}\" {why}, so move it or choose another folder"
+}
+
 // Returns why a page mustn't be saved under this name, or none if it may be.
 fn refusal_to_save(name: Str, out: cli.File, source: cli.File) -> Text? {
   path = path_in(out, name)
   {
+    if subfolder_of(name, out) is some(parent) and kind_at(parent) is some(kind) {
+      if kind is :link { return in_the_way(parent, "is a link") }
+      if kind is not :folder { return in_the_way(parent, "isn't a folder") }
+    }
+
+    if kind_at(path) == :link { return in_the_way(path, "is a link") }
     if io.is_same_file(path, source.path()) {
       return "{name} would replace the syllabus, so choose another folder"
     }
@@ -187,7 +208,7 @@ fn refusal_to_save(name: Str, out: cli.File, source: cli.File) -> Text? {
     return "{e}"
   }
 
-  "\"{path.display()}\" lacks the mark of a page that write made, so move it or choose another folder"
+  in_the_way(path, "lacks the mark of a page that write made")
 }
 
 // A page can be made again from the syllabus, so it isn't synced. Its place is checked again here,
@@ -203,14 +224,8 @@ fn save(document: Document, out: cli.File, source: cli.File) {
 
   if refusal_to_save(document.name, out, source) is some(why) { fail stop(write_failed, why) }
 
-  parent: Path = if document.name.cut('/') is (name, some(_)) {
-    "{out.path()}/{name}"
-  } else {
-    out.path()
-  }
-
   {
-    io.make_folders(parent, durable: false)
+    io.make_folders(subfolder_of(document.name, out) else out.path(), durable: false)
     io.save(path_in(out, document.name), document.html.text(), durable: false)
   } catch io.Error(e) {
     fail stop(write_failed, "{e}")

@@ -416,6 +416,17 @@ test "write names the pages of a grade that's been dropped, and leaves them" wit
   })
 }
 
+test "a page that's listed in other capitals isn't a leftover" with scenarios {
+  with_syllabus(flute, () => {
+    scenarios.main_host().edit_disk(disk => { disk.ignores_case = true })
+    scenarios.write_file("out/Flute/grade-2-book.html", pages.mark.text())
+    expect run_command("write in out") == CommandResult {
+      stdout: "Wrote 1 book. Open out/index.html\n",
+      stderr: leftover_notices(["Flute/grade-2-book.html"]),
+    }
+  })
+}
+
 test "write passes over all but readable, marked pages where it would put them" with scenarios {
   with_syllabus(flute, () => {
     _ = run_command("write in out")

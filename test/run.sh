@@ -34,21 +34,36 @@ expect_text books/2027/horn-in-f/additions.html 'G major, a twelfth (was one oct
 mkdir -p odd/flute/additions.html
 mkfifo odd/flute/grade-1-book.html
 ln -s nowhere odd/index.html
+ln -s "$example" odd/flute/grade-2-book.html
+ln -s ../books odd/clarinet-in-bb
+mkfifo odd/horn-in-f
+ln -s flute odd/viola
+ln -s cello odd/cello
 expect_exit 3 "$PROGRAM" write "$example" odd
-for name in flute/additions.html flute/grade-1-book.html index.html; do
-  expect_text err "\"odd/$name\" lacks the mark"
-done
+sed 's/.*/scalebooks: &, so move it or choose another folder/' << END | diff - err
+"odd/flute/grade-1-book.html" lacks the mark of a page that write made
+"odd/flute/grade-2-book.html" is a link
+"odd/flute/additions.html" lacks the mark of a page that write made
+"odd/clarinet-in-bb" is a link
+"odd/horn-in-f" isn't a folder
+"odd/viola" is a link
+"odd/cello" is a link
+"odd/index.html" is a link
+END
 [ -z "$(find odd -type f)" ] || { echo 'a refused run wrote a page'; exit 1; }
 
-# A page that's written through a link isn't a leftover, and pipes and other links are passed over.
-mv books/2027/flute books/2027/flauto
-ln -s flauto books/2027/flute
+# The output folder itself may be a link.
+ln -s books/2027 latest
+expect_exit 0 "$PROGRAM" write "$example" latest
+
+# Pipes and links that aren't in the way are passed over in the search for leftovers.
+ln -s flute books/2027/flauto
 ln -s ../../odd books/2027/outside
 ln -s ../index.html books/2027/viola/grade-8-book.html
 mkfifo books/2027/pipe books/2027/viola/grade-9-book.html
-cp books/2027/index.html books/2027/flauto/grade-7-book.html
+cp books/2027/index.html books/2027/flute/grade-7-book.html
 expect_exit 0 "$PROGRAM" write "$example" books/2027
-echo 'scalebooks: "books/2027/flauto/grade-7-book.html" is no longer in the syllabus' | diff - err
+echo 'scalebooks: "books/2027/flute/grade-7-book.html" is no longer in the syllabus' | diff - err
 
 sed 's/E3 to E6/E3 to C6/' "$example" > narrow.txt
 expect_exit 1 "$PROGRAM" check narrow.txt
