@@ -116,7 +116,7 @@ The proofs start from the words of each line, and end at the notes and lists tha
 - Neither is said of a scale that's still set, even if it doesn't fit. When none of a line's lengths fits, they all count as set.
 
 ### Proved of any run
-A page is saved only after a check that its place isn't the syllabus, and is either free or holds a file with the mark. No file is removed.
+A page is saved only after a check that its place isn't the syllabus, and is either free or holds a file with the mark. That check must also have found no link there or in the place of its instrument's folder. Working out those two paths is only tested. No file is removed.
 
 ### Only tested
 - Splitting the file into lines and words, and telling which lines are comments.

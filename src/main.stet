@@ -220,6 +220,17 @@ fn save(document: Document, out: cli.File, source: cli.File) {
       or (last io.read(saved, _) returned contents and contents.contains(pages.mark.text()))
   }
 
+  // The page's place and its instrument's folder are both looked at, and no link is found.
+  claim before io.save(saved, _, _) {
+    every io.stat_no_follow(_) returned stat { stat?.kind != :link }
+      and io.stat_no_follow(saved) called
+      and io.make_folders called
+  }
+
+  claim before io.make_folders(parent, _) {
+    not document.name.has('/') or io.stat_no_follow(parent) called
+  }
+
   claim never uses files except [files.read, io.make_folders, io.save]
 
   if refusal_to_save(document.name, out, source) is some(why) { fail stop(write_failed, why) }
