@@ -1239,6 +1239,49 @@ test "a stated kind of key wins, and a standard pattern's way down isn't kept" w
   })
 }
 
+fn gap_warning(line: Int, grade: Int) -> Text {
+  "in:{line}: grade {grade} has a range but no heading\n"
+}
+
+test "check warns of a grade that a mistyped heading skips" with scenarios {
+  text = """
+    instrument Flute
+      sounds as written
+      range at grades 1 to 8: C4 to C7
+    grade 1
+      C major, one octave
+    grade 3
+      G major, one octave
+    grade 3
+      D major, two octaves
+    """
+  with_syllabus(text, () => {
+    expect run_command("check in") == CommandResult {
+      stdout: "Flute, grade 1: 1 of 1 fit\nFlute, grade 3: 2 of 2 fit\n",
+      stderr: "in:6: grade 2 has a range but no heading\n",
+    }
+  })
+}
+
+test "write warns of a gap's lowest grade with a range, whatever the headings' order"
+    with scenarios {
+  text = """
+    instrument Horn
+      sounds a fifth lower
+      range at grade 1: G3 to G5
+      not offered at grade 2
+      range at grades 3 to 8: G3 to G5
+    grade 5
+      G major, two octaves
+    grade 1
+      C major, one octave
+    """
+  with_syllabus(text, () => {
+    expect run_command("write in out")
+      == CommandResult { stdout: "Wrote 2 books. Open out/index.html\n", stderr: gap_warning(6, 3) }
+  })
+}
+
 const example: Str = embed "../examples/riverside.txt"
 
 // Replaces one word of the example with another of its words, or with any text.
