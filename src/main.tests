@@ -1282,6 +1282,60 @@ test "write warns of a gap's lowest grade with a range, whatever the headings' o
   })
 }
 
+// What an instrument's lines say of a grade.
+type Standing = unstated | not_offered | in_range
+type GradeNumber = Int where 0 <= it <= 11
+type GradeNumbers = List<GradeNumber> where 1 <= it.size <= 5
+
+// Grades in a row that stand alike share a line.
+fn standing_lines(standings: [Standing]) -> List<Text> {
+  var lines = List<Text>(), first = 0
+  for run in standings.chunks_by(standing => standing) {
+    grades = "grades {first} to {first + run.size - 1}"
+    if run[0] is :in_range { lines.push("range at {grades}: C4 to C6") }
+    if run[0] is :not_offered { lines.push("not offered at {grades}") }
+    first += run.size
+  }
+
+  lines
+}
+
+test "check and write warn of just the gaps that a plain model finds, and show doesn't" (
+  headed: GradeNumbers,
+  drawn: [[Standing; 12]; 2],
+) with scenarios {
+  // The flute has a book at each grade with a heading, and the oboe at one or more.
+  var flutes = drawn[0], oboes = drawn[1]
+  for grade in headed {
+    flutes[grade] = :in_range
+    if grade == headed[0] or oboes[grade] is :unstated { oboes[grade] = :in_range }
+  }
+
+  var lines: List<Text> = ["instrument Flute", "sounds as written"]
+  lines.append(standing_lines(flutes).reversed())
+  lines.append(["instrument Oboe", "sounds as written"])
+  lines.append(standing_lines(oboes))
+  for grade in headed { lines.append(["grade {grade}", "C major, one octave"]) }
+
+  var stderr = "", skipped: Int? = none
+  for grade in headed.sorted()[0]..12 {
+    if lines.find("grade {grade}") is some(at) {
+      if skipped.take() is some(lowest) { stderr.add(gap_warning(at + 1, lowest)) }
+    } else if skipped is none and (flutes[grade] is :in_range or oboes[grade] is :in_range) {
+      skipped = grade
+    }
+  }
+
+  with_syllabus(lines.join("\n"), () => {
+    for command in ["check in", "write in out"] {
+      run = run_command(command)
+      expect run.exit_code == 0 and run.stderr == stderr
+    }
+
+    expect run_command("show in") is CommandResult { exit_code: 0, stderr: "", .. }
+  })
+}
+
 const example: Str = embed "../examples/riverside.txt"
 
 // Replaces one word of the example with another of its words, or with any text.
