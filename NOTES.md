@@ -51,6 +51,7 @@
 - A comment takes a whole line. In a title or a name, a # and what follows are part of it.
 - Lines end with LF or CR LF. Any other line break within a line is a mistake, even in a comment, where it could hide a scale.
 - If the syllabus has a mistake, nothing is written. Mistakes in patterns are reported first, then those in other lines, and then what's missing.
+- Warnings of gaps between grades come in rising order, before anything else on standard error, even if `write` then refuses. `show` gives none, and nor does a syllabus with a mistake.
 - A file counts as marked if the mark is anywhere in it. A link, a folder or a pipe never does, and `write` never replaces the syllabus, even one that quotes the mark.
 - What's in the way is named in the order that the pages are written. Nothing behind a link in a folder's place is looked at, and a link whose name `write` doesn't need is in nobody's way.
 - Leftover pages are looked for in every folder one level down, whatever it's called, but not through a link. Their paths are sorted as plain text, so grade 10 comes before grade 2.

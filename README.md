@@ -55,7 +55,11 @@ Nothing is ever removed. After writing, `write` names on standard error each mar
 - The range comes first. A scale that would leave it from that tonic starts in the nearest octave that fits, and isn't shortened or reported. With the range G3 to B5 and `start from D4`, C major starts on C4.
 - Sounding pitches and clefs follow the notes. A scale in another octave is the same scale, so it's no addition.
 
-**Grades** are stated in full. A heading covers every instrument unless it ends with `for Flute, Oboe` or `except Flute, Oboe`, and a grade may have several headings. It's a mistake if a heading's scales reach no book, or if a grade has headings and none covers an instrument with a range there. A grade may have ranges and no heading yet.
+**Grades** are stated in full. A heading covers every instrument unless it ends with `for Flute, Oboe` or `except Flute, Oboe`, and a grade may have several headings. It's a mistake if a heading's scales reach no book, or if a grade has headings and none covers an instrument with a range there. A grade may have ranges and no heading yet. But a mistyped heading looks the same, so `check` and `write` warn on standard error of each gap between grades that have headings, if any instrument has a range in it:
+
+    s.txt:6: grade 2 has a range but no heading
+
+That names the gap's lowest grade with a range, at the first heading of the grade above the gap. `not offered` is no range. A warning doesn't change the pages or the exit code. A missing first or last grade isn't noticed.
 
 **A line of scales** has keys, a pattern, a comma and one or more lengths. All keys are written keys.
 - Keys are named, as in `C, F# and Bb major`, or counted, as in `all harmonic minor keys up to two sharps and one flat` or `… up to two sharps and flats`. Plain `all major keys` gives twelve.
@@ -128,6 +132,7 @@ A page is saved only after a check that its place isn't the syllabus, and is eit
 - The beats on the cards and in `show`. The proof about beats covers only the staff.
 - That every page has the mark, and which pages are named as no longer in the syllabus.
 - That nothing is changed if, at the start, anything is in the way of a page or its folder, and that each such place is named once. Generated folders with files, pipes and links are tried.
+- The warnings of gaps between grades. Generated headings and ranges are compared with a plain model.
 - That `check` prints what fell back, in order and with each key once. Generated lines of several lengths are compared with a plain model, and their books and cards with those of the chosen lengths typed by hand.
 - That the book, the cards and `show` start each scale on the same note, and that a `start` line leaves the other grades' pages, the lists and the reports as they were.
 - Everything that's printed, drawn or saved, including that a page is given its own book's scales and clefs, and that a scale which doesn't fit is reported. One test reads the notes of over 10,000 scales back from their drawings. It compares their notes, clefs and beats, the cards, the lists, the reports and the output of `show` with an independent model.

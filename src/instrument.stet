@@ -98,6 +98,16 @@ pub fn Instrument.stage_at(self, grade: Int) -> Stage? {
   try @stages.first_where(stage => stage.first_grade <= grade <= stage.last_grade)
 }
 
+// Returns the lowest grade from `low` to `high` at which the instrument has a range.
+pub fn Instrument.first_with_range(self, low: Int, high: Int) -> Int? {
+  @stages
+    .filter_map(stage => {
+      first = max(stage.first_grade, low)
+      if stage.range is not none and first <= min(stage.last_grade, high) { first } else { none }
+    })
+    .min()
+}
+
 // With none for `from`, this says that no "start" line covers the grade.
 pub spec fn Instrument.starts_from(self, grade: Int, from: Pitch?) -> Bool {
   (every start in @starts {

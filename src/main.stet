@@ -56,6 +56,12 @@ fn report_line(file: cli.File, line: Int, message: Str) {
   io.print_error("{file.text()}:{line}: {message}")
 }
 
+fn report_gaps(file: cli.File, parsed: Syllabus) {
+  for gap in parsed.gaps {
+    report_line(file, gap.line, "grade {gap.grade} has a range but no heading")
+  }
+}
+
 // Returns how many there were.
 fn report_misfits(file: cli.File, one: Book) -> Int {
   for set in one.misfits {
@@ -67,8 +73,10 @@ fn report_misfits(file: cli.File, one: Book) -> Int {
 
 // Each command returns the number of scales that don't fit.
 fn check(file: cli.File) -> Int {
+  parsed = read_syllabus(file)
+  report_gaps(file, parsed)
   var misfits = 0
-  for course in read_syllabus(file).courses {
+  for course in parsed.courses {
     for one in book.books_of(course) {
       Console.print("{one.title()}: {one.exercises.size} of {one.grade.requirements.size} fit")
       for row in listing.fallback_rows(one) { Console.print("  {row}") }
@@ -106,6 +114,7 @@ fn write(file: cli.File, out: cli.File) -> Int {
   claim before save(_, _, source) { identical(source, file) }
 
   parsed = read_syllabus(file)
+  report_gaps(file, parsed)
   names = folder.document_names(parsed)
   var refusals = names.filter_map(name => refusal_to_save(name, out, file))
   refusals.dedup()  // Whatever is in a folder's place is in the way of all its pages.

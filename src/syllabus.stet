@@ -13,7 +13,11 @@ import ./scale_line
 
 part syllabus_rules
 
-pub data Syllabus { title: Text, courses: List<Course> }
+pub data Syllabus { title: Text, courses: List<Course>, gaps: List<Gap> }
+
+// A run of grades with no heading, between two that have one. `grade` is its lowest with a range,
+// and `line` is the first heading of the grade above it.
+pub data Gap { grade: Int, line: Int }
 
 // One instrument's part of the syllabus, with its grades in rising order.
 pub type Course {
@@ -144,7 +148,7 @@ fn expand(take draft: Draft) -> Syllabus {
     }
   }
 
-  Syllabus { title: draft.title else "Scale syllabus", courses }
+  Syllabus { title: draft.title else "Scale syllabus", courses, gaps: draft.gaps() }
 }
 
 fn Draft.report(edit self, line: Int, message: Str) { @problems.push(Problem { line, message }) }
@@ -350,7 +354,7 @@ fn Block.reaches(self, player: Instrument) -> Bool {
   @audience.includes(player.name)
 }
 
-// A grade that has no heading at all may not have been written yet, so it's passed over.
+// A grade that has no heading at all may not have been written yet, so it's left to `gaps`.
 fn Draft.check_ranges_have_books(edit self, declared: Declared, grades: [Grade]) {
   claim @has_sections_of(old self) and @problems.size >= old @problems.size
   claim if @problems.size == 0 { has_every_book(grades, @blocks, declared.instrument) }
@@ -369,6 +373,23 @@ fn Draft.check_ranges_have_books(edit self, declared: Declared, grades: [Grade])
       "{name} has a range at grade {number}, but no heading there covers it. Add a heading \"grade {number} for {name}\", or say \"not offered at grade {number}\" in place of that range",
     )
   }
+}
+
+// A gap may come from a mistyped heading, but it's no mistake, since the writer may come back to
+// it.
+fn Draft.gaps(self) -> List<Gap> {
+  headings = @blocks.map(block => (block.grade, block.line)).sorted()
+  var gaps = List<Gap>()
+  for i in 1..headings.size {
+    (below, (above, line)) = (headings[i - 1].0, headings[i])
+    if above - below < 2 { continue }
+    firsts = @instruments.filter_map(
+      (_, declared) => declared.instrument.first_with_range(below + 1, above - 1)
+    )
+    if firsts.min() is some(grade) { gaps.push(Gap { grade, line }) }
+  }
+
+  gaps
 }
 
 // These two return none if there's no book to make, and report why unless the syllabus means it.
