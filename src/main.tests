@@ -1336,6 +1336,20 @@ test "check and write warn of just the gaps that a plain model finds, and show d
   })
 }
 
+const how_many = "how many octaves? Put a count first, as in \"two octaves\""
+
+test "\"octaves\" with no count is a mistake, and \"octave\" isn't" with scenarios {
+  expect_mistake(grade_1_flute + "G major, octave\nC major, octaves", "in:6: {how_many}\n")
+}
+
+test "\"octaves\" needs a count in a later length and in a sounds line too" with scenarios {
+  text = grade_1_flute.replace("as written", "Octaves and a fifth lower")
+  expect_mistake(
+    text + "C major, three octaves, or else to octaves",
+    "in:2: {how_many}\nin:5: {how_many}\n",
+  )
+}
+
 const example: Str = embed "../examples/riverside.txt"
 
 // Replaces one word of the example with another of its words, or with any text.
