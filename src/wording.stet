@@ -98,7 +98,8 @@ pub spec fn distance_stated(line: Words, from: Int) -> Stated? {
   at = if count is none { from } else { from + 1 }
   if line.word(at) is not "octave" | "octaves" { return interval_stated(line, from) }
 
-  octaves = count else 1
+  // Only the singular says how many by itself.
+  octaves = count else if line.word(at) == "octave" { 1 } else { return none }
   var whole = Stated { steps: 7 * octaves, semitones: 12 * octaves, word_count: at + 1 - from }
   if line.word(at + 1) == "and" {
     extra = try interval_stated(line, at + 2)
