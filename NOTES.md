@@ -38,6 +38,7 @@
 - A scale that doesn't fit is also named in the book, on the cards and in the list. It counts as added at the first grade where it fits. While it's still set, the list never says that it's dropped or replaced.
 - For each key, a line sets only the length that was chosen or, if none fits, all of its lengths. That holds even if an earlier line comes to the same scale.
 - Any of a line's lengths may begin with "to", as in "to two octaves, or else to a twelfth".
+- "A" and "an" are counts, so "an octaves" is one octave, as "one octaves" is.
 - A key may be excepted twice, as it may be named twice. In that list, "A" is a key only if a comma or "and" follows it, so "except G, A twelfth" excepts G alone.
 - A pattern's name can't have "except" as a word of its own, in capitals or not. "Exceptional" and "except-4" are allowed.
 - Notes go four, three, two or one to a beat, whichever is the first to put the closing tonic on a beat. Three-note arpeggios try threes first.

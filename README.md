@@ -64,7 +64,7 @@ That names the gap's lowest grade with a range, at the first heading of the grad
 **A line of scales** has keys, a pattern, a comma and one or more lengths. All keys are written keys.
 - Keys are named, as in `C, F# and Bb major`, or counted, as in `all harmonic minor keys up to two sharps and one flat` or `… up to two sharps and flats`. Plain `all major keys` gives twelve.
 - A line that begins with `all` may leave keys out, after any limit: `all major keys except F# and Db`. Keys go by spelling. It's a mistake to except a key that the line doesn't give, such as G♭ there, or to except them all.
-- A length is any distance that ends on a note of the pattern: `two octaves`, `a twelfth`, `a major sixth`, `two octaves and a fifth`.
+- A length is any distance that ends on a note of the pattern: `two octaves`, `a twelfth`, `a major sixth`, `two octaves and a fifth`. `octave` alone is one octave, but `octaves` with no count is a mistake, here and in a `sounds` line.
 - Several lengths are joined by `or else`, and each spans fewer semitones than the one before: `two octaves, or else a twelfth, or else one octave`. For each instrument and grade, a key takes the first that fits, just as if that had been typed alone. If none fits, it's reported at the last.
 
 Under each book's count, `check` lists the scales that fell back to a later length, by line and then longest first. They aren't misfits, and don't change the exit code.
@@ -91,6 +91,7 @@ The proofs start from the words of each line, and end at the notes and lists tha
 - Every line of scales, every range, and every `sounds`, `start` or `clefs` line counts under the heading above it. A heading has nothing but what its own lines state.
 - A line of scales gives exactly the keys and the lengths that it states, and each length is shorter than the one before.
 - "Up to three sharps" gives every key with such a signature and no other, and "all keys" gives twelve that sound different. "Except" names only keys that the line gives, and leaves out just those.
+- No length and no `sounds` line has "octaves" without a count.
 - No two of an instrument's `start` lines cover the same grade.
 
 **What's in a book**

@@ -48,6 +48,10 @@ pub fn read_distance(edit line: Words) -> Distance {
     fails
   }
 
+  if line.is_at("octaves") {
+    fail Mistake { message: "how many octaves? Put a count first, as in \"two octaves\"" }
+  }
+
   var ahead = copy line
   count = if eat_article(edit ahead) { 1 } else { ahead.eat_with(words.parse_count) else 1 }
   if not (ahead.eat("octave") or ahead.eat("octaves")) { return read_interval(edit line) }
