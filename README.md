@@ -97,6 +97,7 @@ The proofs start from the words of each line, and end at the notes and lists tha
 **What's in a book**
 - An instrument has a book for each grade with a heading that covers it, unless it's `not offered` there.
 - Every grade heading reaches a book, and each grade with a heading gives a book to every instrument with a range there.
+- A gap between grades that have headings is found exactly when some instrument has a range in it, and its lowest grade with a range is named.
 - Each key takes the longest length on its own line that fits the range from some octave or, if none does, the shortest.
 - At that length, each scale under a book's headings is either in the book or listed as not fitting, just once. The book has no other scale.
 - A scale is listed as not fitting only if it fits in no octave.
@@ -133,7 +134,7 @@ A page is saved only after a check that its place isn't the syllabus, and is eit
 - The beats on the cards and in `show`. The proof about beats covers only the staff.
 - That every page has the mark, and which pages are named as no longer in the syllabus.
 - That nothing is changed if, at the start, anything is in the way of a page or its folder, and that each such place is named once. Generated folders with files, pipes and links are tried.
-- The warnings of gaps between grades. Generated headings and ranges are compared with a plain model.
+- That the warnings of gaps are printed, in order, one for each gap and at the right line. Generated headings and ranges are compared with a plain model.
 - That `check` prints what fell back, in order and with each key once. Generated lines of several lengths are compared with a plain model, and their books and cards with those of the chosen lengths typed by hand.
 - That the book, the cards and `show` start each scale on the same note, and that a `start` line leaves the other grades' pages, the lists and the reports as they were.
 - Everything that's printed, drawn or saved, including that a page is given its own book's scales and clefs, and that a scale which doesn't fit is reported. One test reads the notes of over 10,000 scales back from their drawings. It compares their notes, clefs and beats, the cards, the lists, the reports and the output of `show` with an independent model.

@@ -98,8 +98,19 @@ pub fn Instrument.stage_at(self, grade: Int) -> Stage? {
   try @stages.first_where(stage => stage.first_grade <= grade <= stage.last_grade)
 }
 
+pub spec fn Instrument.is_offered_at(self, grade: Int) -> Bool {
+  any stage in @stages {
+    stage.first_grade <= grade <= stage.last_grade and stage.range is not none
+  }
+}
+
 // Returns the lowest grade from `low` to `high` at which the instrument has a range.
 pub fn Instrument.first_with_range(self, low: Int, high: Int) -> Int? {
+  claim if result is some(first) { low <= first <= high and @is_offered_at(first) }
+  claim every grade in low..=high {
+    if @is_offered_at(grade) { result is some(first) and first <= grade }
+  }
+
   @stages
     .filter_map(stage => {
       first = max(stage.first_grade, low)

@@ -76,6 +76,7 @@ pub fn parse(text: Str) -> Syllabus {
       and result.follows(draft)
       and result.loses_no_heading(draft)
       and result.loses_no_book(draft)
+      and draft.has_gaps(result.gaps)
   }
 
   expand(read_draft(split_lines(text)))
@@ -107,6 +108,7 @@ fn expand(take draft: Draft) -> Syllabus {
   claim if succeeds { result.follows(old draft) }
   claim if succeeds { result.loses_no_heading(old draft) }
   claim if succeeds { result.loses_no_book(old draft) }
+  claim if succeeds { (old draft).has_gaps(result.gaps) }
 
   var courses = List<Course>()
   for done, declared in draft.instruments.values() {
@@ -378,9 +380,16 @@ fn Draft.check_ranges_have_books(edit self, declared: Declared, grades: [Grade])
 // A gap may come from a mistyped heading, but it's no mistake, since the writer may come back to
 // it.
 fn Draft.gaps(self) -> List<Gap> {
+  claim @has_gaps(result)
+
   headings = @blocks.map(block => (block.grade, block.line)).sorted()
   var gaps = List<Gap>()
   for i in 1..headings.size {
+    invariant every gap in gaps { @skips(gap.grade) }
+    invariant every grade: Int {
+      if @skips(grade) and grade < headings[i - 1].0 { @warns_of(grade, gaps) }
+    }
+
     (below, (above, line)) = (headings[i - 1].0, headings[i])
     if above - below < 2 { continue }
     firsts = @instruments.filter_map(
