@@ -1,7 +1,7 @@
 # Notes
 
 ## Open questions
-- What should a scale do if it would leave the range from the tonic that a `start` line asks for? The ticket doesn't say, and rules 1 and 2 forbid playing it there, shortening it or leaving it out. So it starts in the nearest octave that fits, and nothing is reported. With the range G3 to B5 and `start from D4`, one octave of C major starts on C4, not C5, and two octaves of A major start on A3, even if the line adds "or else one octave". Would the owner like `check` to list such scales, or rule 2 changed so that a shorter length is taken?
+None.
 
 ## Rules that must always hold
 1. I'm never asked to play a note outside my grade's range.
@@ -23,6 +23,7 @@
 - "Up to three sharps" takes in no flat keys: it's C, G, D and A. A writer who wants both says "up to three sharps and flats".
 - A grade inherits no scales from the grade before. Each is stated in full, and what it adds is worked out by comparing it with the instrument's grade before.
 - When several octaves fit, a scale starts in the lowest, unless a `start` line covers the book. Then it starts on the first tonic at or above that line's pitch or, if it doesn't fit from there, on the nearest tonic from which it does.
+- A scale that would leave the range from the tonic that a `start` line asks for isn't shortened or reported. With the range G3 to B5 and `start from D4`, one octave of C major starts on C4, not C5, and two octaves of A major start on A3, even if the line adds "or else one octave".
 - A `start` line chooses only the octave. It has no say in lengths, in what's reported, in additions or in which clef is the usual one. A scale that fits nowhere is still explained from the lowest tonic in range.
 - A `start` line's pitch may lie outside the range. Two such lines can't cover the same grade, even if they agree or the instrument has no book there.
 - A scale that can't fit doesn't stop the books. It's reported and left out, and the rest is written.

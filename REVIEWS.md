@@ -1,5 +1,7 @@
 # Reviews
 
+The owner has answered all ten questions of the two reviews of 2027-01-09. The first review's 2 and 6 and the second's 2 and 3 were changed. The rest stay as built, and README.md now gives the second's 1 and 4.
+
 ## 2027-01-09, of a06e5c4 (after the `start from` ticket)
 
 **No bug found.**
