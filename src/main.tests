@@ -4,6 +4,7 @@ import tasks
 import server/scenarios { CommandResult, run_command }
 import ./additions
 import ./pattern_line
+import ./samples { at_grade_1, player }
 
 const winds = """
   title Winds
@@ -147,16 +148,9 @@ test "write exits with 3 if it can't save, and never replaces the syllabus" with
   })
 }
 
-const flute = """
-  instrument Flute
-    sounds as written
-    range at grades 1 to 2: C4 to C7
-  grade 1
-    F major, one octave
-
-  """
-
-const flute_grade_2 = "grade 2\n  G major, two octaves\n"
+const one_book = at_grade_1("F major, one octave")
+const two_books = one_book + "grade 2\nG major, two octaves\n"
+const two_players = one_book + player("Oboe")
 
 fn refusal(name: Str) -> Text {
   "scalebooks: \"out/{name}\" lacks the mark of a page that write made, so move it or choose another folder\n"
@@ -168,7 +162,7 @@ test "write refuses to replace someone's own page, and writes nothing" with scen
     ("flute/grade-2-cards.html", "<p>My own cards</p>\n"),
   )
 
-  with_syllabus(flute + flute_grade_2, () => {
+  with_syllabus(two_books, () => {
     scenarios.write_file("out/{name}", own)
     expect run_command("write in out") == CommandResult { exit_code: 3, stderr: refusal(name) }
     expect page("out/{name}") == own
@@ -205,9 +199,9 @@ fn flute_files(out: Str) -> List<List<u8>?> {
 test "write replaces all the pages if each is missing or marked, and otherwise none" (
   occupants: [Occupant; 6],
 ) with scenarios {
-  with_syllabus(flute + flute_grade_2, () => {
+  with_syllabus(two_books, () => {
     _ = run_command("write in earlier")
-    scenarios.write_file("in", "title Next year\n{flute}{flute_grade_2}")
+    scenarios.write_file("in", "title Next year\n{two_books}")
     _ = run_command("write in fresh")
 
     var stderr = ""
@@ -255,19 +249,8 @@ fn folder_refusal(name: Str) -> Text {
   "scalebooks: \"out/{name}\" isn't a folder, so move it or choose another folder\n"
 }
 
-const flute_and_oboe = """
-  instrument Flute
-    sounds as written
-    range at grades 1 to 8: C4 to C7
-  instrument Oboe
-    sounds as written
-    range at grades 1 to 8: C4 to D6
-  grade 1
-    F major, one octave
-  """
-
 test "write doesn't put one instrument's pages over another's through a link" with scenarios {
-  with_syllabus(flute_and_oboe, () => {
+  with_syllabus(two_players, () => {
     scenarios.write_file("out/flute/notes.html", "<p>My own notes</p>\n")
     make_link("flute", "out/oboe")
     expect run_command("write in out")
@@ -277,7 +260,7 @@ test "write doesn't put one instrument's pages over another's through a link" wi
 }
 
 test "write names a file in a folder's place with the rest, and writes nothing" with scenarios {
-  with_syllabus(flute_and_oboe, () => {
+  with_syllabus(two_players, () => {
     scenarios.write_file("out/oboe", "My list of reeds\n")
     scenarios.write_file("out/index.html", "<p>Term dates</p>\n")
     expect run_command("write in out")
@@ -332,7 +315,7 @@ test "write names all that's in the way of a page or its folder, and then change
   clutter: Clutter,
   is_out_a_link: Bool,
 ) with scenarios {
-  with_syllabus(flute_and_oboe, () => {
+  with_syllabus(two_players, () => {
     _ = run_command("write in fresh")
     out = if is_out_a_link { "elsewhere" } else { "out" }
     Thing.folder.put_at(out)
@@ -367,10 +350,10 @@ test "write names all that's in the way of a page or its folder, and then change
 
 test "write names a page that it can't read, and writes nothing" with scenarios {
   name = flute_pages[each(0..flute_pages.size)]
-  with_syllabus(flute + flute_grade_2, () => {
+  with_syllabus(two_books, () => {
     _ = run_command("write in out")
     before = flute_files("out")
-    scenarios.write_file("in", "title Next year\n{flute}{flute_grade_2}")
+    scenarios.write_file("in", "title Next year\n{two_books}")
     scenarios.main_host().edit_disk(disk => { disk.denied = ["out/{name}"] })
     expect run_command("write in out")
       == CommandResult { exit_code: 3, stderr: "scalebooks: \"out/{name}\": access is denied\n" }
@@ -379,7 +362,7 @@ test "write names a page that it can't read, and writes nothing" with scenarios 
 }
 
 test "a syllabus that quotes the mark is still never replaced" with scenarios {
-  text = "# {pages.mark.text()}\n{flute}"
+  text = "# {pages.mark.text()}\n{one_book}"
   with_syllabus(text, () => {
     scenarios.write_file("out/index.html", text)
     expect run_command("write out/index.html out") == CommandResult {
@@ -392,7 +375,7 @@ test "a syllabus that quotes the mark is still never replaced" with scenarios {
 }
 
 test "two runs that write one folder at once don't refuse each other's pages" with scenarios {
-  with_syllabus(flute, () => scenarios.check_concurrent("write in out", "write in out"))
+  with_syllabus(one_book, () => scenarios.check_concurrent("write in out", "write in out"))
 }
 
 fn leftover_notices(names: [Text]) -> Text {
@@ -400,13 +383,13 @@ fn leftover_notices(names: [Text]) -> Text {
 }
 
 test "write names the pages of a grade that's been dropped, and leaves them" with scenarios {
-  with_syllabus(flute + flute_grade_2, () => {
+  with_syllabus(two_books, () => {
     scenarios.write_file("out/flute/notes.html", "<p>My own notes</p>\n")
     expect run_command("write in out")
       == CommandResult { stdout: "Wrote 2 books. Open out/index.html\n" }
     before = page("out/flute/grade-2-book.html")
 
-    scenarios.write_file("in", flute)
+    scenarios.write_file("in", one_book)
     expect run_command("write in out") == CommandResult {
       stdout: "Wrote 1 book. Open out/index.html\n",
       stderr: leftover_notices(["flute/grade-2-book.html", "flute/grade-2-cards.html"]),
@@ -417,7 +400,7 @@ test "write names the pages of a grade that's been dropped, and leaves them" wit
 }
 
 test "a page that's listed in other capitals isn't a leftover" with scenarios {
-  with_syllabus(flute, () => {
+  with_syllabus(one_book, () => {
     scenarios.main_host().edit_disk(disk => { disk.ignores_case = true })
     scenarios.write_file("out/Flute/grade-2-book.html", pages.mark.text())
     expect run_command("write in out") == CommandResult {
@@ -428,7 +411,7 @@ test "a page that's listed in other capitals isn't a leftover" with scenarios {
 }
 
 test "write passes over all but readable, marked pages where it would put them" with scenarios {
-  with_syllabus(flute, () => {
+  with_syllabus(one_book, () => {
     _ = run_command("write in out")
     marked = page("out/index.html")
     for name in [
@@ -597,14 +580,6 @@ test "with no clefs line, a low clarinet reads treble and a double bass reads ba
   with_syllabus(text, () => { expect run_command("show in") == CommandResult { stdout } })
 }
 
-const grade_1_flute = """
-  instrument Flute
-    sounds as written
-    range at grade 1: C4 to C7
-  grade 1
-
-  """
-
 test "a key that one line excepts may be set by another" with scenarios {
   lines = """
     all major arpeggios up to three sharps and one flat except G, C, A, a twelfth
@@ -624,20 +599,16 @@ test "a key that one line excepts may be set by another" with scenarios {
 
 
     """
-  with_syllabus(grade_1_flute + lines, () => {
+  with_syllabus(at_grade_1(lines), () => {
     expect run_command("show in") == CommandResult { stdout }
   })
 }
 
 test "excepting a key that the line spells another way is a mistake" with scenarios {
   expect_mistake(
-    grade_1_flute + "C major, one octave\nall major keys except Gb, two octaves",
+    at_grade_1("C major, one octave\nall major keys except Gb, two octaves"),
     "in:6: G♭ can't be excepted, since the line's keys are C, G, D, A, E, B, F♯, F, B♭, E♭, A♭, D♭\n",
   )
-}
-
-fn trumpet(range: Str, lines: Str) -> Text {
-  "instrument Trumpet\nsounds a major second lower\nrange at grade 1: {range}\ngrade 1\n{lines}\n"
 }
 
 test "each key takes the first length that fits" with scenarios {
@@ -659,7 +630,7 @@ test "each key takes the first length that fits" with scenarios {
 
 
     """
-  with_syllabus(trumpet("G3 to G5", line), () => {
+  with_syllabus(at_grade_1(line, player("Trumpet", "G3 to G5", "a major second lower")), () => {
     expect run_command("show in") == CommandResult { stdout }
   })
 }
@@ -670,7 +641,7 @@ test "a length that's no shorter is a mistake, even if it's never needed" with s
     G major, two octaves, or else a twelfth, or else an octave and a fifth
     """
   expect_mistake(
-    grade_1_flute + lines,
+    at_grade_1(lines),
     "in:6: each length has to be shorter than the one before, but a twelfth follows a twelfth\n",
   )
 }
@@ -754,7 +725,7 @@ test "rows go longest first, and a misfit is only reported, at its last length" 
     """
   stderr =
     "in:5: Trumpet, grade 1: F major, one octave doesn't fit A3 to E5: from F4 it would reach F5\n"
-  with_syllabus(trumpet("A3 to E5", line), () => {
+  with_syllabus(at_grade_1(line, player("Trumpet", "A3 to E5", "a major second lower")), () => {
     expect run_command("check in") == CommandResult { exit_code: 1, stdout, stderr }
   })
 }
@@ -1065,12 +1036,10 @@ test "a start line does nothing to another instrument, or where there's no book"
   with_syllabus(text, () => { expect run_command("show in") == CommandResult { stdout } })
 }
 
-const violin = "instrument Violin\nsounds as written\nrange at grades 1 to 3: G3 to B5\n"
-
 test "two start lines for one grade are a mistake, at the later line" with scenarios {
   starts = "start from D4 at grades 1 to 2\nstart from C4 at grades 2 to 3\n"
   expect_mistake(
-    "{violin}{starts}grade 1\nA major, one octave",
+    at_grade_1("A major, one octave", player("Violin") + starts),
     "in:5: Violin already has a \"start\" line for grade 2\n",
   )
 }
@@ -1078,14 +1047,14 @@ test "two start lines for one grade are a mistake, at the later line" with scena
 test "a start line's pitch needs an octave" with scenarios {
   starts = "start from D4 at grade 1\nstart from D at grade 2\n"
   expect_mistake(
-    "{violin}{starts}grade 1\nA major, one octave",
+    at_grade_1("A major, one octave", player("Violin") + starts),
     "in:5: expected a pitch such as C4 (middle C) or F#3, but found \"D\"\n",
   )
 }
 
 test "books and cards move with a start line, and another octave is no addition" with scenarios {
   grades = "grade 1\nA major, one octave\ngrade 2\nA major, one octave\n"
-  with_syllabus("{violin}start from D4 at grade 1\n{grades}", () => {
+  with_syllabus(player("Violin", "G3 to B5") + "start from D4 at grade 1\n{grades}", () => {
     expect run_command("write in out")
       == CommandResult { stdout: "Wrote 2 books. Open out/index.html\n" }
     expect page("out/violin/grade-1-cards.html").contains("Written</dt><dd><span class='beat'>A4 ")
@@ -1094,7 +1063,7 @@ test "books and cards move with a start line, and another octave is no addition"
       .contains("<h2>Grade 2</h2><p>Range: G3 to B5</p>\n<p>Nothing new.</p></section>")
 
     // A range that begins on D4 gives the same staves, under another heading.
-    scenarios.write_file("from-d4", violin.replace("G3", "D4") + grades)
+    scenarios.write_file("from-d4", player("Violin", "D4 to B5") + grades)
     _ = run_command("write from-d4 raised")
     expect page("out/violin/grade-1-book.html")
       == page("raised/violin/grade-1-book.html").replace("within D4", "within G3")
@@ -1121,7 +1090,7 @@ test "a start line never takes a scale out of range, shortens it or leaves it ou
 
     """
   stderr = "in:8: Violin, grade 1: C major arpeggio, two octaves doesn't fit G3 to B5: from C4 it would reach C6\n"
-  with_syllabus(violin + lines, () => {
+  with_syllabus(player("Violin", "G3 to B5") + lines, () => {
     expect run_command("show in") == CommandResult { exit_code: 1, stdout, stderr }
   })
 }
@@ -1179,7 +1148,7 @@ test "m7, M7, m and M are four patterns" with scenarios {
 
 
     """
-  with_syllabus(patterns + grade_1_flute + lines, () => {
+  with_syllabus(patterns + at_grade_1(lines), () => {
     expect run_command("show in") == CommandResult { stdout }
   })
 }
@@ -1187,7 +1156,7 @@ test "m7, M7, m and M are four patterns" with scenarios {
 test "with only m7 defined, M7 names no pattern" with scenarios {
   standards = pattern_line.standard_patterns().keys().join(", ")
   expect_mistake(
-    "pattern m7: 1 b3 5 b7\n{grade_1_flute}C m7, one octave\nC M7, one octave",
+    "pattern m7: 1 b3 5 b7\n" + at_grade_1("C m7, one octave\nC M7, one octave"),
     "in:7: no pattern is called \"M7\". There are: {standards}, m7\n",
   )
 }
@@ -1208,7 +1177,7 @@ test "a harmonic minor that's defined again still has the minor keys" with scena
 
 
     """
-  with_syllabus(grade_1_flute + lines, () => {
+  with_syllabus(at_grade_1(lines), () => {
     expect run_command("show in") == CommandResult { stdout }
   })
 }
@@ -1234,7 +1203,7 @@ test "a stated kind of key wins, and a standard pattern's way down isn't kept" w
 
 
     """
-  with_syllabus(grade_1_flute + lines, () => {
+  with_syllabus(at_grade_1(lines), () => {
     expect run_command("show in") == CommandResult { stdout }
   })
 }
@@ -1339,13 +1308,13 @@ test "check and write warn of just the gaps that a plain model finds, and show d
 const how_many = "how many octaves? Put a count first, as in \"two octaves\""
 
 test "\"octaves\" with no count is a mistake, and \"octave\" isn't" with scenarios {
-  expect_mistake(grade_1_flute + "G major, octave\nC major, octaves", "in:6: {how_many}\n")
+  expect_mistake(at_grade_1("G major, octave\nC major, octaves"), "in:6: {how_many}\n")
 }
 
 test "\"octaves\" needs a count in a later length and in a sounds line too" with scenarios {
-  text = grade_1_flute.replace("as written", "Octaves and a fifth lower")
+  flute = player("Flute", sounds: "Octaves and a fifth lower")
   expect_mistake(
-    text + "C major, three octaves, or else to octaves",
+    at_grade_1("C major, three octaves, or else to octaves", flute),
     "in:2: {how_many}\nin:5: {how_many}\n",
   )
 }

@@ -1,4 +1,4 @@
-// Helpers that let the tests write notes and patterns as a musician would.
+// Helpers that let the tests write notes, patterns and small syllabuses as a musician would.
 import ./degree
 import ./exercise
 import ./pattern { Degrees, Pattern }
@@ -33,4 +33,14 @@ pub fn score_of(text: Str, low: Str) -> Score {
     :treble,
     :bass,
   ])
+}
+
+// The three lines that declare an instrument, for a test that adds its own headings.
+pub fn player(name: Str, range: Str = "C4 to C7", sounds: Str = "as written") -> Text {
+  "instrument {name}\n  sounds {sounds}\n  range at grades 1 to 8: {range}\n"
+}
+
+// A whole syllabus, whose first line of scales is line 5.
+pub fn at_grade_1(lines: Str, players: Str = player("Flute")) -> Text {
+  "{players}grade 1\n{lines}\n"
 }
