@@ -488,11 +488,13 @@ test "write names exactly the pages that an earlier syllabus had and this one ha
   })
 }
 
+// Every command refuses the syllabus in these words, and leaves the disk alone.
 fn expect_mistake(text: Str, stderr: Str) {
   command = each("check in", "show in", "write in out")
   with_syllabus(text, () => {
+    changes_before = disk_changes()
     expect run_command(command) == CommandResult { exit_code: 2, stderr }
-    expect flute_files("out").all(file => file is none)
+    expect disk_changes() == changes_before
   })
 }
 
