@@ -152,77 +152,53 @@ const one_book = at_grade_1("F major, one octave")
 const two_books = one_book + "grade 2\nG major, two octaves\n"
 const two_players = one_book + player("Oboe")
 
-fn refusal(name: Str) -> Text {
-  "scalebooks: \"out/{name}\" lacks the mark of a page that write made, so move it or choose another folder\n"
+table Reason   | text: Str {
+  unmarked     | "lacks the mark of a page that write made"
+  link         | "is a link"
+  not_a_folder | "isn't a folder"
 }
 
-test "write refuses to replace someone's own page, and writes nothing" with scenarios {
-  (name, own) = each(
-    ("index.html", "<!doctype html>\n<title>Our school</title>\n<p>Term dates</p>\n"),
-    ("flute/grade-2-cards.html", "<p>My own cards</p>\n"),
-  )
-
-  with_syllabus(two_books, () => {
-    scenarios.write_file("out/{name}", own)
-    expect run_command("write in out") == CommandResult { exit_code: 3, stderr: refusal(name) }
-    expect page("out/{name}") == own
-    expect scenarios.read_file("out/flute/grade-1-book.html") is none
-  })
+fn refusal(name: Str, reason: Reason) -> Text {
+  "scalebooks: \"out/{name}\" {reason.text}, so move it or choose another folder\n"
 }
 
-// These are in the order that `write` saves them.
-const flute_pages: List<Text> = [
-  "flute/grade-1-book.html",
-  "flute/grade-1-cards.html",
-  "flute/grade-2-book.html",
-  "flute/grade-2-cards.html",
-  "flute/additions.html",
-  "index.html",
-]
+table Target | path: Str {
+  neighbor   | "/here/out/flute"
+  page       | "/here/out/index.html"
+  outside    | "/here/fresh/oboe"
+  their_page | "/here/fresh/index.html"
+  syllabus   | "/here/in"
+  nowhere    | "nowhere"
+}
 
-// What has a page's name before a run.
-type Occupant = nothing | page | edited_page | own(List<u8>)
+// What has the name of a page or of an instrument's folder before a run.
+type Occupant = page | edited_page | own_file(List<u8>) | folder | pipe | link(Target)
+type PlainFile = Occupant where it is :page | :edited_page | :own_file(_)
 
-fn Occupant.contents(self, written: Str) -> List<u8>? {
+// `written` is what an earlier run put in a page.
+fn Occupant.put_at(self, path: Str, written: Str = pages.mark.text()) {
   match self {
-    :nothing => none
-    :page => copy written.bytes
-    :edited_page => concat(["\u{feff}<p>Mine</p>", written.replace("\n", "\r\n"), [0xff]])
-    :own(bytes) => bytes
+    :page => scenarios.write_file(path, written)
+    :edited_page => scenarios.write_file(path, concat([
+      "\u{feff}<p>Mine</p>",
+      written.replace("\n", "\r\n"),
+      [0xff],
+    ]))
+    :own_file(bytes) => scenarios.write_file(path, bytes)
+    :folder => scenarios.main_host().edit_disk(disk => { disk.folders[path] = true })
+    :pipe => make_pipe(path)
+    :link(target) => make_link(target.path, path)
   }
 }
 
-fn flute_files(out: Str) -> List<List<u8>?> {
-  flute_pages.map(name => scenarios.read_file_bytes("{out}/{name}"))
-}
+// This is empty if it isn't in the way there.
+fn Occupant.refusal_at(self, name: Str) -> Text {
+  if self is :link(_) { return refusal(name, :link) }
+  if name.ends_with(".html") {
+    return if self is :page | :edited_page { "" } else { refusal(name, :unmarked) }
+  }
 
-test "write replaces all the pages if each is missing or marked, and otherwise none" (
-  occupants: [Occupant; 6],
-) with scenarios {
-  with_syllabus(two_books, () => {
-    _ = run_command("write in earlier")
-    scenarios.write_file("in", "title Next year\n{two_books}")
-    _ = run_command("write in fresh")
-
-    var stderr = ""
-    for i, name in flute_pages {
-      if occupants[i].contents(page("earlier/{name}")) is some(bytes) {
-        scenarios.write_file("out/{name}", bytes)
-      }
-
-      if occupants[i] is :own(_) { stderr.add(refusal(name)) }
-    }
-
-    before = flute_files("out")
-    run = run_command("write in out")
-    if stderr.is_empty() {
-      expect run == CommandResult { stdout: "Wrote 2 books. Open out/index.html\n" }
-      expect flute_files("out") == flute_files("fresh")
-    } else {
-      expect run == CommandResult { exit_code: 3, stderr }
-      expect flute_files("out") == before
-    }
-  })
+  if self is :folder { "" } else { refusal(name, :not_a_folder) }
 }
 
 fn make_link(target: Str, at: Str) {
@@ -241,12 +217,60 @@ fn make_pipe(at: Str) {
   })
 }
 
-fn link_refusal(name: Str) -> Text {
-  "scalebooks: \"out/{name}\" is a link, so move it or choose another folder\n"
+test "write refuses to replace someone's own page, and writes nothing" with scenarios {
+  (name, own) = each(
+    ("index.html", "<!doctype html>\n<title>Our school</title>\n<p>Term dates</p>\n"),
+    ("flute/grade-2-cards.html", "<p>My own cards</p>\n"),
+  )
+
+  with_syllabus(two_books, () => {
+    scenarios.write_file("out/{name}", own)
+    expect run_command("write in out")
+      == CommandResult { exit_code: 3, stderr: refusal(name, :unmarked) }
+    expect page("out/{name}") == own
+    expect scenarios.read_file("out/flute/grade-1-book.html") is none
+  })
 }
 
-fn folder_refusal(name: Str) -> Text {
-  "scalebooks: \"out/{name}\" isn't a folder, so move it or choose another folder\n"
+// These are in the order that `write` saves them.
+const flute_pages: List<Text> = [
+  "flute/grade-1-book.html",
+  "flute/grade-1-cards.html",
+  "flute/grade-2-book.html",
+  "flute/grade-2-cards.html",
+  "flute/additions.html",
+  "index.html",
+]
+
+fn flute_files(out: Str) -> List<List<u8>?> {
+  flute_pages.map(name => scenarios.read_file_bytes("{out}/{name}"))
+}
+
+test "write replaces all the pages if each is missing or marked, and otherwise none" (
+  files: [PlainFile?; 6],
+) with scenarios {
+  with_syllabus(two_books, () => {
+    _ = run_command("write in earlier")
+    scenarios.write_file("in", "title Next year\n{two_books}")
+    _ = run_command("write in fresh")
+
+    var stderr = ""
+    for i, name in flute_pages {
+      file = files[i] else continue
+      file.put_at("out/{name}", page("earlier/{name}"))
+      stderr.add(file.refusal_at(name))
+    }
+
+    before = flute_files("out")
+    run = run_command("write in out")
+    if stderr.is_empty() {
+      expect run == CommandResult { stdout: "Wrote 2 books. Open out/index.html\n" }
+      expect flute_files("out") == flute_files("fresh")
+    } else {
+      expect run == CommandResult { exit_code: 3, stderr }
+      expect flute_files("out") == before
+    }
+  })
 }
 
 test "write doesn't put one instrument's pages over another's through a link" with scenarios {
@@ -254,7 +278,7 @@ test "write doesn't put one instrument's pages over another's through a link" wi
     scenarios.write_file("out/flute/notes.html", "<p>My own notes</p>\n")
     make_link("flute", "out/oboe")
     expect run_command("write in out")
-      == CommandResult { exit_code: 3, stderr: link_refusal("oboe") }
+      == CommandResult { exit_code: 3, stderr: refusal("oboe", :link) }
     expect flute_files("out").all(file => file is none)
   })
 }
@@ -263,23 +287,14 @@ test "write names a file in a folder's place with the rest, and writes nothing" 
   with_syllabus(two_players, () => {
     scenarios.write_file("out/oboe", "My list of reeds\n")
     scenarios.write_file("out/index.html", "<p>Term dates</p>\n")
-    expect run_command("write in out")
-      == CommandResult { exit_code: 3, stderr: folder_refusal("oboe") + refusal("index.html") }
+    expect run_command("write in out") == CommandResult {
+      exit_code: 3,
+      stderr: refusal("oboe", :not_a_folder) + refusal("index.html", :unmarked),
+    }
+
     expect scenarios.read_file("out/flute/grade-1-book.html") is none
   })
 }
-
-table Target | path: Str {
-  neighbor   | "/here/out/flute"
-  page       | "/here/out/index.html"
-  outside    | "/here/fresh/oboe"
-  their_page | "/here/fresh/index.html"
-  syllabus   | "/here/in"
-  nowhere    | "nowhere"
-}
-
-// What has the name of a page or of an instrument's folder before a run.
-type Thing = page | own_file | folder | pipe | link(Target)
 
 // In the order that `write` names them, each folder before its pages.
 const places: List<Text> = [
@@ -288,26 +303,7 @@ const places: List<Text> = [
 ]
 
 type Place = Int where 0 <= it < 9
-type Clutter = List<(Place, Thing)> where it.size <= 5
-
-fn Thing.put_at(self, path: Str) {
-  match self {
-    :page => scenarios.write_file(path, pages.mark.text())
-    :own_file => scenarios.write_file(path, "Mine\n")
-    :folder => scenarios.main_host().edit_disk(disk => { disk.folders[path] = true })
-    :pipe => make_pipe(path)
-    :link(target) => make_link(target.path, path)
-  }
-}
-
-fn Thing.refusal_at(self, name: Str) -> Text {
-  if self is :link(_) { return link_refusal(name) }
-  if name.ends_with(".html") {
-    return if self is :page { "" } else { refusal(name) }
-  }
-
-  if self is :folder { "" } else { folder_refusal(name) }
-}
+type Clutter = List<(Place, Occupant)> where it.size <= 5
 
 fn disk_changes() -> Int { scenarios.main_host().edit_disk(disk => disk.changes_tried) }
 
@@ -318,20 +314,20 @@ test "write names all that's in the way of a page or its folder, and then change
   with_syllabus(two_players, () => {
     _ = run_command("write in fresh")
     out = if is_out_a_link { "elsewhere" } else { "out" }
-    Thing.folder.put_at(out)
+    Occupant.folder.put_at(out)
     if is_out_a_link { make_link(out, "out") }
 
-    things = Map.of(clutter, ((place, thing)) => (places[place], thing))
+    occupants = Map.of(clutter, ((place, occupant)) => (places[place], occupant))
     var stderr = ""
     for name in places {
-      thing = things.get(name) else continue
+      occupant = occupants.get(name) else continue
       if name.cut('/') is (parent, some(_)) {
-        if (things.get(parent) else Thing.folder) is not :folder { continue }
-        Thing.folder.put_at("{out}/{parent}")
+        if (occupants.get(parent) else Occupant.folder) is not :folder { continue }
+        Occupant.folder.put_at("{out}/{parent}")
       }
 
-      thing.put_at("{out}/{name}")
-      stderr.add(thing.refusal_at(name))
+      occupant.put_at("{out}/{name}")
+      stderr.add(occupant.refusal_at(name))
     }
 
     changes_before = disk_changes()
