@@ -1,10 +1,30 @@
-// These tests run the real main on a simulated machine.
-import file_details
+// Tests of the three commands as a whole, and helpers that run the real main on a simulated
+// machine. The tests of each rule are in a file that's named for it, or for the module that has it.
 import tasks
 import server/scenarios { CommandResult, run_command }
 import ./additions
 import ./pattern_line
 import ./samples { at_grade_1, player }
+
+pub fn with_syllabus(text: Str, scene: fn()) {
+  scenarios.run(main, autostart: false, files: [("in", "{text}")], scene)
+}
+
+pub fn page(name: Str) -> Text {
+  scenarios.read_file(name) else panic("{name} wasn't written")
+}
+
+pub fn disk_changes() -> Int { scenarios.main_host().edit_disk(disk => disk.changes_tried) }
+
+// Every command refuses the syllabus in these words, and leaves the disk alone.
+pub fn expect_mistake(text: Str, stderr: Str) {
+  command = each("check in", "show in", "write in out")
+  with_syllabus(text, () => {
+    changes_before = disk_changes()
+    expect run_command(command) == CommandResult { exit_code: 2, stderr }
+    expect disk_changes() == changes_before
+  })
+}
 
 const winds = """
   title Winds
@@ -20,10 +40,6 @@ const winds = """
   grade 2
     all major keys up to three sharps, two octaves
   """
-
-fn with_syllabus(text: Str, scene: fn()) {
-  scenarios.run(main, autostart: false, files: [("in", "{text}")], scene)
-}
 
 const misfit = "in:12: Clarinet in B♭, grade 2: D major, two octaves doesn't fit E3 to C6: from D4 it would reach D6\n"
 
@@ -85,10 +101,6 @@ test "show reports only the misfits of the books that it shows" with scenarios {
   })
 }
 
-fn page(name: Str) -> Text {
-  scenarios.read_file(name) else panic("{name} wasn't written")
-}
-
 test "write makes every book, even if a scale doesn't fit" with scenarios {
   with_syllabus(winds, () => {
     expect run_command("write in out/2027") == CommandResult {
@@ -132,365 +144,6 @@ test "a faulty syllabus leaves the books as they were" with scenarios {
     scenarios.write_file("in", winds.replace("F major", "G major") + "\nnonsense")
     expect run_command("write in out").exit_code == 2
     expect page("out/flute/grade-1-book.html") == before
-  })
-}
-
-test "write exits with 3 if it can't save, and never replaces the syllabus" with scenarios {
-  with_syllabus(winds, () => {
-    expect run_command("write in in").exit_code == 3
-    expect page("in") == winds
-
-    scenarios.write_file("index.html", winds)
-    refused = run_command("write index.html .")
-    expect refused.exit_code == 3
-      and refused.stderr.contains("index.html would replace the syllabus")
-    expect page("index.html") == winds
-  })
-}
-
-const one_book = at_grade_1("F major, one octave")
-const two_books = one_book + "grade 2\nG major, two octaves\n"
-const two_players = one_book + player("Oboe")
-
-table Reason   | text: Str {
-  unmarked     | "lacks the mark of a page that write made"
-  link         | "is a link"
-  not_a_folder | "isn't a folder"
-}
-
-fn refusal(name: Str, reason: Reason) -> Text {
-  "scalebooks: \"out/{name}\" {reason.text}, so move it or choose another folder\n"
-}
-
-table Target | path: Str {
-  neighbor   | "/here/out/flute"
-  page       | "/here/out/index.html"
-  outside    | "/here/fresh/oboe"
-  their_page | "/here/fresh/index.html"
-  syllabus   | "/here/in"
-  nowhere    | "nowhere"
-}
-
-// What has the name of a page or of an instrument's folder before a run.
-type Occupant = page | edited_page | own_file(List<u8>) | folder | pipe | link(Target)
-type PlainFile = Occupant where it is :page | :edited_page | :own_file(_)
-
-// `written` is what an earlier run put in a page.
-fn Occupant.put_at(self, path: Str, written: Str = pages.mark.text()) {
-  match self {
-    :page => scenarios.write_file(path, written)
-    :edited_page => scenarios.write_file(path, concat([
-      "\u{feff}<p>Mine</p>",
-      written.replace("\n", "\r\n"),
-      [0xff],
-    ]))
-    :own_file(bytes) => scenarios.write_file(path, bytes)
-    :folder => scenarios.main_host().edit_disk(disk => { disk.folders[path] = true })
-    :pipe => make_pipe(path)
-    :link(target) => make_link(target.path, path)
-  }
-}
-
-// This is empty if it isn't in the way there.
-fn Occupant.refusal_at(self, name: Str) -> Text {
-  if self is :link(_) { return refusal(name, :link) }
-  if name.ends_with(".html") {
-    return if self is :page | :edited_page { "" } else { refusal(name, :unmarked) }
-  }
-
-  if self is :folder { "" } else { refusal(name, :not_a_folder) }
-}
-
-fn make_link(target: Str, at: Str) {
-  scenarios.main_host().edit_disk(disk => {
-    with Fs, Disk, FileInfo, FileControl = edit disk {
-      file_details.make_symlink(system.any_path(target), system.any_path(at))
-    }
-  })
-}
-
-fn make_pipe(at: Str) {
-  scenarios.main_host().edit_disk(disk => {
-    with Fs, Disk, FileInfo, FileControl = edit disk {
-      file_details.make_pipe(system.any_path(at), 0o644)
-    }
-  })
-}
-
-test "write refuses to replace someone's own page, and writes nothing" with scenarios {
-  (name, own) = each(
-    ("index.html", "<!doctype html>\n<title>Our school</title>\n<p>Term dates</p>\n"),
-    ("flute/grade-2-cards.html", "<p>My own cards</p>\n"),
-  )
-
-  with_syllabus(two_books, () => {
-    scenarios.write_file("out/{name}", own)
-    expect run_command("write in out")
-      == CommandResult { exit_code: 3, stderr: refusal(name, :unmarked) }
-    expect page("out/{name}") == own
-    expect scenarios.read_file("out/flute/grade-1-book.html") is none
-  })
-}
-
-// These are in the order that `write` saves them.
-const flute_pages: List<Text> = [
-  "flute/grade-1-book.html",
-  "flute/grade-1-cards.html",
-  "flute/grade-2-book.html",
-  "flute/grade-2-cards.html",
-  "flute/additions.html",
-  "index.html",
-]
-
-fn flute_files(out: Str) -> List<List<u8>?> {
-  flute_pages.map(name => scenarios.read_file_bytes("{out}/{name}"))
-}
-
-test "write replaces all the pages if each is missing or marked, and otherwise none" (
-  files: [PlainFile?; 6],
-) with scenarios {
-  with_syllabus(two_books, () => {
-    _ = run_command("write in earlier")
-    scenarios.write_file("in", "title Next year\n{two_books}")
-    _ = run_command("write in fresh")
-
-    var stderr = ""
-    for i, name in flute_pages {
-      file = files[i] else continue
-      file.put_at("out/{name}", page("earlier/{name}"))
-      stderr.add(file.refusal_at(name))
-    }
-
-    before = flute_files("out")
-    run = run_command("write in out")
-    if stderr.is_empty() {
-      expect run == CommandResult { stdout: "Wrote 2 books. Open out/index.html\n" }
-      expect flute_files("out") == flute_files("fresh")
-    } else {
-      expect run == CommandResult { exit_code: 3, stderr }
-      expect flute_files("out") == before
-    }
-  })
-}
-
-test "write doesn't put one instrument's pages over another's through a link" with scenarios {
-  with_syllabus(two_players, () => {
-    scenarios.write_file("out/flute/notes.html", "<p>My own notes</p>\n")
-    make_link("flute", "out/oboe")
-    expect run_command("write in out")
-      == CommandResult { exit_code: 3, stderr: refusal("oboe", :link) }
-    expect flute_files("out").all(file => file is none)
-  })
-}
-
-test "write names a file in a folder's place with the rest, and writes nothing" with scenarios {
-  with_syllabus(two_players, () => {
-    scenarios.write_file("out/oboe", "My list of reeds\n")
-    scenarios.write_file("out/index.html", "<p>Term dates</p>\n")
-    expect run_command("write in out") == CommandResult {
-      exit_code: 3,
-      stderr: refusal("oboe", :not_a_folder) + refusal("index.html", :unmarked),
-    }
-
-    expect scenarios.read_file("out/flute/grade-1-book.html") is none
-  })
-}
-
-// In the order that `write` names them, each folder before its pages.
-const places: List<Text> = [
-  "flute", "flute/grade-1-book.html", "flute/grade-1-cards.html", "flute/additions.html", "oboe",
-  "oboe/grade-1-book.html", "oboe/grade-1-cards.html", "oboe/additions.html", "index.html",
-]
-
-type Place = Int where 0 <= it < 9
-type Clutter = List<(Place, Occupant)> where it.size <= 5
-
-fn disk_changes() -> Int { scenarios.main_host().edit_disk(disk => disk.changes_tried) }
-
-test "write names all that's in the way of a page or its folder, and then changes nothing" (
-  clutter: Clutter,
-  is_out_a_link: Bool,
-) with scenarios {
-  with_syllabus(two_players, () => {
-    _ = run_command("write in fresh")
-    out = if is_out_a_link { "elsewhere" } else { "out" }
-    Occupant.folder.put_at(out)
-    if is_out_a_link { make_link(out, "out") }
-
-    occupants = Map.of(clutter, ((place, occupant)) => (places[place], occupant))
-    var stderr = ""
-    for name in places {
-      occupant = occupants.get(name) else continue
-      if name.cut('/') is (parent, some(_)) {
-        if (occupants.get(parent) else Occupant.folder) is not :folder { continue }
-        Occupant.folder.put_at("{out}/{parent}")
-      }
-
-      occupant.put_at("{out}/{name}")
-      stderr.add(occupant.refusal_at(name))
-    }
-
-    changes_before = disk_changes()
-    run = run_command("write in out")
-    if stderr.is_empty() {
-      expect run == CommandResult { stdout: "Wrote 2 books. Open out/index.html\n" }
-      for name in places.filter(name => name.ends_with(".html")) {
-        expect page("{out}/{name}") == page("fresh/{name}")
-      }
-    } else {
-      expect run == CommandResult { exit_code: 3, stderr }
-      expect disk_changes() == changes_before
-    }
-  })
-}
-
-test "write names a page that it can't read, and writes nothing" with scenarios {
-  name = flute_pages[each(0..flute_pages.size)]
-  with_syllabus(two_books, () => {
-    _ = run_command("write in out")
-    before = flute_files("out")
-    scenarios.write_file("in", "title Next year\n{two_books}")
-    scenarios.main_host().edit_disk(disk => { disk.denied = ["out/{name}"] })
-    expect run_command("write in out")
-      == CommandResult { exit_code: 3, stderr: "scalebooks: \"out/{name}\": access is denied\n" }
-    expect flute_files("out") == before
-  })
-}
-
-test "a syllabus that quotes the mark is still never replaced" with scenarios {
-  text = "# {pages.mark.text()}\n{one_book}"
-  with_syllabus(text, () => {
-    scenarios.write_file("out/index.html", text)
-    expect run_command("write out/index.html out") == CommandResult {
-      exit_code: 3,
-      stderr: "scalebooks: index.html would replace the syllabus, so choose another folder\n",
-    }
-
-    expect flute_files("out").filter_map(file => file) == [copy text.bytes]
-  })
-}
-
-test "two runs that write one folder at once don't refuse each other's pages" with scenarios {
-  with_syllabus(one_book, () => scenarios.check_concurrent("write in out", "write in out"))
-}
-
-fn leftover_notices(names: [Text]) -> Text {
-  names.map(name => "scalebooks: \"out/{name}\" is no longer in the syllabus\n").join("")
-}
-
-test "write names the pages of a grade that's been dropped, and leaves them" with scenarios {
-  with_syllabus(two_books, () => {
-    scenarios.write_file("out/flute/notes.html", "<p>My own notes</p>\n")
-    expect run_command("write in out")
-      == CommandResult { stdout: "Wrote 2 books. Open out/index.html\n" }
-    before = page("out/flute/grade-2-book.html")
-
-    scenarios.write_file("in", one_book)
-    expect run_command("write in out") == CommandResult {
-      stdout: "Wrote 1 book. Open out/index.html\n",
-      stderr: leftover_notices(["flute/grade-2-book.html", "flute/grade-2-cards.html"]),
-    }
-
-    expect page("out/flute/grade-2-book.html") == before
-  })
-}
-
-test "a page that's listed in other capitals isn't a leftover" with scenarios {
-  with_syllabus(one_book, () => {
-    scenarios.main_host().edit_disk(disk => { disk.ignores_case = true })
-    scenarios.write_file("out/Flute/grade-2-book.html", pages.mark.text())
-    expect run_command("write in out") == CommandResult {
-      stdout: "Wrote 1 book. Open out/index.html\n",
-      stderr: leftover_notices(["Flute/grade-2-book.html"]),
-    }
-  })
-}
-
-test "write passes over all but readable, marked pages where it would put them" with scenarios {
-  with_syllabus(one_book, () => {
-    _ = run_command("write in out")
-    marked = page("out/index.html")
-    for name in [
-      "additions.html", "flute/old/additions.html", "flute/index.html", "flute/grade-2-notes.html",
-      "flute/grade-02-book.html", "flute/grade-two-book.html", "flute/grade-2-book.html.bak",
-      "flute/grade-3-book.html", "locked/additions.html", "oboe/additions.html",
-      "two\nlines/additions.html",
-    ] {
-      scenarios.write_file("out/{name}", marked)
-    }
-
-    scenarios.write_file("out/flute/grade-2-book.html", "<p>My own book</p>")
-    scenarios.main_host()
-      .edit_disk(disk => { disk.denied = ["out/flute/grade-3-book.html", "out/locked"] })
-
-    expect run_command("write in out") == CommandResult {
-      stdout: "Wrote 1 book. Open out/index.html\n",
-      stderr: leftover_notices(["oboe/additions.html", "two\\x0alines/additions.html"]),
-    }
-  })
-}
-
-// In order of path, "horn-in-f/" comes before "horn/", and grade 10 before grade 2.
-const horns: List<Text> = ["horn", "horn-in-f"]
-const horn_grades = [0, 2, 10]
-
-// For each horn, whether it has a book at each grade.
-type Offer = [[Bool; 3]; 2]
-
-// Returns a syllabus, and the pages that it has one folder down. The tuba's scale doesn't fit.
-fn syllabus_offering(offer: Offer) -> (Text, List<Text>) {
-  var text = "instrument tuba\nsounds as written\nrange at grade 1: C2 to C2\ngrade 1 for tuba\nC major, an octave\n"
-  var names = List<Text>()
-  for i, horn in horns {
-    var grades = List<Int>()
-    for j, grade in horn_grades {
-      if offer[i][j] { grades.push(grade) }
-    }
-
-    if grades.is_empty() { continue }
-
-    text.add("instrument {horn}\nsounds as written\n")
-    for grade in grades { text.add("range at grade {grade}: C4 to C6\n") }
-    names.push("{horn}/additions.html")
-    for grade in grades {
-      text.add("grade {grade} for {horn}\nC major, one octave\n")
-      names.append(["{horn}/grade-{grade}-book.html", "{horn}/grade-{grade}-cards.html"])
-    }
-  }
-
-  (text, names)
-}
-
-test "write names exactly the pages that an earlier syllabus had and this one hasn't" (
-  earlier: Offer,
-  later: Offer,
-) with scenarios {
-  (earlier_text, earlier_names) = syllabus_offering(earlier)
-  (later_text, later_names) = syllabus_offering(later)
-  dropped = earlier_names.filter(name => not later_names.has(name)).sorted()
-  with_syllabus(earlier_text, () => {
-    _ = run_command("write in out")
-    before = dropped.map(name => page("out/{name}"))
-    scenarios.write_file("in", later_text)
-    fresh = run_command("write in out/far/down")
-    expect fresh.exit_code == 1
-    expect run_command("write in out") == CommandResult {
-      exit_code: 1,
-      stdout: fresh.stdout.replace("/far/down", ""),
-      stderr: fresh.stderr + leftover_notices(dropped),
-    }
-
-    expect dropped.map(name => page("out/{name}")) == before
-  })
-}
-
-// Every command refuses the syllabus in these words, and leaves the disk alone.
-fn expect_mistake(text: Str, stderr: Str) {
-  command = each("check in", "show in", "write in out")
-  with_syllabus(text, () => {
-    changes_before = disk_changes()
-    expect run_command(command) == CommandResult { exit_code: 2, stderr }
-    expect disk_changes() == changes_before
   })
 }
 
@@ -877,7 +530,9 @@ test "books, cards and show are just as if each chosen length had been typed alo
     )
     expect run_command("show in").stdout == run_command("show by-hand").stdout
     expect run_command("write in out").exit_code == run_command("write by-hand typed").exit_code
-    for name in flute_pages[..4] { expect page("out/{name}") == page("typed/{name}") }
+    for name in ["grade-1-book", "grade-1-cards", "grade-2-book", "grade-2-cards"] {
+      expect page("out/flute/{name}.html") == page("typed/flute/{name}.html")
+    }
   })
 }
 

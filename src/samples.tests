@@ -44,3 +44,6 @@ pub fn player(name: Str, range: Str = "C4 to C7", sounds: Str = "as written") ->
 pub fn at_grade_1(lines: Str, players: Str = player("Flute")) -> Text {
   "{players}grade 1\n{lines}\n"
 }
+
+pub const one_book = at_grade_1("F major, one octave")
+pub const two_books = one_book + "grade 2\nG major, two octaves\n"
