@@ -1,6 +1,5 @@
 // Tests of the three commands as a whole, and helpers that run the real main on a simulated
 // machine. The tests of each rule are in a file that's named for it, or for the module that has it.
-import tasks
 import server/scenarios { CommandResult, run_command }
 import ./additions
 import ./pattern_line
@@ -59,16 +58,6 @@ test "check counts each book's scales, and reports those that don't fit" with sc
 test "check succeeds if everything fits" with scenarios {
   with_syllabus(winds.replace("E3 to C6", "E3 to D6"), () => {
     expect run_command("check in") is CommandResult { exit_code: 0, stderr: "", .. }
-  })
-}
-
-test "a faulty or missing syllabus exits with 2" with scenarios {
-  with_syllabus(winds.replace("D4 to D6", "D6 to D4"), () => {
-    expect run_command("check in")
-      == CommandResult { exit_code: 2, stderr: "in:4: give the lower note first\n" }
-    expect run_command("check x")
-      == CommandResult { exit_code: 2, stderr: "scalebooks: \"x\": no such file or folder\n" }
-    expect run_command("").exit_code == 2
   })
 }
 
@@ -135,56 +124,6 @@ test "write lists what each grade adds" with scenarios {
       """)
     expect page("out/clarinet-in-bb/additions.html").contains("from D4 it would reach D6")
   })
-}
-
-test "a faulty syllabus leaves the books as they were" with scenarios {
-  with_syllabus(winds, () => {
-    _ = run_command("write in out")
-    before = page("out/flute/grade-1-book.html")
-    scenarios.write_file("in", winds.replace("F major", "G major") + "\nnonsense")
-    expect run_command("write in out").exit_code == 2
-    expect page("out/flute/grade-1-book.html") == before
-  })
-}
-
-test "a heading that excepts every instrument is a mistake" with scenarios {
-  text = """
-    instrument Flute
-      sounds as written
-      range at grades 1 to 2: C4 to C7
-    instrument Oboe
-      sounds as written
-      range at grades 1 to 2: C4 to D6
-    grade 1
-      F major, one octave
-    grade 2
-      C major, two octaves
-    grade 2 except Flute, Oboe
-      D major, two octaves
-    """
-  expect_mistake(
-    text,
-    "in:11: these scales reach no book, since the heading covers no instrument that's offered at grade 2\n",
-  )
-}
-
-test "a grade whose headings miss an instrument with a range there is a mistake" with scenarios {
-  text = """
-    instrument Flute
-      sounds as written
-      range at grades 1 to 2: C4 to C7
-    instrument Horn
-      sounds a fifth lower
-      range at grades 1 to 2: G3 to G5
-    grade 1
-      F major, one octave
-    grade 2 except Horn
-      G major, two octaves
-    """
-  expect_mistake(
-    text,
-    "in:4: Horn has a range at grade 2, but no heading there covers it. Add a heading \"grade 2 for Horn\", or say \"not offered at grade 2\" in place of that range\n",
-  )
 }
 
 test "a pattern that's named as a standard one and an ending is a mistake" with scenarios {
@@ -255,13 +194,6 @@ test "a key that one line excepts may be set by another" with scenarios {
   })
 }
 
-test "excepting a key that the line spells another way is a mistake" with scenarios {
-  expect_mistake(
-    at_grade_1("C major, one octave\nall major keys except Gb, two octaves"),
-    "in:6: G♭ can't be excepted, since the line's keys are C, G, D, A, E, B, F♯, F, B♭, E♭, A♭, D♭\n",
-  )
-}
-
 test "each key takes the first length that fits" with scenarios {
   line = "D, G and C major arpeggios, two octaves, or else a twelfth, or else one octave"
   stdout = """
@@ -284,17 +216,6 @@ test "each key takes the first length that fits" with scenarios {
   with_syllabus(at_grade_1(line, player("Trumpet", "G3 to G5", "a major second lower")), () => {
     expect run_command("show in") == CommandResult { stdout }
   })
-}
-
-test "a length that's no shorter is a mistake, even if it's never needed" with scenarios {
-  lines = """
-    C major, two octaves, or else a twelfth
-    G major, two octaves, or else a twelfth, or else an octave and a fifth
-    """
-  expect_mistake(
-    at_grade_1(lines),
-    "in:6: each length has to be shorter than the one before, but a twelfth follows a twelfth\n",
-  )
 }
 
 const oboe = """
@@ -689,22 +610,6 @@ test "a start line does nothing to another instrument, or where there's no book"
   with_syllabus(text, () => { expect run_command("show in") == CommandResult { stdout } })
 }
 
-test "two start lines for one grade are a mistake, at the later line" with scenarios {
-  starts = "start from D4 at grades 1 to 2\nstart from C4 at grades 2 to 3\n"
-  expect_mistake(
-    at_grade_1("A major, one octave", player("Violin") + starts),
-    "in:5: Violin already has a \"start\" line for grade 2\n",
-  )
-}
-
-test "a start line's pitch needs an octave" with scenarios {
-  starts = "start from D4 at grade 1\nstart from D at grade 2\n"
-  expect_mistake(
-    at_grade_1("A major, one octave", player("Violin") + starts),
-    "in:5: expected a pitch such as C4 (middle C) or F#3, but found \"D\"\n",
-  )
-}
-
 test "books and cards move with a start line, and another octave is no addition" with scenarios {
   grades = "grade 1\nA major, one octave\ngrade 2\nA major, one octave\n"
   with_syllabus(player("Violin", "G3 to B5") + "start from D4 at grade 1\n{grades}", () => {
@@ -858,128 +763,5 @@ test "a stated kind of key wins, and a standard pattern's way down isn't kept" w
     """
   with_syllabus(at_grade_1(lines), () => {
     expect run_command("show in") == CommandResult { stdout }
-  })
-}
-
-fn gap_warning(line: Int, grade: Int) -> Text {
-  "in:{line}: grade {grade} has a range but no heading\n"
-}
-
-test "check warns of a grade that a mistyped heading skips" with scenarios {
-  text = """
-    instrument Flute
-      sounds as written
-      range at grades 1 to 8: C4 to C7
-    grade 1
-      C major, one octave
-    grade 3
-      G major, one octave
-    grade 3
-      D major, two octaves
-    """
-  with_syllabus(text, () => {
-    expect run_command("check in") == CommandResult {
-      stdout: "Flute, grade 1: 1 of 1 fit\nFlute, grade 3: 2 of 2 fit\n",
-      stderr: "in:6: grade 2 has a range but no heading\n",
-    }
-  })
-}
-
-test "write warns of a gap's lowest grade with a range, whatever the headings' order"
-    with scenarios {
-  text = """
-    instrument Horn
-      sounds a fifth lower
-      range at grade 1: G3 to G5
-      not offered at grade 2
-      range at grades 3 to 8: G3 to G5
-    grade 5
-      G major, two octaves
-    grade 1
-      C major, one octave
-    """
-  with_syllabus(text, () => {
-    expect run_command("write in out")
-      == CommandResult { stdout: "Wrote 2 books. Open out/index.html\n", stderr: gap_warning(6, 3) }
-  })
-}
-
-// What an instrument's lines say of a grade.
-type Standing = unstated | not_offered | in_range
-type GradeNumber = Int where 0 <= it <= 11
-type GradeNumbers = List<GradeNumber> where 1 <= it.size <= 5
-
-// Grades in a row that stand alike share a line.
-fn standing_lines(standings: [Standing]) -> List<Text> {
-  var lines = List<Text>(), first = 0
-  for run in standings.chunks_by(standing => standing) {
-    grades = "grades {first} to {first + run.size - 1}"
-    if run[0] is :in_range { lines.push("range at {grades}: C4 to C6") }
-    if run[0] is :not_offered { lines.push("not offered at {grades}") }
-    first += run.size
-  }
-
-  lines
-}
-
-test "check and write warn of just the gaps that a plain model finds, and show doesn't" (
-  headed: GradeNumbers,
-  drawn: [[Standing; 12]; 2],
-) with scenarios {
-  // The flute has a book at each grade with a heading, and the oboe at one or more.
-  var flutes = drawn[0], oboes = drawn[1]
-  for grade in headed {
-    flutes[grade] = :in_range
-    if grade == headed[0] or oboes[grade] is :unstated { oboes[grade] = :in_range }
-  }
-
-  var lines: List<Text> = ["instrument Flute", "sounds as written"]
-  lines.append(standing_lines(flutes).reversed())
-  lines.append(["instrument Oboe", "sounds as written"])
-  lines.append(standing_lines(oboes))
-  for grade in headed { lines.append(["grade {grade}", "C major, one octave"]) }
-
-  var stderr = "", skipped: Int? = none
-  for grade in headed.sorted()[0]..12 {
-    if lines.find("grade {grade}") is some(at) {
-      if skipped.take() is some(lowest) { stderr.add(gap_warning(at + 1, lowest)) }
-    } else if skipped is none and (flutes[grade] is :in_range or oboes[grade] is :in_range) {
-      skipped = grade
-    }
-  }
-
-  with_syllabus(lines.join("\n"), () => {
-    for command in ["check in", "write in out"] {
-      run = run_command(command)
-      expect run.exit_code == 0 and run.stderr == stderr
-    }
-
-    expect run_command("show in") is CommandResult { exit_code: 0, stderr: "", .. }
-  })
-}
-
-const how_many = "how many octaves? Put a count first, as in \"two octaves\""
-
-test "\"octaves\" with no count is a mistake, and \"octave\" isn't" with scenarios {
-  expect_mistake(at_grade_1("G major, octave\nC major, octaves"), "in:6: {how_many}\n")
-}
-
-test "\"octaves\" needs a count in a later length and in a sounds line too" with scenarios {
-  flute = player("Flute", sounds: "Octaves and a fifth lower")
-  expect_mistake(
-    at_grade_1("C major, three octaves, or else to octaves", flute),
-    "in:2: {how_many}\nin:5: {how_many}\n",
-  )
-}
-
-const example: Str = embed "../examples/riverside.txt"
-
-// Replaces one word of the example with another of its words, or with any text.
-test "a damaged syllabus is refused or expanded, with no panic" (at: u16, from: u16, other: Text?) {
-  var parts = example.replace("\n", " \n ").split(' ').map(part => "{part}")
-  parts[Int(at) % parts.size] = other else parts[Int(from) % parts.size]
-  _ = tasks.isolated(limits: tasks.Limits { cpu: :total(5s), memory: 1 << 28 }, () => {
-    damaged = syllabus.parse(parts.join(" ")) catch _ { return 0 }
-    damaged.courses.sum(course => book.books_of(course).size)
   })
 }

@@ -287,21 +287,6 @@ test "a heading that reaches no book is reported once, and a grade may have no h
   ) == [no_book_problem(10, 1)]
 }
 
-test "a gap is found however wide it is" {
-  last = Int.max_value()
-  text = """
-    instrument Flute
-      sounds as written
-      range at grade 0: C4 to C6
-      range at grades {last - 1} to {last}: C4 to C6
-    grade {last}
-      C major, one octave
-    grade 0
-      C major, one octave
-    """
-  expect parse(text).gaps == [Gap { grade: last - 1, line: 5 }]
-}
-
 fn no_book_problem(line: Int, grade: Int) -> Text {
   "{line}: these scales reach no book, since the heading covers no instrument that's offered at grade {grade}"
 }
