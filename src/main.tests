@@ -2,7 +2,6 @@
 // machine. The tests of each rule are in a file that's named for it, or for the module that has it.
 import server/scenarios { CommandResult, run_command }
 import ./additions
-import ./pattern_line
 import ./samples { at_grade_1, player }
 
 pub fn with_syllabus(text: Str, scene: fn()) {
@@ -124,21 +123,6 @@ test "write lists what each grade adds" with scenarios {
       """)
     expect page("out/clarinet-in-bb/additions.html").contains("from D4 it would reach D6")
   })
-}
-
-test "a pattern that's named as a standard one and an ending is a mistake" with scenarios {
-  text = """
-    instrument Flute
-      sounds as written
-      range at grades 1 to 2: C4 to C7
-    pattern melodic minor scale: 1 2 b3 4 5 6 7, minor key
-    grade 1
-      all melodic minor keys up to one flat, one octave
-    """
-  expect_mistake(
-    text,
-    "in:4: \"melodic minor scale\" and \"melodic minor\" differ only by an ending that a line may add, so choose another name\n",
-  )
 }
 
 test "with no clefs line, a low clarinet reads treble and a double bass reads bass" with scenarios {
@@ -674,94 +658,5 @@ test "a start line changes no report, no list of additions and no other grade's 
     scenarios.write_file("in", text.replace("written\n", "written\n{start}\n"))
     expect (run_command("check in"), run_command("write in out")) == before
     expect names.map(name => page("out/flute/{name}.html")) == pages_before
-  })
-}
-
-test "m7, M7, m and M are four patterns" with scenarios {
-  patterns = "pattern m7: 1 b3 5 b7\npattern M7: 1 3 5 7\npattern m: 1 b3 5\npattern M: 1 3 5\n"
-  lines = """
-    C M7, one octave
-    C m7 Scale, one octave
-    C M, one octave
-    C m, one octave
-    D Major Arpeggio, one octave
-    """
-  stdout = """
-    Flute, grade 1 (range C4 to C7, sounds as written)
-
-    1. C M7, one octave (treble clef)
-       written  | C4 E4 G4 B4  | C5 B4 G4 E4  | C4
-
-    2. C m7, one octave (treble clef)
-       written  | C4 E♭4 G4 B♭4  | C5 B♭4 G4 E♭4  | C4
-
-    3. C M, one octave (treble clef)
-       written  | C4 E4 G4  | C5 G4 E4  | C4
-
-    4. C m, one octave (treble clef)
-       written  | C4 E♭4 G4  | C5 G4 E♭4  | C4
-
-    5. D major arpeggio, one octave (treble clef)
-       written  | D4 F♯4 A4  | D5 A4 F♯4  | D4
-
-
-    """
-  with_syllabus(patterns + at_grade_1(lines), () => {
-    expect run_command("show in") == CommandResult { stdout }
-  })
-}
-
-test "with only m7 defined, M7 names no pattern" with scenarios {
-  standards = pattern_line.standard_patterns().keys().join(", ")
-  expect_mistake(
-    "pattern m7: 1 b3 5 b7\n" + at_grade_1("C m7, one octave\nC M7, one octave"),
-    "in:7: no pattern is called \"M7\". There are: {standards}, m7\n",
-  )
-}
-
-test "a harmonic minor that's defined again still has the minor keys" with scenarios {
-  lines = """
-    all harmonic minor keys except A, E, B, F#, D, G, C, F, Bb and Eb, one octave
-    pattern harmonic minor: T S T T S T+S S
-    """
-  stdout = """
-    Flute, grade 1 (range C4 to C7, sounds as written)
-
-    1. C♯ harmonic minor, one octave (treble clef)
-       written  | C♯4 D♯4  | E4 F♯4  | G♯4 A4  | B♯4 C♯5  | B♯4 A4  | G♯4 F♯4  | E4 D♯4  | C♯4
-
-    2. G♯ harmonic minor, one octave (treble clef)
-       written  | G♯4 A♯4  | B4 C♯5  | D♯5 E5  | F♯♯5 G♯5  | F♯♯5 E5  | D♯5 C♯5  | B4 A♯4  | G♯4
-
-
-    """
-  with_syllabus(at_grade_1(lines), () => {
-    expect run_command("show in") == CommandResult { stdout }
-  })
-}
-
-test "a stated kind of key wins, and a standard pattern's way down isn't kept" with scenarios {
-  lines = """
-    all melodic minor keys up to one flat except A, one octave
-    all dominant sevenths up to one sharp, one octave
-    pattern melodic minor: 1 2 b3 4 5 6 7
-    pattern dominant seventh: 1 3 5 b7, major key
-    """
-  stdout = """
-    Flute, grade 1 (range C4 to C7, sounds as written)
-
-    1. D melodic minor, one octave (treble clef)
-       written  | D4 E4  | F4 G4  | A4 B4  | C♯5 D5  | C♯5 B4  | A4 G4  | F4 E4  | D4
-
-    2. C dominant seventh, one octave (treble clef)
-       written  | C4 E4 G4 B♭4  | C5 B♭4 G4 E4  | C4
-
-    3. G dominant seventh, one octave (treble clef)
-       written  | G4 B4 D5 F5  | G5 F5 D5 B4  | G4
-
-
-    """
-  with_syllabus(at_grade_1(lines), () => {
-    expect run_command("show in") == CommandResult { stdout }
   })
 }
