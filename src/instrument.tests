@@ -1,3 +1,5 @@
+import server/scenarios { CommandResult, run_command }
+import ./main { with_syllabus }
 import ./samples { at }
 
 fn described(lines: [Str]) -> Instrument {
@@ -86,6 +88,35 @@ test "with no clefs named, only a transposition of whole octaves leaves the bass
   sounds = "sounds {other} {direction}"
   expect described([sounds]).clefs_at(each(1, 8), range("E2", "G4")) == [:treble]
   expect described([sounds, "clefs bass"]).clefs_at(1, range("E2", "G4")) == [:bass]
+}
+
+test "with no clefs line, a low clarinet reads treble and a double bass reads bass" with scenarios {
+  text = """
+    instrument Clarinet
+      sounds a major second lower
+      range at grades 1 to 3: E3 to G4
+    instrument Double Bass
+      sounds an octave lower
+      range at grades 1 to 3: E2 to D4
+    grade 1
+      F major arpeggio, one octave
+    """
+  stdout = """
+    Clarinet, grade 1 (range E3 to G4, sounds a major second lower)
+
+    1. F major arpeggio, one octave (treble clef)
+       written   | F3 A3 C4    | F4 C4 A3    | F3
+       sounding  | E♭3 G3 B♭3  | E♭4 B♭3 G3  | E♭3
+
+    Double Bass, grade 1 (range E2 to D4, sounds one octave lower)
+
+    1. F major arpeggio, one octave (bass clef)
+       written   | F2 A2 C3  | F3 C3 A2  | F2
+       sounding  | F1 A1 C2  | F2 C2 A1  | F1
+
+
+    """
+  with_syllabus(text, () => { expect run_command("show in") == CommandResult { stdout } })
 }
 
 test "a slug keeps what tells instruments apart, and can't leave its folder" {

@@ -1,3 +1,7 @@
+import server/scenarios { CommandResult, run_command }
+import ./main { with_syllabus }
+import ./samples { at_grade_1 }
+
 fn read_line(text: Str) -> List<Scale> {
   var line = Words(text)
   read_scales(edit line, pattern_line.standard_patterns()).flat_map(choice => choice.scales)
@@ -65,6 +69,30 @@ test "any keys may be excepted, if the line gives each of them and some other" {
   } else {
     expect tonics(text) == given.filter(name => not excepted.has(name)).join(" ")
   }
+}
+
+test "a key that one line excepts may be set by another" with scenarios {
+  lines = """
+    all major arpeggios up to three sharps and one flat except G, C, A, a twelfth
+    G major arpeggio, one octave
+    """
+  stdout = """
+    Flute, grade 1 (range C4 to C7, sounds as written)
+
+    1. D major arpeggio, a twelfth (treble clef)
+       written  | D4 F♯4  | A4 D5  | F♯5 A5  | F♯5 D5  | A4 F♯4  | D4
+
+    2. F major arpeggio, a twelfth (treble clef)
+       written  | F4 A4  | C5 F5  | A5 C6  | A5 F5  | C5 A4  | F4
+
+    3. G major arpeggio, one octave (treble clef)
+       written  | G4 B4 D5  | G5 D5 B4  | G4
+
+
+    """
+  with_syllabus(at_grade_1(lines), () => {
+    expect run_command("show in") == CommandResult { stdout }
+  })
 }
 
 test "a faulty list of exceptions is explained" {
