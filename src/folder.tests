@@ -3,7 +3,7 @@ import file_details
 import system
 import server/scenarios { CommandResult, run_command }
 import ./main { disk_changes, page, with_syllabus }
-import ./samples { one_book, player, two_books }
+import ./samples { at_grade_1, one_book, player, two_books }
 
 const two_players = one_book + player("Oboe")
 
@@ -220,6 +220,20 @@ test "write names a page that it can't read, and writes nothing" with scenarios 
     expect run_command("write in out")
       == CommandResult { exit_code: 3, stderr: "scalebooks: \"out/{name}\": access is denied\n" }
     expect flute_files("out") == before
+  })
+}
+
+test "a syllabus in the index's place is left as it is, and nothing is written" with scenarios {
+  text = at_grade_1("C major, one octave")
+  with_syllabus(text, () => {
+    scenarios.write_file("out/index.html", text)
+    changes_before = disk_changes()
+    expect run_command("write out/index.html out") == CommandResult {
+      exit_code: 3,
+      stderr: "scalebooks: index.html would replace the syllabus, so choose another folder\n",
+    }
+
+    expect page("out/index.html") == text and disk_changes() == changes_before
   })
 }
 

@@ -73,6 +73,33 @@ test "later grades read more clefs" {
   expect cello.clefs_at(7, range("C2", "C6")) == [:bass, :tenor, :treble]
 }
 
+test "a scale changes clef only once the grade reads the other one" with scenarios {
+  text = """
+    instrument Cello
+      sounds as written
+      clefs bass, tenor from grade 5
+      range at grades 4 to 5: C2 to A5
+    grade 4
+      D major arpeggio, three octaves
+    grade 5
+      D major arpeggio, three octaves
+    """
+  stdout = """
+    Cello, grade 4 (range C2 to A5, sounds as written)
+
+    1. D major arpeggio, three octaves (bass clef)
+       written  | D2 F♯2 A2  | D3 F♯3 A3  | D4 F♯4 A4  | D5 A4 F♯4  | D4 A3 F♯3  | D3 A2 F♯2  | D2
+
+    Cello, grade 5 (range C2 to A5, sounds as written)
+
+    1. D major arpeggio, three octaves (bass, then tenor, then bass clef)
+       written  | D2 F♯2 A2  | D3 F♯3 A3  | D4 F♯4 A4  | D5 A4 F♯4  | D4 A3 F♯3  | D3 A2 F♯2  | D2
+
+
+    """
+  with_syllabus(text, () => { expect run_command("show in") == CommandResult { stdout } })
+}
+
 test "with no clefs named, the range decides" {
   expect described([]).clefs_at(1, range("C2", "G4")) == [:bass, :treble]
   expect described([]).clefs_at(1, range("G3", "G5")) == [:treble, :bass]

@@ -52,6 +52,34 @@ test "check counts each book's scales, and reports those that don't fit" with sc
   })
 }
 
+test "check counts a scale once, and reports it at the line of the player's own heading"
+    with scenarios {
+  text = """
+    instrument Flute
+      sounds as written
+      range at grade 1: C4 to C7
+    instrument Clarinet in B♭
+      sounds a major second lower
+      range at grade 1: E3 to C6
+    grade 1
+      C and G major, one octave
+    grade 1 for clarinet in Bb
+      G and F major, one octave
+      D major, two octaves
+    grade 1 except Clarinet in Bb
+      D major, two octaves
+    """
+  stdout = """
+    Flute, grade 1: 3 of 3 fit
+    Clarinet in B♭, grade 1: 3 of 4 fit
+
+    """
+  stderr = "in:11: Clarinet in B♭, grade 1: D major, two octaves doesn't fit E3 to C6: from D4 it would reach D6\n"
+  with_syllabus(text, () => {
+    expect run_command("check in") == CommandResult { exit_code: 1, stdout, stderr }
+  })
+}
+
 test "check succeeds if everything fits" with scenarios {
   with_syllabus(winds.replace("E3 to C6", "E3 to D6"), () => {
     expect run_command("check in") is CommandResult { exit_code: 0, stderr: "", .. }
@@ -70,6 +98,34 @@ test "show prints written and sounding notes in beats" with scenarios {
     """
   with_syllabus(winds, () => {
     expect run_command("show in -i clarinet-in-bb -g 1") == CommandResult { stdout }
+  })
+}
+
+test "show finds an instrument however its name is spelled, and keeps a double sharp"
+    with scenarios {
+  text = """
+    instrument Flute
+      sounds as written
+      range at grades 1 to 2: C4 to C5
+    instrument Baritone Saxophone in E♭
+      sounds an octave and a major sixth lower
+      range at grades 1 to 2: Bb3 to F6
+    grade 1
+      C major, one octave
+    grade 2
+      G# melodic minor, one octave
+    """
+  stdout = """
+    Baritone Saxophone in E♭, grade 2 (range B♭3 to F6, sounds a major thirteenth lower)
+
+    1. G♯ melodic minor, one octave (treble clef)
+       written   | G♯4 A♯4  | B4 C♯5  | D♯5 E♯5  | F♯♯5 G♯5  | F♯5 E5  | D♯5 C♯5  | B4 A♯4  | G♯4
+       sounding  | B2 C♯3   | D3 E3   | F♯3 G♯3  | A♯3 B3    | A3 G3   | F♯3 E3   | D3 C♯3  | B2
+
+
+    """
+  with_syllabus(text, () => {
+    expect run_command("show in -i 'baritone saxophone in Eb' -g 2") == CommandResult { stdout }
   })
 }
 

@@ -84,6 +84,35 @@ test "a length that's no shorter is a mistake, even if it's never needed" with s
   )
 }
 
+test "a grade that has a range and also isn't offered is a mistake" with scenarios {
+  text = """
+    instrument Flute
+      sounds as written
+      range at grades 1 to 3: C4 to C7
+      start from G4 at grade 3
+      not offered at grades 3 to 5
+    grade 1
+      C major, one octave
+    """
+  expect_mistake(text, "in:5: Flute already has a line for grade 3\n")
+}
+
+test "a seven-note pattern that repeats a letter is a mistake, with the spelling to use"
+    with scenarios {
+  text = """
+    instrument Flute
+      sounds as written
+      range at grades 1 to 3: C4 to C7
+    grade 1
+      C major, one octave
+    pattern mixed: 1 b3 3 4 5 6 b7
+    """
+  expect_mistake(
+    text,
+    "in:6: a seven-note scale has each of the degrees 1 to 7 once, so that it uses every letter: write ♭3 as ♯2\n",
+  )
+}
+
 test "two start lines for one grade are a mistake, at the later line" with scenarios {
   starts = "start from D4 at grades 1 to 2\nstart from C4 at grades 2 to 3\n"
   expect_mistake(

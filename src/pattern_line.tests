@@ -1,3 +1,5 @@
+import server/scenarios { CommandResult, run_command }
+import ./main { with_syllabus }
 import ./pitch { Accidental }
 import ./samples { degrees }
 
@@ -16,6 +18,38 @@ test "a pattern has a name, degrees and perhaps a kind of key" {
   expect read_line("minor blues: 1 b3 4 ♭5 5 b7 8, minor key")
     == Pattern { name: "minor blues", up: blues, down: blues, mode: :minor }
   expect read_line("fifths: 1 5").mode is none
+}
+
+test "a writer's patterns may follow the lines that use them" with scenarios {
+  text = """
+    instrument Flute
+      sounds as written
+      range at grade 1: C4 to C7
+    grade 1
+      all dorian keys up to one flat, one octave
+      G blues scale, one octave
+      C diminished seventh, one octave
+    pattern dorian: T S T T T S T, dorian key
+    pattern blues: 1 b3 4 b5 5 b7, minor key
+    """
+  stdout = """
+    Flute, grade 1 (range C4 to C7, sounds as written)
+
+    1. D dorian, one octave (treble clef)
+       written  | D4 E4  | F4 G4  | A4 B4  | C5 D5  | C5 B4  | A4 G4  | F4 E4  | D4
+
+    2. G dorian, one octave (treble clef)
+       written  | G4 A4  | B♭4 C5  | D5 E5  | F5 G5  | F5 E5  | D5 C5  | B♭4 A4  | G4
+
+    3. G blues, one octave (treble clef)
+       written  | G4 B♭4 C5 D♭5  | D5 F5 G5 F5  | D5 D♭5 C5 B♭4  | G4
+
+    4. C diminished seventh, one octave (treble clef)
+       written  | C4 E♭4 G♭4 B♭♭4  | C5 B♭♭4 G♭4 E♭4  | C4
+
+
+    """
+  with_syllabus(text, () => { expect run_command("show in") == CommandResult { stdout } })
 }
 
 test "the way down is written as it's played" {

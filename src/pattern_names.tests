@@ -23,6 +23,22 @@ test "a pattern that's named as a standard one and an ending is a mistake" with 
   )
 }
 
+test "M and ms clash, since \"Ms\" could mean either" with scenarios {
+  text = """
+    pattern M: 1 3 5
+    pattern ms: 1 b3 5
+    instrument Flute
+      sounds as written
+      range at grades 1 to 3: C4 to C7
+    grade 1
+      C M, one octave
+    """
+  expect_mistake(
+    text,
+    "in:2: \"ms\" and \"M\" differ only by an ending that a line may add, so choose another name\n",
+  )
+}
+
 test "m7, M7, m and M are four patterns" with scenarios {
   patterns = "pattern m7: 1 b3 5 b7\npattern M7: 1 3 5 7\npattern m: 1 b3 5\npattern M: 1 3 5\n"
   lines = """
