@@ -45,7 +45,7 @@ pub data Problem { line: Int, message: Text }
 pub data Faulty { problems: List<Problem> }
 
 // A heading such as "grade 2 for Flute, Oboe", and the scales that are set below it.
-data Block { line: Int, grade: Int, audience: Audience, entries: List<Entry> = [] }
+data Heading { line: Int, grade: Int, audience: Audience, entries: List<Entry> = [] }
 
 // One key of a line, whose length is yet to be chosen.
 data Entry { choice: Choice, line: Int }
@@ -53,7 +53,7 @@ data Entry { choice: Choice, line: Int }
 type Audience = all_but(List<Text>) | only(List<Text>)
 
 // What a line belongs to. The lines under a faulty heading are `skipped`.
-type Section = preamble | instrument(slug: Text) | block(index: Size) | skipped
+type Section = preamble | instrument(slug: Text) | grade(index: Size) | skipped
 
 // A blank line or a comment has no words.
 data Line { content: Text, words: Words }
@@ -65,7 +65,7 @@ type Draft {
   own_patterns: Set<Text> = Set(),
   title: Text? = none,
   instruments: Map<Text, Declared> = Map(),  // by slug
-  blocks: List<Block> = [],
+  headings: List<Heading> = [],
   section: Section = :preamble,
   problems: List<Problem> = [],
 }
@@ -114,7 +114,7 @@ fn expand(take draft: Draft) -> Syllabus {
   for done, declared in draft.instruments.values() {
     invariant if draft.problems.size == 0 {
       courses.size == done and every i, course in courses {
-        course.follows(draft.blocks, (old draft).instruments.values()[i].instrument)
+        course.follows(draft.headings, (old draft).instruments.values()[i].instrument)
       }
     }
 
@@ -122,7 +122,7 @@ fn expand(take draft: Draft) -> Syllabus {
       every i in 0..done {
         has_every_book(
           courses[i].grades,
-          draft.blocks,
+          draft.headings,
           (old draft).instruments.values()[i].instrument,
         )
       }
@@ -135,18 +135,18 @@ fn expand(take draft: Draft) -> Syllabus {
   draft.stop_if_faulty()
   spec players = (old draft).instruments.values()
   prove courses.size == players.size
-  prove every i, course in courses { course.follows((old draft).blocks, players[i].instrument) }
-  prove every block in (old draft).blocks {
-    any declared in players { block.is_for(declared.instrument) }
+  prove every i, course in courses { course.follows((old draft).headings, players[i].instrument) }
+  prove every heading in (old draft).headings {
+    any declared in players { heading.is_for(declared.instrument) }
   }
 
-  prove every block in (old draft).blocks {
+  prove every heading in (old draft).headings {
     any course in courses {
-      block.audience.covers(course.instrument) and course.has_scales_of(block)
+      heading.audience.covers(course.instrument) and course.has_scales_of(heading)
     }
   } by {
-    if players.find_where(declared => block.is_for(declared.instrument)) is some(i) {
-      heading_reaches_course(courses[i], (old draft).blocks, players[i].instrument, block)
+    if players.find_where(declared => heading.is_for(declared.instrument)) is some(i) {
+      heading_reaches_course(courses[i], (old draft).headings, players[i].instrument, heading)
     }
   }
 
@@ -215,8 +215,8 @@ fn Draft.read_line(edit self, edit line: Words, content: Str, number: Int) {
     @section = :instrument(@declare_instrument(edit line, number))
   } else if line.eat("grade") {
     @section = :skipped
-    @blocks.push(read_heading(edit line, number))
-    @section = :block(@blocks.size - 1)
+    @headings.push(read_heading(edit line, number))
+    @section = :grade(@headings.size - 1)
   } else {
     @read_in_section(edit line, number)
   }
@@ -233,13 +233,13 @@ fn Draft.read_in_section(edit self, edit line: Words, number: Int) {
       edit declared = @instruments.get(slug) else panic("the section's instrument was declared")
       declared.instrument.read_line(edit line)
     }
-    :block(index) => {
+    :grade(index) => {
       if not scale_line.is_scale_line(line) {
         fail line.expected("\"all\", a note such as F# or a heading")
       }
 
       choices = scale_line.read_scales(edit line, @patterns)
-      @blocks[index].entries.append(choices.map(choice => Entry { choice, line: number }))
+      @headings[index].entries.append(choices.map(choice => Entry { choice, line: number }))
     }
   }
 }
@@ -283,7 +283,7 @@ fn read_instrument_name(edit line: Words) -> Text {
   name
 }
 
-fn read_heading(edit line: Words, number: Int) -> Block {
+fn read_heading(edit line: Words, number: Int) -> Heading {
   claim if succeeds {
     result.line == number and result.entries.size == 0 and result.is_headed_by(old line, 0)
   }
@@ -298,7 +298,7 @@ fn read_heading(edit line: Words, number: Int) -> Block {
   }
 
   line.finish()
-  Block { line: number, grade, audience }
+  Heading { line: number, grade, audience }
 }
 
 fn read_instrument_names(edit line: Words) -> List<Text> {
@@ -318,12 +318,15 @@ fn Draft.check_headings(edit self) {
   claim @has_sections_of(old self)
 
   if @instruments.is_empty() { @report(1, "the syllabus has no \"instrument\" heading") }
-  for block in copy @blocks {
-    if block.entries.is_empty() { @report(block.line, "no scales are set under this heading") }
-    :all_but(names) | :only(names) = block.audience
+  for heading in copy @headings {
+    if heading.entries.is_empty() {
+      @report(heading.line, "no scales are set under this heading")
+    }
+
+    :all_but(names) | :only(names) = heading.audience
     for name in names {
       if not @instruments.has(instrument.slug(name)) {
-        @report(block.line, "no instrument is called \"{name}\". Put commas between names")
+        @report(heading.line, "no instrument is called \"{name}\". Put commas between names")
       }
     }
   }
@@ -333,23 +336,23 @@ fn Draft.check_headings(edit self) {
 fn Draft.check_scales_reach_books(edit self) {
   claim @has_sections_of(old self) and @problems.size >= old @problems.size
   claim if @problems.size == 0 {
-    every block in @blocks {
-      any declared in @instruments.values() { block.is_for(declared.instrument) }
+    every heading in @headings {
+      any declared in @instruments.values() { heading.is_for(declared.instrument) }
     }
   }
 
-  for block in copy @blocks {
-    if @instruments.any((_, declared) => block.reaches(declared.instrument)) { continue }
-    if @problems.any(problem => problem.line == block.line) { continue }
+  for heading in copy @headings {
+    if @instruments.any((_, declared) => heading.reaches(declared.instrument)) { continue }
+    if @problems.any(problem => problem.line == heading.line) { continue }
     @report(
-      block.line,
-      "these scales reach no book, since the heading covers no instrument that's offered at grade {block.grade}",
+      heading.line,
+      "these scales reach no book, since the heading covers no instrument that's offered at grade {heading.grade}",
     )
   }
 }
 
 // An instrument with no line for the grade counts, since that mistake is reported at its own line.
-fn Block.reaches(self, player: Instrument) -> Bool {
+fn Heading.reaches(self, player: Instrument) -> Bool {
   claim result == @is_for(player)
 
   if player.stage_at(@grade) is some(Stage { range: none, .. }) { return false }
@@ -359,12 +362,12 @@ fn Block.reaches(self, player: Instrument) -> Bool {
 // A grade that has no heading at all may not have been written yet, so it's left to `gaps`.
 fn Draft.check_ranges_have_books(edit self, declared: Declared, grades: [Grade]) {
   claim @has_sections_of(old self) and @problems.size >= old @problems.size
-  claim if @problems.size == 0 { has_every_book(grades, @blocks, declared.instrument) }
+  claim if @problems.size == 0 { has_every_book(grades, @headings, declared.instrument) }
 
   name = declared.instrument.name
   covered = Set.of(grades.map(grade => grade.number))
-  missed = @blocks
-    .map(block => block.grade)
+  missed = @headings
+    .map(heading => heading.grade)
     .filter(
       number => not covered.has(number) and declared.instrument.stage_at(number)?.range is not none
     )
@@ -382,15 +385,15 @@ fn Draft.check_ranges_have_books(edit self, declared: Declared, grades: [Grade])
 fn Draft.gaps(self) -> List<Gap> {
   claim @has_gaps(result)
 
-  headings = @blocks.map(block => (block.grade, block.line)).sorted()
+  rising = @headings.map(heading => (heading.grade, heading.line)).sorted()
   var gaps = List<Gap>()
-  for i in 1..headings.size {
+  for i in 1..rising.size {
     invariant every gap in gaps { @skips(gap.grade) }
     invariant every grade: Int {
-      if @skips(grade) and grade < headings[i - 1].0 { @warns_of(grade, gaps) }
+      if @skips(grade) and grade < rising[i - 1].0 { @warns_of(grade, gaps) }
     }
 
-    (below, (above, line)) = (headings[i - 1].0, headings[i])
+    (below, (above, line)) = (rising[i - 1].0, rising[i])
     if above - below < 2 { continue }
     firsts = @instruments.filter_map(
       (_, declared) => declared.instrument.first_with_range(below + 1, above - 1)
@@ -403,20 +406,20 @@ fn Draft.gaps(self) -> List<Gap> {
 
 // These two return none if there's no book to make, and report why unless the syllabus means it.
 fn Draft.course(edit self, declared: Declared) -> Course? {
-  claim identical(@blocks, old @blocks) and @problems.size >= old @problems.size
+  claim identical(@headings, old @headings) and @problems.size >= old @problems.size
   claim if @problems.size == 0 {
     result is some(course)
-      and course.follows(@blocks, declared.instrument)
-      and has_every_book(course.grades, @blocks, declared.instrument)
+      and course.follows(@headings, declared.instrument)
+      and has_every_book(course.grades, @headings, declared.instrument)
   }
 
   name = declared.instrument.name
-  numbers = grades_set_for(@blocks, name)
+  numbers = grades_set_for(@headings, name)
   known_problems = @problems.size
   var grades = List<Grade>()
   for done, number in numbers {
     // The grades so far are right and in order, and only one that's not offered has been skipped.
-    invariant every grade in grades { grade.follows(@blocks, declared.instrument) }
+    invariant every grade in grades { grade.follows(@headings, declared.instrument) }
     invariant every grade in grades {
       every later in numbers[done..] { grade.number < later }
     }
@@ -446,26 +449,30 @@ fn Draft.course(edit self, declared: Declared) -> Course? {
   Course { instrument: name, transposition, grades }
 }
 
-fn grades_set_for(blocks: [Block], name: Str) -> List<Int> {
-  claim every block in blocks {
-    if block.audience.covers(name) { result.has(block.grade) }
+fn grades_set_for(headings: [Heading], name: Str) -> List<Int> {
+  claim every heading in headings {
+    if heading.audience.covers(name) { result.has(heading.grade) }
   }
 
   claim every i, number in result {
     every j in 0..i { result[j] < number }
   }
 
-  var numbers =
-    blocks.filter_map(block => if block.audience.includes(name) { block.grade } else { none })
+  var numbers = headings.filter_map(heading => if heading.audience.includes(name) {
+    heading.grade
+  } else {
+    none
+  })
+
   numbers.sort()
   numbers.dedup()
   numbers
 }
 
 fn Draft.grade(edit self, declared: Declared, number: Int) -> Grade? {
-  claim identical(@blocks, old @blocks) and @problems.size >= old @problems.size
+  claim identical(@headings, old @headings) and @problems.size >= old @problems.size
   claim match result {
-    some(grade) => grade.number == number and grade.follows(@blocks, declared.instrument)
+    some(grade) => grade.number == number and grade.follows(@headings, declared.instrument)
     none => @problems.size > 0 or declared.instrument.has_range(number, none)
   }
 
@@ -479,9 +486,9 @@ fn Draft.grade(edit self, declared: Declared, number: Int) -> Grade? {
   }
 
   range = stage.range else {
-    for block in @blocks.filter(block => block.applies_to(name, number)) {
-      if block.audience is :only(_) {
-        @report(block.line, "{name} isn't offered at grade {number}")
+    for heading in @headings.filter(heading => heading.applies_to(name, number)) {
+      if heading.audience is :only(_) {
+        @report(heading.line, "{name} isn't offered at grade {number}")
       }
     }
 
@@ -490,7 +497,7 @@ fn Draft.grade(edit self, declared: Declared, number: Int) -> Grade? {
 
   clefs = declared.instrument.clefs_at(number, range)
   start_from = declared.instrument.start_at(number)
-  grade_of(all_entries(@blocks, name, number), number, range, start_from, clefs)
+  grade_of(all_entries(@headings, name, number), number, range, start_from, clefs)
 }
 
 fn grade_of(
@@ -530,16 +537,16 @@ fn grade_of(
   }
 }
 
-fn Block.applies_to(self, name: Str, grade: Int) -> Bool {
+fn Heading.applies_to(self, name: Str, grade: Int) -> Bool {
   @grade == grade and @audience.includes(name)
 }
 
-fn all_entries(blocks: [Block], name: Str, grade: Int) -> List<Entry> {
-  claim identical(result, entries_for(blocks, name, grade))
+fn all_entries(headings: [Heading], name: Str, grade: Int) -> List<Entry> {
+  claim identical(result, entries_for(headings, name, grade))
 
   var entries = List<Entry>()
-  for block in blocks {
-    if block.applies_to(name, grade) { entries.extend(block.entries) }
+  for heading in headings {
+    if heading.applies_to(name, grade) { entries.extend(heading.entries) }
   }
 
   entries

@@ -27,7 +27,8 @@ pub fn problems(text: Str) -> List<Text> {
 
 // Returns the pattern of each key under the first grade heading, even if it's a repeat.
 pub fn patterns_named(text: Str) -> List<Text> {
-  read_draft(split_lines(text)).blocks[0].entries.map(entry => entry.choice.scales[0].pattern.name)
+  read_draft(split_lines(text)).headings[0].entries
+    .map(entry => entry.choice.scales[0].pattern.name)
 }
 
 test "each instrument gets the scales of the headings that cover it, once each" {
@@ -156,8 +157,8 @@ table SetLine | text: Str                                  | titles: Str {
 type Level = Int where 9 <= it <= 11
 type Players = List<Player> where it.size <= 3
 type SetLines = List<SetLine> where 1 <= it.size <= 3
-data Heading { grade: Level, is_for: Bool, named: Players, lines: SetLines }
-type Headings = List<Heading> where it.size <= 6
+data DrawnHeading { grade: Level, is_for: Bool, named: Players, lines: SetLines }
+type DrawnHeadings = List<DrawnHeading> where it.size <= 6
 
 fn range_of(player: Player, grade: Int) -> Text { "C{Int(player)} to D{grade - 5}" }
 
@@ -178,34 +179,34 @@ fn player_lines(player: Player) -> Text {
   text
 }
 
-fn heading_lines(heading: Heading) -> Text {
+fn heading_lines(heading: DrawnHeading) -> Text {
   names = heading.named.map(player => player.mentioned).join(", ")
   audience = if names.is_empty() { "" } else if heading.is_for { "for" } else { "except" }
   "grade {heading.grade} {audience} {names}\n{heading.lines.map(line => line.text).join("\n\n# and\n")}\n"
 }
 
-fn Heading.covers(self, player: Player) -> Bool {
+fn DrawnHeading.covers(self, player: Player) -> Bool {
   @named.is_empty() or @named.has(player) == @is_for
 }
 
 fn Player.is_offered(self, grade: Int) -> Bool { self is not :horn_in_f or grade != 10 }
 
-fn Heading.reaches_a_book(self) -> Bool {
+fn DrawnHeading.reaches_a_book(self) -> Bool {
   Player.all.any(player => @covers(player) and player.is_offered(@grade))
 }
 
-fn Heading.is_for_unoffered(self) -> Bool {
+fn DrawnHeading.is_for_unoffered(self) -> Bool {
   @is_for and @named.any(one => not one.is_offered(@grade))
 }
 
-fn loses_book(headings: [Heading], player: Player, grade: Int) -> Bool {
+fn loses_book(headings: [DrawnHeading], player: Player, grade: Int) -> Bool {
   at_grade = headings.filter(heading => heading.grade == grade)
   player.is_offered(grade)
     and not at_grade.is_empty()
     and not at_grade.any(one => one.covers(player))
 }
 
-fn modeled_titles(headings: [Heading], player: Player, grade: Int) -> List<Text> {
+fn modeled_titles(headings: [DrawnHeading], player: Player, grade: Int) -> List<Text> {
   var titles = List<Text>()
   for heading in headings {
     if heading.grade != grade or not heading.covers(player) { continue }
@@ -217,7 +218,7 @@ fn modeled_titles(headings: [Heading], player: Player, grade: Int) -> List<Text>
   titles
 }
 
-fn syllabus_text(headings: [Heading], split_at: u8) -> Text {
+fn syllabus_text(headings: [DrawnHeading], split_at: u8) -> Text {
   parts = headings.map(heading => heading_lines(heading))
   middle = Int(split_at) % (parts.size + 1)
   [
@@ -232,7 +233,7 @@ fn syllabus_text(headings: [Heading], split_at: u8) -> Text {
 }
 
 test "any headings are refused for just the slips that a plain model finds" (
-  headings: Headings,
+  headings: DrawnHeadings,
   split_at: u8,
 ) {
   text = syllabus_text(headings, split_at)
@@ -261,12 +262,12 @@ test "any headings are refused for just the slips that a plain model finds" (
 }
 
 // Drops each faulty heading, and adds the ones that are missing, as a writer would.
-fn mended(drawn: [Heading]) -> List<Heading> {
+fn mended(drawn: [DrawnHeading]) -> List<DrawnHeading> {
   var headings = drawn.filter(one => one.reaches_a_book() and not one.is_for_unoffered())
   for grade in 9..=11 {
     for player in Player.all {
       if loses_book(headings, player, grade) {
-        headings.push(Heading { grade, is_for: true, named: [player], lines: [:longer] })
+        headings.push(DrawnHeading { grade, is_for: true, named: [player], lines: [:longer] })
       }
     }
   }
@@ -274,7 +275,10 @@ fn mended(drawn: [Heading]) -> List<Heading> {
   headings
 }
 
-test "any headings give each instrument what a plain model does" (drawn: Headings, split_at: u8) {
+test "any headings give each instrument what a plain model does" (
+  drawn: DrawnHeadings,
+  split_at: u8,
+) {
   headings = mended(drawn)
   courses = parse(syllabus_text(headings, split_at)).courses
   expect courses.map(course => course.instrument) == Player.all.map(player => "{player.declared}")

@@ -16,7 +16,7 @@ spec fn heading_above(lines: [Line], count: Int) -> Int {
 }
 
 // This has the grade's number and the kind of audience, but doesn't say how names are read.
-spec fn Block.is_headed_by(self, line: Words, from: Int) -> Bool {
+spec fn Heading.is_headed_by(self, line: Words, from: Int) -> Bool {
   words.number_named(line.typed(from)) == @grade and match line.word(from + 1) {
     "for" => @audience is :only(_)
     "except" => @audience is :all_but(_)
@@ -24,7 +24,7 @@ spec fn Block.is_headed_by(self, line: Words, from: Int) -> Bool {
   }
 }
 
-spec fn Block.has_all(self, choices: [Choice], number: Int) -> Bool {
+spec fn Heading.has_all(self, choices: [Choice], number: Int) -> Bool {
   every choice in choices {
     any entry in @entries { entry.choice == choice and entry.line == number }
   }
@@ -32,7 +32,7 @@ spec fn Block.has_all(self, choices: [Choice], number: Int) -> Bool {
 
 // `sets_scales` allows any pattern, so the line's number keeps another line with the same keys and
 // lengths from standing in for this one.
-spec fn Block.obeys(self, line: Words, number: Int) -> Bool {
+spec fn Heading.obeys(self, line: Words, number: Int) -> Bool {
   any choices: List<Choice> { sets_scales(line, choices) and @has_all(choices, number) }
 }
 
@@ -41,8 +41,8 @@ spec fn is_set_by(line: Words, choice: Choice) -> Bool {
   any choices: List<Choice> { sets_scales(line, choices) and choices.has(choice) }
 }
 
-// Whether each of the block's scales is set by the line that it names, under the block's heading.
-spec fn Block.has_nothing_extra(self, lines: [Line]) -> Bool {
+// Whether each of the heading's scales is set by the line that it names, under this heading.
+spec fn Heading.has_nothing_extra(self, lines: [Line]) -> Bool {
   every entry in @entries {
     0 < entry.line <= lines.size
       and heading_above(lines, entry.line - 1) == @line
@@ -57,17 +57,17 @@ spec fn Declared.has_nothing_extra(self, lines: [Line]) -> Bool {
   }
 }
 
-spec fn is_stated_under(lines: [Line], heading: Int, fact: Fact) -> Bool {
+spec fn is_stated_under(lines: [Line], heading_line: Int, fact: Fact) -> Bool {
   any at, line in lines {
-    heading_above(lines, at) == heading and fact.is_stated_by(line.words)
+    heading_above(lines, at) == heading_line and fact.is_stated_by(line.words)
   }
 }
 
 // Whether what a line states is recorded under the heading that has this line number.
-spec fn Draft.obeys(self, line: Words, number: Int, heading: Int) -> Bool {
-  (any block in @blocks { block.line == heading and block.obeys(line, number) })
+spec fn Draft.obeys(self, line: Words, number: Int, heading_line: Int) -> Bool {
+  (any heading in @headings { heading.line == heading_line and heading.obeys(line, number) })
     or any _, declared in @instruments {
-      declared.line == heading and declared.instrument.obeys(line)
+      declared.line == heading_line and declared.instrument.obeys(line)
     }
 }
 
@@ -78,11 +78,11 @@ spec fn Draft.holds(self, lines: [Line], count: Int) -> Bool {
       @obeys(line.words, at + 1, heading_above(lines, at))
     }
   })
-    and (every block in @blocks {
-      0 < block.line <= min(count, lines.size)
-        and lines[block.line - 1].words.word(0) == "grade"
-        and block.is_headed_by(lines[block.line - 1].words, 1)
-        and block.has_nothing_extra(lines)
+    and (every heading in @headings {
+      0 < heading.line <= min(count, lines.size)
+        and lines[heading.line - 1].words.word(0) == "grade"
+        and heading.is_headed_by(lines[heading.line - 1].words, 1)
+        and heading.has_nothing_extra(lines)
     })
     and every slug, declared in @instruments {
       0 < declared.line <= min(count, lines.size)
@@ -95,21 +95,21 @@ spec fn Draft.holds(self, lines: [Line], count: Int) -> Bool {
 }
 
 spec fn Draft.has_no_sections(self) -> Bool {
-  @blocks.size == 0 and @instruments.size == 0 and @section is :preamble
+  @headings.size == 0 and @instruments.size == 0 and @section is :preamble
 }
 
 spec fn Draft.has_sections_of(self, before: Draft) -> Bool {
-  identical(@blocks, before.blocks)
+  identical(@headings, before.headings)
     and identical(@instruments, before.instruments)
     and @section == before.section
 }
 
 // Whether the next line will go under the heading that has this line number.
-spec fn Draft.is_under(self, heading: Int) -> Bool {
+spec fn Draft.is_under(self, heading_line: Int) -> Bool {
   match @section {
-    :preamble => heading == 0
-    :instrument(slug) => @instruments.get(slug) is some(declared) and declared.line == heading
-    :block(index) => index < @blocks.size and @blocks[index].line == heading
+    :preamble => heading_line == 0
+    :instrument(slug) => @instruments.get(slug) is some(declared) and declared.line == heading_line
+    :grade(index) => index < @headings.size and @headings[index].line == heading_line
     :skipped => false
   }
 }
@@ -118,19 +118,19 @@ spec fn Draft.is_under(self, heading: Int) -> Bool {
 spec fn Draft.has_opened(self, before: Draft, line: Words, number: Int) -> Bool {
   @is_under(number) and match @section {
     :instrument(slug) => line.word(0) == "instrument"
-      and identical(@blocks, before.blocks)
+      and identical(@headings, before.headings)
       and not before.instruments.has(slug)
       and @instruments.get(slug) is some(declared)
       and (every fact: Fact { not declared.instrument.has_fact(fact) })
       and every other: Text {
         other == slug or identical(@instruments.get(other), before.instruments.get(other))
       }
-    :block(index) => line.word(0) == "grade"
+    :grade(index) => line.word(0) == "grade"
       and identical(@instruments, before.instruments)
-      and index == before.blocks.size
-      and identical(@blocks, before.blocks + [@blocks[index]])
-      and @blocks[index].is_headed_by(line, 1)
-      and @blocks[index].entries.size == 0
+      and index == before.headings.size
+      and identical(@headings, before.headings + [@headings[index]])
+      and @headings[index].is_headed_by(line, 1)
+      and @headings[index].entries.size == 0
     else => false
   }
 }
@@ -138,7 +138,7 @@ spec fn Draft.has_opened(self, before: Draft, line: Words, number: Int) -> Bool 
 // Whether a line has been added to the open section, with nothing lost and nothing else added.
 spec fn Draft.has_added(self, before: Draft, line: Words, number: Int) -> Bool {
   @section == before.section and match @section {
-    :instrument(slug) => identical(@blocks, before.blocks)
+    :instrument(slug) => identical(@headings, before.headings)
       and (every other: Text {
         other == slug or identical(@instruments.get(other), before.instruments.get(other))
       })
@@ -148,21 +148,23 @@ spec fn Draft.has_added(self, before: Draft, line: Words, number: Int) -> Bool {
       and now.instrument.obeys(line)
       and now.instrument.keeps(was.instrument)
       and now.instrument.adds_only(was.instrument, line)
-    :block(index) => identical(@instruments, before.instruments)
-      and index < @blocks.size
-      and @blocks.size == before.blocks.size
-      and @blocks[index].obeys(line, number)
-      and @blocks[index].keeps(before.blocks[index])
-      and (every at, block in @blocks { at == index or identical(block, before.blocks[at]) })
-      and every at, entry in @blocks[index].entries {
-        at < before.blocks[index].entries.size
+    :grade(index) => identical(@instruments, before.instruments)
+      and index < @headings.size
+      and @headings.size == before.headings.size
+      and @headings[index].obeys(line, number)
+      and @headings[index].keeps(before.headings[index])
+      and (every at, heading in @headings {
+        at == index or identical(heading, before.headings[at])
+      })
+      and every at, entry in @headings[index].entries {
+        at < before.headings[index].entries.size
           or (entry.line == number and is_set_by(line, entry.choice))
       }
     else => false
   }
 }
 
-spec fn Block.keeps(self, before: Block) -> Bool {
+spec fn Heading.keeps(self, before: Heading) -> Bool {
   @line == before.line
     and @grade == before.grade
     and @audience == before.audience
@@ -176,7 +178,7 @@ spec fn Audience.covers(self, name: Str) -> Bool {
   }
 }
 
-spec fn Block.is_for(self, player: Instrument) -> Bool {
+spec fn Heading.is_for(self, player: Instrument) -> Bool {
   @audience.covers(player.name) and not player.has_range(@grade, none)
 }
 
@@ -223,22 +225,22 @@ spec fn are_fallbacks_of(fallbacks: [Requirement], entries: [Entry], range: Rang
 }
 
 // The keys of the headings that cover a player at a grade.
-spec fn entries_for(blocks: [Block], name: Str, grade: Int) -> [Entry] {
-  claim every block in blocks {
-    if block.grade == grade and block.audience.covers(name) {
-      every entry in block.entries { result.has(entry) }
+spec fn entries_for(headings: [Heading], name: Str, grade: Int) -> [Entry] {
+  claim every heading in headings {
+    if heading.grade == grade and heading.audience.covers(name) {
+      every entry in heading.entries { result.has(entry) }
     }
   }
 
-  blocks
-    .filter(block => block.grade == grade and block.audience.covers(name))
-    .flat_map(block => block.entries)
+  headings
+    .filter(heading => heading.grade == grade and heading.audience.covers(name))
+    .flat_map(heading => heading.entries)
 }
 
 // Whether the grade has the player's range, start and clefs, and the scales of its headings.
-spec fn Grade.follows(self, blocks: [Block], player: Instrument) -> Bool {
+spec fn Grade.follows(self, headings: [Heading], player: Instrument) -> Bool {
   opaque
-  entries = entries_for(blocks, player.name, @number)
+  entries = entries_for(headings, player.name, @number)
   player.has_range(@number, @range)
     and player.starts_from(@number, @start_from)
     and (every clef: Clef { @clefs.has(clef) == player.reads(clef, @number) })
@@ -247,14 +249,14 @@ spec fn Grade.follows(self, blocks: [Block], player: Instrument) -> Bool {
 }
 
 // Whether the course has each grade that has a heading for the player, unless it's "not offered".
-spec fn Course.follows(self, blocks: [Block], player: Instrument) -> Bool {
+spec fn Course.follows(self, headings: [Heading], player: Instrument) -> Bool {
   opaque
   @instrument == player.name
     and @transposition == player.transposition
-    and (every grade in @grades { grade.follows(blocks, player) })
-    and every block in blocks {
-      if block.audience.covers(player.name) and not player.has_range(block.grade, none) {
-        any grade in @grades { grade.number == block.grade }
+    and (every grade in @grades { grade.follows(headings, player) })
+    and every heading in headings {
+      if heading.audience.covers(player.name) and not player.has_range(heading.grade, none) {
+        any grade in @grades { grade.number == heading.grade }
       }
     }
 }
@@ -263,41 +265,46 @@ spec fn Course.follows(self, blocks: [Block], player: Instrument) -> Bool {
 spec fn Syllabus.follows(self, draft: Draft) -> Bool {
   players = draft.instruments.values()
   @courses.size == players.size
-    and every i, course in @courses { course.follows(draft.blocks, players[i].instrument) }
+    and every i, course in @courses { course.follows(draft.headings, players[i].instrument) }
 }
 
 // Whether the course has a book at the heading's grade, with all of the heading's scales.
-spec fn Course.has_scales_of(self, block: Block) -> Bool {
+spec fn Course.has_scales_of(self, heading: Heading) -> Bool {
   any grade in @grades {
-    grade.number == block.grade and every entry in block.entries { grade.has_key(entry) }
+    grade.number == heading.grade and every entry in heading.entries { grade.has_key(entry) }
   }
 }
 
-proof fn heading_reaches_course(course: Course, blocks: [Block], player: Instrument, block: Block) {
-  require course.follows(blocks, player), blocks.has(block), block.is_for(player)
+proof fn heading_reaches_course(
+  course: Course,
+  headings: [Heading],
+  player: Instrument,
+  heading: Heading,
+) {
+  require course.follows(headings, player), headings.has(heading), heading.is_for(player)
 
-  claim block.audience.covers(course.instrument) and course.has_scales_of(block)
+  claim heading.audience.covers(course.instrument) and course.has_scales_of(heading)
 
-  if course.grades.first_where(grade => grade.number == block.grade) is some(grade) {
-    prove grade.follows(blocks, player)
+  if course.grades.first_where(grade => grade.number == heading.grade) is some(grade) {
+    prove grade.follows(headings, player)
   }
 }
 
 // Whether every heading reaches the book of an instrument that it covers.
 spec fn Syllabus.loses_no_heading(self, draft: Draft) -> Bool {
-  every block in draft.blocks {
+  every heading in draft.headings {
     any course in @courses {
-      block.audience.covers(course.instrument) and course.has_scales_of(block)
+      heading.audience.covers(course.instrument) and course.has_scales_of(heading)
     }
   }
 }
 
 // Whether the player has a book wherever they have a range and the grade has any heading.
-spec fn has_every_book(grades: [Grade], blocks: [Block], player: Instrument) -> Bool {
-  every block in blocks {
+spec fn has_every_book(grades: [Grade], headings: [Heading], player: Instrument) -> Bool {
+  every heading in headings {
     every range: Range {
-      if player.has_range(block.grade, range) {
-        any grade in grades { grade.number == block.grade }
+      if player.has_range(heading.grade, range) {
+        any grade in grades { grade.number == heading.grade }
       }
     }
   }
@@ -306,22 +313,22 @@ spec fn has_every_book(grades: [Grade], blocks: [Block], player: Instrument) -> 
 spec fn Syllabus.loses_no_book(self, draft: Draft) -> Bool {
   players = draft.instruments.values()
   @courses.size == players.size and every i, course in @courses {
-    has_every_book(course.grades, draft.blocks, players[i].instrument)
+    has_every_book(course.grades, draft.headings, players[i].instrument)
   }
 }
 
 // Whether the grade has a range and no heading, though a lower and a higher grade have headings.
 spec fn Draft.skips(self, grade: Int) -> Bool {
   (any declared in @instruments.values() { declared.instrument.is_offered_at(grade) })
-    and (every block in @blocks { block.grade != grade })
-    and (any block in @blocks { block.grade < grade })
-    and any block in @blocks { block.grade > grade }
+    and (every heading in @headings { heading.grade != grade })
+    and (any heading in @headings { heading.grade < grade })
+    and any heading in @headings { heading.grade > grade }
 }
 
 // Whether a gap names this grade, or a lower one with no heading between them.
 spec fn Draft.warns_of(self, grade: Int, gaps: [Gap]) -> Bool {
   any gap in gaps {
-    gap.grade <= grade and every block in @blocks { not gap.grade <= block.grade <= grade }
+    gap.grade <= grade and every heading in @headings { not gap.grade <= heading.grade <= grade }
   }
 }
 
