@@ -1,39 +1,8 @@
 // Reads a pattern's definition, as in "blues: 1 b3 4 b5 5 b7, minor key".
-import unicode
 import ./degree { Degree }
 import ./key { Mode }
 import ./pattern { Degrees, Flaw, Pattern }
 import ./words { Mistake, Words }
-
-// Patterns by the `name_key` of their names.
-pub type Patterns = Map<Text, Pattern>
-
-// Two names with the same key are the same pattern's.
-pub fn name_key(name: Str) -> Text { recased(name, unicode.name_key) }
-
-// Changes the case of just those words of a name whose capitals don't count.
-pub fn recased(name: Str, recase: fn(Str) -> Text) -> Text {
-  name.split(' ')
-    .map(word => if do_capitals_count(word) { unicode.nfc(word) } else { recase(word) })
-    .join(" ")
-}
-
-// They tell m7 from M7, and m from M. `nfkd` turns a raised digit, as in M⁷, into a plain one.
-fn do_capitals_count(word: Str) -> Bool {
-  unicode.nfkd(word).chars.any(unicode.is_digit)
-    or (unicode.grapheme_count(word) == 1 and word.chars.any(unicode.is_letter))
-}
-
-const standard_lines: Str = embed "standard_patterns.txt"
-
-// Returns the patterns that every syllabus starts with.
-pub fn standard_patterns() -> Patterns {
-  Map.of(standard_lines.lines(), text => {
-    var line = Words(text)
-    standard = read_pattern(edit line) catch e { panic("a standard pattern is wrong: {e.message}") }
-    (name_key(standard.name), standard)
-  })
-}
 
 pub fn read_pattern(edit line: Words) -> Pattern {
   name = line.eat_until([":", ",", "up to", "except"])

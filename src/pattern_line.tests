@@ -1,5 +1,6 @@
 import server/scenarios { CommandResult, run_command }
 import ./main { with_syllabus }
+import ./pattern_names
 import ./pitch { Accidental }
 import ./samples { degrees }
 
@@ -54,7 +55,8 @@ test "a writer's patterns may follow the lines that use them" with scenarios {
 
 test "the way down is written as it's played" {
   expect read_line("x: 1 2 5, major key, down 8 b7 4 1").down == degrees("1 4 b7")
-  expect standard_patterns().get("melodic minor")?.down == degrees("1 2 b3 4 5 b6 b7")
+  expect pattern_names.standard_patterns().meant_by("melodic minor")?.down
+    == degrees("1 2 b3 4 5 b6 b7")
 }
 
 test "seven steps are spelled with one letter each" {

@@ -2,8 +2,6 @@
 import server/scenarios { CommandResult, run_command }
 import ./key { Mode }
 import ./main { expect_mistake, with_syllabus }
-import ./pattern { Pattern }
-import ./pattern_line
 import ./samples { at_grade_1, degrees }
 import ./scale { Scale }
 import ./syllabus { parse, problems, winds }
@@ -74,17 +72,17 @@ test "m7, M7, m and M are four patterns" with scenarios {
 }
 
 test "with only m7 defined, M7 names no pattern" with scenarios {
-  standards = pattern_line.standard_patterns().keys().join(", ")
+  standards = standard_patterns().names().join(", ")
   expect_mistake(
     "pattern m7: 1 b3 5 b7\n" + at_grade_1("C m7, one octave\nC M7, one octave"),
     "in:7: no pattern is called \"M7\". There are: {standards}, m7\n",
   )
 }
 
-const endings: List<Text> = ["", "s", " key", " keys", " scale", " scales"]
+const modeled_endings: List<Text> = ["", "s", " key", " keys", " scale", " scales"]
 
 // Returns every way that a line may name a pattern.
-fn mentions(name: Str) -> List<Text> { endings.map(ending => "{name}{ending}") }
+fn mentions(name: Str) -> List<Text> { modeled_endings.map(ending => "{name}{ending}") }
 
 fn are_confusable(first: Str, second: Str) -> Bool {
   (ours, theirs) = (mentions(first.lower_ascii()), mentions(second.lower_ascii()))
@@ -125,7 +123,7 @@ test "two of a writer's patterns are refused just if a line could mean either" {
 }
 
 test "a pattern is refused just if a line could mean either it or a standard one" {
-  standards = pattern_line.standard_patterns().keys()
+  standards = standard_patterns().names()
   standard = standards[each(0..standards.size)]
   own = "{standard.upper_ascii()}{each_tail()}"
   definition = "pattern {own}: 1 5\n"
@@ -153,7 +151,7 @@ fn is_same_name(name: Str, typed: Str) -> Bool {
 }
 
 fn is_mention_of(name: Str, typed: Str) -> Bool {
-  endings.any(ending => typed.equals_no_case_ascii("{name}{ending}"))
+  modeled_endings.any(ending => typed.equals_no_case_ascii("{name}{ending}"))
     and is_same_name(name, typed[..name.size])
 }
 
@@ -161,7 +159,9 @@ test "a line gives the one pattern that it names, or is refused" {
   (first, second) = (short_names[each(0..short_names.size)], short_names[each(0..short_names.size)])
   typings = short_names
     .filter(name => name[0].lower_ascii() == first[0].lower_ascii())
-    .flat_map(name => mentions(name) + endings.map(ending => "{name}{ending.upper_ascii()}"))
+    .flat_map(
+      name => mentions(name) + modeled_endings.map(ending => "{name}{ending.upper_ascii()}")
+    )
 
   definitions = "pattern {first}: 1 3\npattern {second}: 1 5\n"
   if is_same_name(first, second) {
@@ -266,7 +266,7 @@ fn scales_set_by(definitions: Str, line: Str) -> List<Scale> {
 }
 
 test "replacing a standard pattern's notes changes neither its keys nor their signatures" {
-  standards = pattern_line.standard_patterns().values()
+  standards = standard_patterns().by_key.map((_, defined) => defined.pattern)
   standard = standards[each(0..standards.size)]
   limit = if standard.mode is none { "" } else { each("", "up to seven sharps and two flats") }
   line = "all {standard.name} keys {limit}"
@@ -276,8 +276,8 @@ test "replacing a standard pattern's notes changes neither its keys nor their si
 }
 
 test "a pattern is just what its line states, apart from a standard one's kind of key" {
-  standards = pattern_line.standard_patterns()
-  names = standards.keys() + ["minor", "harmonic minor 2"]
+  standards = standard_patterns()
+  names = standards.names() + ["minor", "harmonic minor 2"]
   name = names[each(0..names.size)]
   (down, down_stated) = each(("1 b3 5", ""), ("1 4", ", down 4 1"))
   mode = Mode.all.get(each(0..=Mode.all.size))
@@ -287,6 +287,6 @@ test "a pattern is just what its line states, apart from a standard one's kind o
     name,
     up: degrees("1 b3 5"),
     down: degrees(down),
-    mode: if mode is none { standards.get(name)?.mode } else { mode },
+    mode: if mode is none { standards.by_key.get(name)?.pattern.mode } else { mode },
   }
 }

@@ -2,7 +2,7 @@
 import ./degree
 import ./exercise
 import ./pattern { Degrees, Pattern }
-import ./pattern_line
+import ./pattern_names
 import ./pitch { Note, Pitch }
 import ./scale_line
 import ./score { Score }
@@ -27,7 +27,7 @@ pub fn pattern_of(up: Str, down: Str) -> Pattern {
 // Scores the first scale that a syllabus line sets, starting no lower than `low`.
 pub fn score_of(text: Str, low: Str) -> Score {
   var line = Words(text)
-  scales = scale_line.read_scales(edit line, pattern_line.standard_patterns())[0].scales
+  scales = scale_line.read_scales(edit line, pattern_names.standard_patterns())[0].scales
   range = exercise.Range { low: at(low), high: at("B9") }
   Score(exercise.place(scales[0], range, exercise.as_written) else panic("too high"), [
     :treble,

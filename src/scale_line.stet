@@ -1,11 +1,10 @@
 // Reads a line that sets scales, as in "all major keys up to three sharps, two octaves".
-import unicode
 import ./choice { Choice }
 import ./degree { Distance, semitones_in }
 import ./distances
 import ./key { Mode, Signature, are_all_keys, are_keys_up_to }
 import ./pattern { Pattern }
-import ./pattern_line { Patterns }
+import ./pattern_names { Patterns }
 import ./pitch { Note }
 import ./scale { Scale }
 import ./wording {
@@ -203,33 +202,6 @@ fn is_at_last_comma(line: Words) -> Bool {
   pitch.parse_note(line.peek(ahead: 1) else "") is none
 }
 
-// A writer may make a pattern's name plural, or put one of these words after it.
-const name_endings = ["", "s", " key", " keys", " scale", " scales"]
-
-// The ending comes off first, since capitals count in the "M" of "Ms" but not in the whole word.
-fn named_with_ending(typed: Str, ending: Str, patterns: Patterns) -> Pattern? {
-  if not typed.last_bytes(ending.size).equals_no_case_ascii(ending) { return none }
-  try patterns.get(pattern_line.name_key(typed[..typed.size - ending.size]))
-}
-
-// Finds a pattern whose name differs from this one only by an ending, so a line could mean either.
-// What may be typed in capitals is tried both ways: "m7S" is a plural of m7, and "MS" is one of M.
-pub fn confusable_with(name: Str, patterns: Patterns) -> Pattern? {
-  typings = [pattern_line.name_key(name), pattern_line.recased(name, unicode.upper)]
-  for ending in name_endings {
-    if ending.is_empty() { continue }
-    for longer in ["{name}{ending}", "{name}{ending.upper_ascii()}"] {
-      if patterns.get(pattern_line.name_key(longer)) is some(other) { return other }
-    }
-
-    for typed in typings {
-      if named_with_ending(typed, ending, patterns) is some(other) { return other }
-    }
-  }
-
-  none
-}
-
 fn read_pattern_name(edit line: Words, patterns: Patterns) -> Pattern {
   claim line.is_past(old line, name_end(old line, 0))
 
@@ -246,12 +218,9 @@ fn read_pattern_name(edit line: Words, patterns: Patterns) -> Pattern {
   prove line.is_past(old line, name_end(old line, 0))
   if name.is_empty() { fail line.expected("a pattern's name, such as \"major\"") }
 
-  for ending in name_endings {
-    if named_with_ending(name, ending, patterns) is some(found) { return found }
+  patterns.meant_by(name) else fail Mistake {
+    message: "no pattern is called \"{name}\". There are: {patterns.names().join(", ")}",
   }
-
-  known = patterns.map((_, pattern) => pattern.name).join(", ")
-  fail Mistake { message: "no pattern is called \"{name}\". There are: {known}" }
 }
 
 // Reads what follows "all major keys", which may be nothing.

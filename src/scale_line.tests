@@ -4,7 +4,7 @@ import ./samples { at_grade_1 }
 
 fn read_line(text: Str) -> List<Scale> {
   var line = Words(text)
-  read_scales(edit line, pattern_line.standard_patterns()).flat_map(choice => choice.scales)
+  read_scales(edit line, pattern_names.standard_patterns()).flat_map(choice => choice.scales)
 }
 
 fn tonics(text: Str) -> Text { read_line(text).map(scale => scale.tonic.text()).join(" ") }

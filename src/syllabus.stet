@@ -4,7 +4,8 @@ import ./choice { Choice }
 import ./clef { Clef, Clefs }
 import ./exercise { Range, Transposition }
 import ./instrument { Fact, Instrument, Stage }
-import ./pattern_line { Patterns }
+import ./pattern_line
+import ./pattern_names { Patterns }
 import ./pitch { Pitch }
 import ./scale { Scale }
 import ./wording { sets_scales }
@@ -61,8 +62,7 @@ data Line { content: Text, words: Words }
 data Declared { line: Int, instrument: Instrument }
 
 type Draft {
-  patterns: Patterns = pattern_line.standard_patterns(),
-  own_patterns: Set<Text> = Set(),
+  patterns: Patterns = pattern_names.standard_patterns(),
   title: Text? = none,
   instruments: Map<Text, Declared> = Map(),  // by slug
   headings: List<Heading> = [],
@@ -204,7 +204,7 @@ fn Draft.read_line(edit self, edit line: Words, content: Str, number: Int) {
   }
 
   if line.eat("pattern") {
-    @define_pattern(edit line)
+    @patterns.define(pattern_line.read_pattern(edit line))
   } else if line.eat("title") {
     if @title is not none { fail Mistake { message: "the syllabus already has a title" } }
     _ = line.eat(":")
@@ -240,25 +240,6 @@ fn Draft.read_in_section(edit self, edit line: Words, number: Int) {
 
       choices = scale_line.read_scales(edit line, @patterns)
       @headings[index].entries.append(choices.map(choice => Entry { choice, line: number }))
-    }
-  }
-}
-
-fn Draft.define_pattern(edit self, edit line: Words) {
-  var defined = pattern_line.read_pattern(edit line)
-  name = pattern_line.name_key(defined.name)
-  if not @own_patterns.add(name) {
-    fail Mistake { message: "{defined.name} is already defined" }
-  }
-
-  // One that replaces a standard pattern keeps its kind of key, unless it states another.
-  if defined.mode is none { defined.mode = @patterns.get(name)?.mode }
-
-  // It's kept even if it's refused, so that a later name that's too like it is reported as well.
-  @patterns[name] = defined
-  if scale_line.confusable_with(defined.name, @patterns) is some(other) {
-    fail Mistake {
-      message: "\"{defined.name}\" and \"{other.name}\" differ only by an ending that a line may add, so choose another name",
     }
   }
 }
