@@ -79,14 +79,39 @@ test "with only m7 defined, M7 names no pattern" with scenarios {
   )
 }
 
+// The plain model of names, from here to `could_mean_either`, works for those in these tests. Their
+// one-letter words and digits are ASCII, and so is any letter that they write in both cases.
 const modeled_endings: List<Text> = ["", "s", " key", " keys", " scale", " scales"]
 
-// Returns every way that a line may name a pattern.
 fn mentions(name: Str) -> List<Text> { modeled_endings.map(ending => "{name}{ending}") }
 
-fn are_confusable(first: Str, second: Str) -> Bool {
-  (ours, theirs) = (mentions(first.lower_ascii()), mentions(second.lower_ascii()))
-  ours != theirs and ours.any(mention => theirs.has(mention))
+// Returns each name with each ending, in small letters and in capitals.
+fn typings_of(names: [Text]) -> List<Text> {
+  names.flat_map(
+    name => mentions(name) + modeled_endings.map(ending => "{name}{ending.upper_ascii()}")
+  )
+}
+
+fn is_same_name(name: Str, typed: Str) -> Bool {
+  if not name.equals_no_case_ascii(typed) { return false }
+  typed_words = typed.split(' ').list()
+  for i, word in name.split(' ').list() {
+    has_digit = word.bytes.any(byte => byte.is_digit())
+    if word != typed_words[i] and (word.size == 1 or has_digit) { return false }
+  }
+
+  true
+}
+
+fn is_mention_of(name: Str, typed: Str) -> Bool {
+  modeled_endings.any(ending => typed.equals_no_case_ascii("{name}{ending}"))
+    and is_same_name(name, typed[..name.size])
+}
+
+// Whether these are two names, and one of `typings` mentions both.
+fn could_mean_either(first: Str, second: Str, typings: [Text]) -> Bool {
+  not is_same_name(first, second)
+    and typings.any(typed => is_mention_of(first, typed) and is_mention_of(second, typed))
 }
 
 // Whether this is the only problem, and gives both names at this line.
@@ -114,7 +139,7 @@ test "two of a writer's patterns are refused just if a line could mean either" {
   definitions = "pattern {first}: 1 3\npattern {second}: 1 5\n"
   if is_same_name(first, second) {
     expect problems(definitions) == ["2: {second} is already defined"]
-  } else if are_confusable(first, second) {
+  } else if could_mean_either(first, second, typings_of([first, second])) {
     expect is_refused_for(definitions, 2, first, second)
   } else {
     expect_every_mention_finds(first, definitions)
@@ -127,7 +152,7 @@ test "a pattern is refused just if a line could mean either it or a standard one
   standard = standards[each(0..standards.size)]
   own = "{standard.upper_ascii()}{each_tail()}"
   definition = "pattern {own}: 1 5\n"
-  if are_confusable(standard, own) {
+  if could_mean_either(standard, own, typings_of([standard, own])) {
     expect is_refused_for(definition, 1, standard, own)
   } else {
     expect_every_mention_finds(own, definition)
@@ -140,36 +165,16 @@ const short_names: List<Text> = [
   "mode m", "MODE m", "mode M", "Mode Ms", "m7 mode", "M7 mode", "m7 MODE",
 ]
 
-fn is_same_name(name: Str, typed: Str) -> Bool {
-  if not name.equals_no_case_ascii(typed) { return false }
-  typed_words = typed.split(' ').list()
-  for i, word in name.split(' ').list() {
-    if word != typed_words[i] and (word.size == 1 or word.contains("7")) { return false }
-  }
-
-  true
-}
-
-fn is_mention_of(name: Str, typed: Str) -> Bool {
-  modeled_endings.any(ending => typed.equals_no_case_ascii("{name}{ending}"))
-    and is_same_name(name, typed[..name.size])
-}
-
 test "a line gives the one pattern that it names, or is refused" {
   (first, second) = (short_names[each(0..short_names.size)], short_names[each(0..short_names.size)])
-  typings = short_names
-    .filter(name => name[0].lower_ascii() == first[0].lower_ascii())
-    .flat_map(
-      name => mentions(name) + modeled_endings.map(ending => "{name}{ending.upper_ascii()}")
-    )
-
+  typings = typings_of(short_names.filter(name => name[0].lower_ascii() == first[0].lower_ascii()))
   definitions = "pattern {first}: 1 3\npattern {second}: 1 5\n"
   if is_same_name(first, second) {
     expect problems(definitions) == ["2: {second} is already defined"]
     return
   }
 
-  if typings.any(typed => is_mention_of(first, typed) and is_mention_of(second, typed)) {
+  if could_mean_either(first, second, typings) {
     expect is_refused_for(definitions, 2, first, second)
     return
   }
