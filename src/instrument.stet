@@ -79,6 +79,12 @@ fn is_between_words(c: Char) -> Bool {
   c.is_space() or unicode.category(c).label.starts_with("P")
 }
 
+pub fn read_name(edit line: Words) -> Text {
+  name = line.eat_until([",", ":"])
+  if slug(name).is_empty() { fail Mistake { message: "expected an instrument's name" } }
+  name
+}
+
 // With none for `range`, this says that the instrument isn't offered at the grade.
 pub spec fn Instrument.has_range(self, grade: Int, range: Range?) -> Bool {
   any stage in @stages {

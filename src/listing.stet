@@ -2,9 +2,9 @@
 import unicode
 import ./book { Book }
 import ./exercise { Exercise }
+import ./grade { Requirement }
 import ./pitch { Pitch }
 import ./score { Score }
-import ./syllabus { Requirement }
 import ./distances
 import ./instrument
 

@@ -3,10 +3,11 @@ import unicode
 import ./choice { Choice }
 import ./clef { Clef, Clefs }
 import ./exercise { Range, Transposition }
+import ./grade { Grade }
+import ./heading { Entry, Heading, all_entries, read_heading }
 import ./instrument { Fact, Instrument, Stage }
 import ./pattern_line
 import ./pattern_names { Patterns }
-import ./pitch { Pitch }
 import ./scale { Scale }
 import ./wording { sets_scales }
 import ./words { Mistake, Words }
@@ -30,28 +31,8 @@ pub type Course {
     every j in 0..i { @grades[j].number < grade.number }
   }
 
-pub data Grade {
-  number: Int,
-  range: Range,
-  start_from: Pitch?,  // none if no "start" line covers the grade
-  clefs: Clefs,
-  requirements: List<Requirement>,  // each scale once, at the length that was chosen for this range
-  longer_misfits: List<Scale>,      // the earlier lengths of each key that fits at none
-  fallbacks: List<Requirement>,     // each key that took a later length, even if it's a repeat
-}
-
-pub data Requirement { scale: Scale, line: Int }
-
 pub data Problem { line: Int, message: Text }
 pub data Faulty { problems: List<Problem> }
-
-// A heading such as "grade 2 for Flute, Oboe", and the scales that are set below it.
-data Heading { line: Int, grade: Int, audience: Audience, entries: List<Entry> = [] }
-
-// One key of a line, whose length is yet to be chosen.
-data Entry { choice: Choice, line: Int }
-
-type Audience = all_but(List<Text>) | only(List<Text>)
 
 // What a line belongs to. The lines under a faulty heading are `skipped`.
 type Section = preamble | instrument(slug: Text) | grade(index: Size) | skipped
@@ -245,7 +226,7 @@ fn Draft.read_in_section(edit self, edit line: Words, number: Int) {
 }
 
 fn Draft.declare_instrument(edit self, edit line: Words, number: Int) -> Text {
-  name = read_instrument_name(edit line)
+  name = instrument.read_name(edit line)
   line.finish()
   slug = instrument.slug(name)
   if @instruments.get(slug) is some(other) {
@@ -256,43 +237,6 @@ fn Draft.declare_instrument(edit self, edit line: Words, number: Int) -> Text {
 
   @instruments[slug] = Declared { line: number, instrument: Instrument(name) }
   slug
-}
-
-fn read_instrument_name(edit line: Words) -> Text {
-  name = line.eat_until([",", ":"])
-  if instrument.slug(name).is_empty() { fail Mistake { message: "expected an instrument's name" } }
-  name
-}
-
-fn read_heading(edit line: Words, number: Int) -> Heading {
-  claim if succeeds {
-    result.line == number and result.entries.size == 0 and result.is_headed_by(old line, 0)
-  }
-
-  grade = instrument.read_grade_number(edit line)
-  audience: Audience = if line.eat("for") {
-    :only(read_instrument_names(edit line))
-  } else if line.eat("except for") or line.eat("except") {
-    :all_but(read_instrument_names(edit line))
-  } else {
-    :all_but([])
-  }
-
-  line.finish()
-  Heading { line: number, grade, audience }
-}
-
-fn read_instrument_names(edit line: Words) -> List<Text> {
-  var names: List<Text> = [read_instrument_name(edit line)]
-  while line.eat(",") { names.push(read_instrument_name(edit line)) }
-  names
-}
-
-fn Audience.includes(self, name: Str) -> Bool {
-  claim result == @covers(name)
-
-  :all_but(names) | :only(names) = self
-  names.any(other => instrument.slug(other) == instrument.slug(name)) == (self is :only(_))
 }
 
 fn Draft.check_headings(edit self) {
@@ -330,14 +274,6 @@ fn Draft.check_scales_reach_books(edit self) {
       "these scales reach no book, since the heading covers no instrument that's offered at grade {heading.grade}",
     )
   }
-}
-
-// An instrument with no line for the grade counts, since that mistake is reported at its own line.
-fn Heading.reaches(self, player: Instrument) -> Bool {
-  claim result == @is_for(player)
-
-  if player.stage_at(@grade) is some(Stage { range: none, .. }) { return false }
-  @audience.includes(player.name)
 }
 
 // A grade that has no heading at all may not have been written yet, so it's left to `gaps`.
@@ -478,89 +414,5 @@ fn Draft.grade(edit self, declared: Declared, number: Int) -> Grade? {
 
   clefs = declared.instrument.clefs_at(number, range)
   start_from = declared.instrument.start_at(number)
-  grade_of(all_entries(@headings, name, number), number, range, start_from, clefs)
-}
-
-fn grade_of(
-  entries: [Entry],
-  number: Int,
-  range: Range,
-  start_from: Pitch?,
-  clefs: Clefs,
-) -> Grade {
-  claim result.number == number and result.range == range and result.clefs == clefs
-  claim result.start_from == start_from
-  claim result.is_made_of(entries) and are_fallbacks_of(result.fallbacks, entries, range)
-
-  requirements = at_chosen_lengths(entries, range)
-  longer_misfits = entries.flat_map(entry => entry.choice.longer_misfits(range))
-
-  // Between them, these two lists have all that the keys set.
-  prove every scale: Scale {
-    has_scale(requirements, scale) == any entry in entries { entry.choice.comes_to(scale, range) }
-  }
-
-  // The second has just the lengths that are set without being chosen.
-  prove every scale: Scale {
-    longer_misfits.has(scale) == any entry in entries {
-      entry.choice.sets(scale, range) and not entry.choice.comes_to(scale, range)
-    }
-  }
-
-  Grade {
-    number,
-    range,
-    start_from,
-    clefs,
-    requirements,
-    longer_misfits,
-    fallbacks: fallbacks_in(entries, range),
-  }
-}
-
-fn Heading.applies_to(self, name: Str, grade: Int) -> Bool {
-  @grade == grade and @audience.includes(name)
-}
-
-fn all_entries(headings: [Heading], name: Str, grade: Int) -> List<Entry> {
-  claim identical(result, entries_for(headings, name, grade))
-
-  var entries = List<Entry>()
-  for heading in headings {
-    if heading.applies_to(name, grade) { entries.extend(heading.entries) }
-  }
-
-  entries
-}
-
-// A scale that several lines come to is played once, for the first of them.
-fn at_chosen_lengths(entries: [Entry], range: Range) -> List<Requirement> {
-  claim every entry in entries {
-    any set in result { entry.choice.comes_to(set.scale, range) }
-  }
-
-  claim every set in result {
-    any entry in entries { entry.comes_to(set, range) }
-  }
-
-  claim has_no_repeats(result)
-
-  var seen = Set<Scale>(), kept = List<Requirement>()
-  for entry in entries {
-    invariant every scale: Scale { seen.has(scale) == has_scale(kept, scale) }
-
-    chosen = entry.choice.chosen(range)
-    if seen.add(chosen) { kept.push(Requirement { scale: chosen, line: entry.line }) }
-  }
-
-  kept
-}
-
-fn fallbacks_in(entries: [Entry], range: Range) -> List<Requirement> {
-  claim are_fallbacks_of(result, entries, range)
-
-  entries.filter_map(entry => Requirement {
-    scale: try entry.choice.fallback(range),
-    line: entry.line,
-  })
+  Grade(all_entries(@headings, name, number), number, range, start_from, clefs)
 }

@@ -15,37 +15,16 @@ spec fn heading_above(lines: [Line], count: Int) -> Int {
   if is_heading(lines[count - 1].words) { count } else { heading_above(lines, count - 1) }
 }
 
-// This has the grade's number and the kind of audience, but doesn't say how names are read.
-spec fn Heading.is_headed_by(self, line: Words, from: Int) -> Bool {
-  words.number_named(line.typed(from)) == @grade and match line.word(from + 1) {
-    "for" => @audience is :only(_)
-    "except" => @audience is :all_but(_)
-    else => @audience is :all_but([])
-  }
-}
-
-spec fn Heading.has_all(self, choices: [Choice], number: Int) -> Bool {
-  every choice in choices {
-    any entry in @entries { entry.choice == choice and entry.line == number }
-  }
-}
-
-// `sets_scales` allows any pattern, so the line's number keeps another line with the same keys and
-// lengths from standing in for this one.
-spec fn Heading.obeys(self, line: Words, number: Int) -> Bool {
-  any choices: List<Choice> { sets_scales(line, choices) and @has_all(choices, number) }
-}
-
 spec fn is_set_by(line: Words, choice: Choice) -> Bool {
   opaque
   any choices: List<Choice> { sets_scales(line, choices) and choices.has(choice) }
 }
 
 // Whether each of the heading's scales is set by the line that it names, under this heading.
-spec fn Heading.has_nothing_extra(self, lines: [Line]) -> Bool {
-  every entry in @entries {
+spec fn has_no_extra_scales(heading: Heading, lines: [Line]) -> Bool {
+  every entry in heading.entries {
     0 < entry.line <= lines.size
-      and heading_above(lines, entry.line - 1) == @line
+      and heading_above(lines, entry.line - 1) == heading.line
       and is_set_by(lines[entry.line - 1].words, entry.choice)
   }
 }
@@ -82,7 +61,7 @@ spec fn Draft.holds(self, lines: [Line], count: Int) -> Bool {
       0 < heading.line <= min(count, lines.size)
         and lines[heading.line - 1].words.word(0) == "grade"
         and heading.is_headed_by(lines[heading.line - 1].words, 1)
-        and heading.has_nothing_extra(lines)
+        and has_no_extra_scales(heading, lines)
     })
     and every slug, declared in @instruments {
       0 < declared.line <= min(count, lines.size)
@@ -162,90 +141,6 @@ spec fn Draft.has_added(self, before: Draft, line: Words, number: Int) -> Bool {
       }
     else => false
   }
-}
-
-spec fn Heading.keeps(self, before: Heading) -> Bool {
-  @line == before.line
-    and @grade == before.grade
-    and @audience == before.audience
-    and before.entries.is_prefix_of(@entries)
-}
-
-spec fn Audience.covers(self, name: Str) -> Bool {
-  match self {
-    :only(names) => any other in names { instrument.slug(other) == instrument.slug(name) }
-    :all_but(names) => every other in names { instrument.slug(other) != instrument.slug(name) }
-  }
-}
-
-spec fn Heading.is_for(self, player: Instrument) -> Bool {
-  @audience.covers(player.name) and not player.has_range(@grade, none)
-}
-
-spec fn has_scale(requirements: [Requirement], scale: Scale) -> Bool {
-  any set in requirements { set.scale == scale }
-}
-
-spec fn has_no_repeats(requirements: [Requirement]) -> Bool {
-  every i, set in requirements {
-    every j in 0..i { requirements[j].scale != set.scale }
-  }
-}
-
-spec fn Entry.comes_to(self, set: Requirement, range: Range) -> Bool {
-  set.line == @line and @choice.comes_to(set.scale, range)
-}
-
-// Whether the grade has this key, at the length that its own line gives it in the grade's range.
-spec fn Grade.has_key(self, entry: Entry) -> Bool {
-  any set in @requirements { entry.choice.comes_to(set.scale, @range) }
-}
-
-// Whether the grade has each scale that these keys come to, once, and no other. The same goes for
-// all that they set, which may be more.
-spec fn Grade.is_made_of(self, entries: [Entry]) -> Bool {
-  has_no_repeats(@requirements)
-    and (every entry in entries { @has_key(entry) })
-    and (every set in @requirements {
-      any entry in entries { entry.comes_to(set, @range) }
-    })
-    and every scale: Scale {
-      (has_scale(@requirements, scale) or @longer_misfits.has(scale))
-        == any entry in entries { entry.choice.sets(scale, @range) }
-    }
-}
-
-// Whether these are all the keys that took a later length than their line's first, and no others.
-spec fn are_fallbacks_of(fallbacks: [Requirement], entries: [Entry], range: Range) -> Bool {
-  every set: Requirement {
-    fallbacks.has(set) == any entry in entries {
-      entry.line == set.line and entry.choice.falls_back_to(set.scale, range)
-    }
-  }
-}
-
-// The keys of the headings that cover a player at a grade.
-spec fn entries_for(headings: [Heading], name: Str, grade: Int) -> [Entry] {
-  claim every heading in headings {
-    if heading.grade == grade and heading.audience.covers(name) {
-      every entry in heading.entries { result.has(entry) }
-    }
-  }
-
-  headings
-    .filter(heading => heading.grade == grade and heading.audience.covers(name))
-    .flat_map(heading => heading.entries)
-}
-
-// Whether the grade has the player's range, start and clefs, and the scales of its headings.
-spec fn Grade.follows(self, headings: [Heading], player: Instrument) -> Bool {
-  opaque
-  entries = entries_for(headings, player.name, @number)
-  player.has_range(@number, @range)
-    and player.starts_from(@number, @start_from)
-    and (every clef: Clef { @clefs.has(clef) == player.reads(clef, @number) })
-    and @is_made_of(entries)
-    and are_fallbacks_of(@fallbacks, entries, @range)
 }
 
 // Whether the course has each grade that has a heading for the player, unless it's "not offered".
