@@ -1,7 +1,7 @@
 // The warning of a grade that has a range but no heading.
 import server/scenarios { CommandResult, run_command }
 import ./main { with_syllabus }
-import ./syllabus { Gap }
+import ./syllabus
 
 fn gap_warning(line: Int, grade: Int) -> Text {
   "in:{line}: grade {grade} has a range but no heading\n"

@@ -3,6 +3,7 @@ import unicode
 import ./choice { Choice }
 import ./clef { Clef, Clefs }
 import ./exercise { Range, Transposition }
+import ./gaps { Gap, gaps_in, has_gaps }
 import ./grade { Grade }
 import ./heading { Entry, Heading, all_entries, read_heading }
 import ./instrument { Fact, Instrument, Stage }
@@ -16,10 +17,6 @@ import ./scale_line
 part syllabus_rules
 
 pub data Syllabus { title: Text, courses: List<Course>, gaps: List<Gap> }
-
-// A run of grades with no heading, between two that have one. `grade` is its lowest with a range,
-// and `line` is the first heading of the grade above it.
-pub data Gap { grade: Int, line: Int }
 
 // One instrument's part of the syllabus, with its grades in rising order.
 pub type Course {
@@ -40,13 +37,13 @@ type Section = preamble | instrument(slug: Text) | grade(index: Size) | skipped
 // A blank line or a comment has no words.
 data Line { content: Text, words: Words }
 
-data Declared { line: Int, instrument: Instrument }
+pub data Declared { line: Int, instrument: Instrument }
 
-type Draft {
+pub type Draft {
   patterns: Patterns = pattern_names.standard_patterns(),
   title: Text? = none,
-  instruments: Map<Text, Declared> = Map(),  // by slug
-  headings: List<Heading> = [],
+  pub readonly instruments: Map<Text, Declared> = Map(),  // by slug
+  pub readonly headings: List<Heading> = [],
   section: Section = :preamble,
   problems: List<Problem> = [],
 }
@@ -57,7 +54,7 @@ pub fn parse(text: Str) -> Syllabus {
       and result.follows(draft)
       and result.loses_no_heading(draft)
       and result.loses_no_book(draft)
-      and draft.has_gaps(result.gaps)
+      and has_gaps(draft, result.gaps)
   }
 
   expand(read_draft(split_lines(text)))
@@ -89,7 +86,7 @@ fn expand(take draft: Draft) -> Syllabus {
   claim if succeeds { result.follows(old draft) }
   claim if succeeds { result.loses_no_heading(old draft) }
   claim if succeeds { result.loses_no_book(old draft) }
-  claim if succeeds { (old draft).has_gaps(result.gaps) }
+  claim if succeeds { has_gaps(old draft, result.gaps) }
 
   var courses = List<Course>()
   for done, declared in draft.instruments.values() {
@@ -131,7 +128,7 @@ fn expand(take draft: Draft) -> Syllabus {
     }
   }
 
-  Syllabus { title: draft.title else "Scale syllabus", courses, gaps: draft.gaps() }
+  Syllabus { title: draft.title else "Scale syllabus", courses, gaps: gaps_in(draft) }
 }
 
 fn Draft.report(edit self, line: Int, message: Str) { @problems.push(Problem { line, message }) }
@@ -295,30 +292,6 @@ fn Draft.check_ranges_have_books(edit self, declared: Declared, grades: [Grade])
       "{name} has a range at grade {number}, but no heading there covers it. Add a heading \"grade {number} for {name}\", or say \"not offered at grade {number}\" in place of that range",
     )
   }
-}
-
-// A gap may come from a mistyped heading, but it's no mistake, since the writer may come back to
-// it.
-fn Draft.gaps(self) -> List<Gap> {
-  claim @has_gaps(result)
-
-  rising = @headings.map(heading => (heading.grade, heading.line)).sorted()
-  var gaps = List<Gap>()
-  for i in 1..rising.size {
-    invariant every gap in gaps { @skips(gap.grade) }
-    invariant every grade: Int {
-      if @skips(grade) and grade < rising[i - 1].0 { @warns_of(grade, gaps) }
-    }
-
-    (below, (above, line)) = (rising[i - 1].0, rising[i])
-    if above - below < 2 { continue }
-    firsts = @instruments.filter_map(
-      (_, declared) => declared.instrument.first_with_range(below + 1, above - 1)
-    )
-    if firsts.min() is some(grade) { gaps.push(Gap { grade, line }) }
-  }
-
-  gaps
 }
 
 // These two return none if there's no book to make, and report why unless the syllabus means it.

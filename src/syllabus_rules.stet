@@ -211,24 +211,3 @@ spec fn Syllabus.loses_no_book(self, draft: Draft) -> Bool {
     has_every_book(course.grades, draft.headings, players[i].instrument)
   }
 }
-
-// Whether the grade has a range and no heading, though a lower and a higher grade have headings.
-spec fn Draft.skips(self, grade: Int) -> Bool {
-  (any declared in @instruments.values() { declared.instrument.is_offered_at(grade) })
-    and (every heading in @headings { heading.grade != grade })
-    and (any heading in @headings { heading.grade < grade })
-    and any heading in @headings { heading.grade > grade }
-}
-
-// Whether a gap names this grade, or a lower one with no heading between them.
-spec fn Draft.warns_of(self, grade: Int, gaps: [Gap]) -> Bool {
-  any gap in gaps {
-    gap.grade <= grade and every heading in @headings { not gap.grade <= heading.grade <= grade }
-  }
-}
-
-// Whether the gaps name only skipped grades, and leave none without a warning.
-spec fn Draft.has_gaps(self, gaps: [Gap]) -> Bool {
-  (every gap in gaps { @skips(gap.grade) })
-    and every grade: Int { not @skips(grade) or @warns_of(grade, gaps) }
-}
