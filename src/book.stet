@@ -1,9 +1,9 @@
 // What one instrument plays at one grade, and what it was set but can't reach.
+import ./course { Course }
 import ./exercise { Exercise, Range, fits_from, is_octave_for, is_within, sounds_as }
 import ./grade { Grade, Requirement }
 import ./pitch { Pitch, height_of }
 import ./scale { Scale, is_in_full }
-import ./syllabus { Course }
 
 pub type Book {
   pub readonly instrument: Text,

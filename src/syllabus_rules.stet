@@ -143,19 +143,6 @@ spec fn Draft.has_added(self, before: Draft, line: Words, number: Int) -> Bool {
   }
 }
 
-// Whether the course has each grade that has a heading for the player, unless it's "not offered".
-spec fn Course.follows(self, headings: [Heading], player: Instrument) -> Bool {
-  opaque
-  @instrument == player.name
-    and @transposition == player.transposition
-    and (every grade in @grades { grade.follows(headings, player) })
-    and every heading in headings {
-      if heading.audience.covers(player.name) and not player.has_range(heading.grade, none) {
-        any grade in @grades { grade.number == heading.grade }
-      }
-    }
-}
-
 // Whether there's a course for each instrument, which follows the headings.
 spec fn Syllabus.follows(self, draft: Draft) -> Bool {
   players = draft.instruments.values()
@@ -163,44 +150,11 @@ spec fn Syllabus.follows(self, draft: Draft) -> Bool {
     and every i, course in @courses { course.follows(draft.headings, players[i].instrument) }
 }
 
-// Whether the course has a book at the heading's grade, with all of the heading's scales.
-spec fn Course.has_scales_of(self, heading: Heading) -> Bool {
-  any grade in @grades {
-    grade.number == heading.grade and every entry in heading.entries { grade.has_key(entry) }
-  }
-}
-
-proof fn heading_reaches_course(
-  course: Course,
-  headings: [Heading],
-  player: Instrument,
-  heading: Heading,
-) {
-  require course.follows(headings, player), headings.has(heading), heading.is_for(player)
-
-  claim heading.audience.covers(course.instrument) and course.has_scales_of(heading)
-
-  if course.grades.first_where(grade => grade.number == heading.grade) is some(grade) {
-    prove grade.follows(headings, player)
-  }
-}
-
 // Whether every heading reaches the book of an instrument that it covers.
 spec fn Syllabus.loses_no_heading(self, draft: Draft) -> Bool {
   every heading in draft.headings {
     any course in @courses {
       heading.audience.covers(course.instrument) and course.has_scales_of(heading)
-    }
-  }
-}
-
-// Whether the player has a book wherever they have a range and the grade has any heading.
-spec fn has_every_book(grades: [Grade], headings: [Heading], player: Instrument) -> Bool {
-  every heading in headings {
-    every range: Range {
-      if player.has_range(heading.grade, range) {
-        any grade in grades { grade.number == heading.grade }
-      }
     }
   }
 }
