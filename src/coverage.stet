@@ -1,9 +1,9 @@
 // Checks that the headings and the instruments of a draft fit together, so that no scale or book
 // can go missing without a word.
+import ./draft { Declared, Draft }
 import ./heading { Heading }
 import ./instrument { Instrument }
 import ./problems { Problem, stop_if_any }
-import ./syllabus { Declared, Draft }
 
 // Whether all is there to make the player's books. They have a "sounds" line, a line for each grade
 // whose heading covers them, and such a heading wherever they have a range and the grade has any.

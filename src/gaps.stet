@@ -1,6 +1,6 @@
 // Finds the grades that the headings skip. A gap may come from a mistyped heading, but it's no
 // mistake, since the writer may come back to it.
-import ./syllabus { Draft }
+import ./draft { Draft }
 
 // A run of grades with no heading, between two that have one. `grade` is its lowest with a range,
 // and `line` is the first heading of the grade above it.

@@ -1,5 +1,6 @@
 // Which pattern a name stands for, which names clash, and what replacing a standard pattern keeps.
 import server/scenarios { CommandResult, run_command }
+import ./draft { read_draft, split_lines }
 import ./key { Mode }
 import ./main { expect_mistake, with_syllabus }
 import ./samples { at_grade_1, degrees }
@@ -165,6 +166,12 @@ const short_names: List<Text> = [
   "mode m", "MODE m", "mode M", "Mode Ms", "m7 mode", "M7 mode", "m7 MODE",
 ]
 
+// Returns the pattern of each key under the first grade heading, even if it's a repeat.
+fn patterns_named(text: Str) -> List<Text> {
+  read_draft(split_lines(text)).headings[0].entries
+    .map(entry => entry.choice.scales[0].pattern.name)
+}
+
 test "a line gives the one pattern that it names, or is refused" {
   (first, second) = (short_names[each(0..short_names.size)], short_names[each(0..short_names.size)])
   typings = typings_of(short_names.filter(name => name[0].lower_ascii() == first[0].lower_ascii()))
@@ -191,7 +198,7 @@ test "a line gives the one pattern that it names, or is refused" {
   }
 
   top = "{definitions}{winds}grade 2\n"
-  expect syllabus.patterns_named(top + known) == meant
+  expect patterns_named(top + known) == meant
   if unknown.is_empty() { return }
   expect problems(top + unknown).map(problem => "{problem.cut('.').0}") == refusals
 }

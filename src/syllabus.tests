@@ -1,3 +1,5 @@
+import ./instrument
+
 pub const winds = """
   title Winds, 2027: a sample
   instrument Flute
@@ -23,12 +25,6 @@ pub fn problems(text: Str) -> List<Text> {
   }
 
   []
-}
-
-// Returns the pattern of each key under the first grade heading, even if it's a repeat.
-pub fn patterns_named(text: Str) -> List<Text> {
-  read_draft(split_lines(text)).headings[0].entries
-    .map(entry => entry.choice.scales[0].pattern.name)
 }
 
 test "each instrument gets the scales of the headings that cover it, once each" {

@@ -1,5 +1,5 @@
-// The terms that the claims in syllabus.stet use.
-part of syllabus
+// The terms that the claims in draft.stet use.
+part of draft
 
 spec fn is_heading(line: Words) -> Bool { line.word(0) is "instrument" | "grade" }
 
@@ -51,7 +51,7 @@ spec fn Draft.obeys(self, line: Words, number: Int, heading_line: Int) -> Bool {
 }
 
 // Whether the draft holds all that the first `count` lines state, each under its own heading.
-spec fn Draft.holds(self, lines: [Line], count: Int) -> Bool {
+pub spec fn Draft.holds(self, lines: [Line], count: Int) -> Bool {
   (every at, line in lines {
     if at < count and belongs_to_heading(line.words) {
       @obeys(line.words, at + 1, heading_above(lines, at))
@@ -71,10 +71,6 @@ spec fn Draft.holds(self, lines: [Line], count: Int) -> Bool {
           other_slug == slug or other.line != declared.line
         }
     }
-}
-
-spec fn Draft.has_no_sections(self) -> Bool {
-  @headings.size == 0 and @instruments.size == 0 and @section is :preamble
 }
 
 spec fn Draft.has_sections_of(self, before: Draft) -> Bool {
@@ -140,28 +136,5 @@ spec fn Draft.has_added(self, before: Draft, line: Words, number: Int) -> Bool {
           or (entry.line == number and is_set_by(line, entry.choice))
       }
     else => false
-  }
-}
-
-// Whether there's a course for each instrument, which follows the headings.
-spec fn Syllabus.follows(self, draft: Draft) -> Bool {
-  players = draft.instruments.values()
-  @courses.size == players.size
-    and every i, course in @courses { course.follows(draft.headings, players[i].instrument) }
-}
-
-// Whether every heading reaches the book of an instrument that it covers.
-spec fn Syllabus.loses_no_heading(self, draft: Draft) -> Bool {
-  every heading in draft.headings {
-    any course in @courses {
-      heading.audience.covers(course.instrument) and course.has_scales_of(heading)
-    }
-  }
-}
-
-spec fn Syllabus.loses_no_book(self, draft: Draft) -> Bool {
-  players = draft.instruments.values()
-  @courses.size == players.size and every i, course in @courses {
-    has_every_book(course.grades, draft.headings, players[i].instrument)
   }
 }
