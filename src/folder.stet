@@ -1,90 +1,119 @@
-// The files that make up the output folder: a folder of pages for each instrument, and an index.
-import markup
-import ./book { Book, are_one_course }
-import ./instrument { slug }
+// The output folder on the disk: what's in the way of a page, saving it, and which pages are left
+// over from another run.
+import cli
+import io
+import system
+import ./contents { Document }
 import ./pages
-import ./syllabus { Syllabus }
 
-// `name` is relative to the output folder.
-pub data Document { name: Text, html: Html }
+// `source` is the syllabus, which no page may replace.
+pub data Folder { out: cli.File, source: cli.File }
 
-fn book_file(grade: Int) -> Text { "grade-{grade}-book.html" }
+pub data NotSaved { message: Text }
 
-fn cards_file(grade: Int) -> Text { "grade-{grade}-cards.html" }
+// Returns the marked pages that this run didn't write, in order of path. One that it did write may
+// be listed under another name, on a disk that ignores capitals.
+pub fn Folder.leftovers(self, written: [Text]) -> List<Path> {
+  written_names = Set.of(written)
+  written_files = Set.of(written.filter_map(name => identity(@path_to(name))))
+  var leftovers = List<Text>()
+  for subfolder in (io.list_names(@out.path()) catch _ { [] }) {
+    for file in names_in(@path_to(subfolder)) {
+      name = "{subfolder}/{file}"
+      if not contents.is_page_file(file) or written_names.has(name) { continue }
+      path = @path_to(name)
+      if identity(path) is some(id) and written_files.has(id) { continue }
+      if (is_marked(path) catch _ { false }) { leftovers.push(name) }
+    }
+  }
 
-const additions_file = "additions.html"
-
-// Whether a page in an instrument's folder could have this name.
-pub fn is_page_file(file: Str) -> Bool {
-  if file == additions_file { return true }
-  grade = file.split('-').get(1)?.to_int() else return false
-  file == book_file(grade) or file == cards_file(grade)
+  leftovers.sorted().map(name => @path_to(name))
 }
 
-fn book_name(instrument: Str, grade: Int) -> Text { "{slug(instrument)}/{book_file(grade)}" }
+// These two pass over a link, and anything that can't be read.
+fn names_in(path: Path) -> List<Text> {
+  (if io.stat_no_follow(path)?.kind == :folder { io.list_names(path) } else { [] }) catch _ { [] }
+}
 
-fn cards_name(instrument: Str, grade: Int) -> Text { "{slug(instrument)}/{cards_file(grade)}" }
+fn identity(path: Path) -> (Int, Int)? {
+  stat = try (io.stat_no_follow(path) catch _ { none })
+  (stat.device, stat.inode)
+}
 
-fn additions_name(instrument: Str) -> Text { "{slug(instrument)}/{additions_file}" }
+fn Folder.path_to(self, name: Str) -> Path {
+  @out.path().inside(name) else panic("a page's name stays in its folder")
+}
 
-const index_name = "index.html"
+// `write` makes only plain files, and reading a pipe could wait for ever. The mark may be anywhere
+// in the file, since someone may have edited it.
+fn is_marked(path: Path) -> Bool {
+  io.stat_no_follow(path)?.kind == :file and io.read(path).contains(pages.mark.text())
+}
 
-// Names every document, so that their places can be checked before any is drawn.
-pub fn document_names(syllabus: Syllabus) -> List<Text> {
-  var names = List<Text>()
-  for course in syllabus.courses {
-    for grade in course.grades {
-      names.push(book_name(course.instrument, grade.number))
-      names.push(cards_name(course.instrument, grade.number))
+// Returns none if nothing has this name. A link isn't followed, since it may lead anywhere.
+fn kind_at(path: Path) -> system.FileKind? {
+  io.stat_no_follow(path)?.kind catch io.Error { reason: :not_folder, .. } { none }
+}
+
+// Returns the instrument's folder that a page goes in, or none for the index.
+fn Folder.subfolder_of(self, name: Str) -> Path? {
+  if name.cut('/') is (subfolder, some(_)) { @path_to(subfolder) } else { none }
+}
+
+fn in_the_way(path: Path, why: Str) -> Text {
+  "\"{path.display()}\" {why}, so move it or choose another folder"
+}
+
+// Returns why a page mustn't be saved under this name, or none if it may be.
+pub fn Folder.refusal_to_save(self, name: Str) -> Text? {
+  path = @path_to(name)
+  {
+    if @subfolder_of(name) is some(parent) and kind_at(parent) is some(kind) {
+      if kind is :link { return in_the_way(parent, "is a link") }
+      if kind is not :folder { return in_the_way(parent, "isn't a folder") }
     }
 
-    names.push(additions_name(course.instrument))
+    if kind_at(path) == :link { return in_the_way(path, "is a link") }
+    if io.is_same_file(path, @source.path()) {
+      return "{name} would replace the syllabus, so choose another folder"
+    }
+
+    if not io.exists(path) or is_marked(path) { return none }
+  } catch e {
+    return "{e}"
   }
 
-  names.push(index_name)
-  names
+  in_the_way(path, "lacks the mark of a page that write made")
 }
 
-pub fn instrument_documents(title: Str, instrument: Str, books: [Book]) -> List<Document> {
-  proved require are_one_course(books)
-
-  var documents = List<Document>()
-  for one in books {
-    grade = one.grade.number
-    documents.push(Document {
-      name: book_name(instrument, grade),
-      html: pages.candidate_book(title, one),
-    })
-
-    documents.push(Document {
-      name: cards_name(instrument, grade),
-      html: pages.examiner_cards(title, one),
-    })
+// A page can be made again from the syllabus, so it isn't synced. Its place is checked again here,
+// since someone may have put a file there while the earlier pages were drawn.
+pub fn Folder.save(self, document: Document) {
+  claim before io.save(saved, _, _) { last io.is_same_file(saved, @source.path()) returned false }
+  claim before io.save(saved, _, _) {
+    last io.exists(saved) returned false
+      or (last io.read(saved, _) returned bytes and bytes.contains(pages.mark.text()))
   }
 
-  documents.push(Document {
-    name: additions_name(instrument),
-    html: pages.additions_list(title, instrument, books),
-  })
-
-  documents
-}
-
-pub fn index(syllabus: Syllabus) -> Document {
-  var sections = List<Html>()
-  for course in syllabus.courses {
-    items: List<Html> = course.grades.map(grade => {
-      (book, cards) =
-        (book_name(course.instrument, grade.number), cards_name(course.instrument, grade.number))
-      "<li>Grade {grade.number}: <a href='{book}'>candidate's book</a>, <a href='{cards}'>examiner's cards</a></li>\n"
-    })
-
-    sections.push("""
-      <section><h2>{course.instrument}</h2><ul>
-      {items}<li><a href='{additions_name(course.instrument)}'>What each grade adds</a></li></ul></section>
-
-      """)
+  // The page's place and its instrument's folder are both looked at, and no link is found.
+  claim before io.save(saved, _, _) {
+    every io.stat_no_follow(_) returned stat { stat?.kind != :link }
+      and io.stat_no_follow(saved) called
+      and io.make_folders called
   }
 
-  Document { name: index_name, html: pages.page(syllabus.title, "Scale books", "", "{sections}") }
+  claim before io.make_folders(parent, _) {
+    not document.name.has('/') or io.stat_no_follow(parent) called
+  }
+
+  claim never uses files except [files.read, io.make_folders, io.save]
+
+  if @refusal_to_save(document.name) is some(why) { fail NotSaved { message: why } }
+
+  {
+    io.make_folders(@subfolder_of(document.name) else @out.path(), durable: false)
+    io.save(@path_to(document.name), document.html.text(), durable: false)
+  } catch io.Error(e) {
+    fail NotSaved { message: "{e}" }
+  }
 }

@@ -3,11 +3,11 @@ import cli
 import io
 import system
 import ./book { Book }
-import ./folder { Document }
+import ./contents
+import ./folder { Folder }
 import ./instrument { slug }
 import ./syllabus { Syllabus }
 import ./listing
-import ./pages
 
 // Expands a music syllabus into scales and arpeggios for each instrument and grade.
 type Command =
@@ -26,9 +26,9 @@ Selection is cli.Cli {
   instrument as "-i --instrument NAME", grade as "-g --grade N"
 }
 
-// Nothing is removed, and `save` is the only way to write a page.
-claim never uses files except [files.read, save]
-claim never uses save except [write]
+// Nothing is removed, and `Folder.save` is the only way to write a page.
+claim never uses files except [files.read, Folder.save]
+claim never uses Folder.save except [write]
 
 const some_misfit: u8 = 1
 const bad_input: u8 = 2
@@ -111,12 +111,13 @@ fn show(file: cli.File, selection: Selection) -> Int {
 }
 
 fn write(file: cli.File, out: cli.File) -> Int {
-  claim before save(_, _, source) { identical(source, file) }
+  claim before Folder.save(target, _) { identical(target.source, file) }
 
   parsed = read_syllabus(file)
   report_gaps(file, parsed)
-  names = folder.document_names(parsed)
-  var refusals = names.filter_map(name => refusal_to_save(name, out, file))
+  target = Folder { out, source: file }
+  names = contents.document_names(parsed)
+  var refusals = names.filter_map(name => target.refusal_to_save(name))
   refusals.dedup()  // Whatever is in a folder's place is in the way of all its pages.
   for why in refusals { report(why) }
   if not refusals.is_empty() { fail Stop { exit_code: write_failed } }
@@ -125,131 +126,23 @@ fn write(file: cli.File, out: cli.File) -> Int {
   for course in parsed.courses {
     books = book.books_of(course)
     for one in books { misfits += report_misfits(file, one) }
-    for document in folder.instrument_documents(parsed.title, course.instrument, books) {
-      save(document, out, file)
+    for document in contents.instrument_documents(parsed.title, course.instrument, books) {
+      target.save(document)
     }
 
     book_count += books.size
   }
 
-  index = folder.index(parsed)
-  save(index, out, file)
+  index = contents.index(parsed)
+  target.save(index)
   Console.print(
     "Wrote {book_count.with_noun("book", "books")}. Open {out.text().trim_suffix("/")}/{index.name}"
   )
-  for name in leftover_pages(out, names) {
-    path = system.unquoted_line(path_in(out, name).display())
-    report("\"{path}\" is no longer in the syllabus")
+  for path in target.leftovers(names) {
+    report("\"{system.unquoted_line(path.display())}\" is no longer in the syllabus")
   }
 
   misfits
-}
-
-// Returns the marked pages that this run didn't write, in order of path. One that it did write may
-// be listed under another name, on a disk that ignores capitals.
-fn leftover_pages(out: cli.File, written: [Text]) -> List<Text> {
-  written_names = Set.of(written)
-  written_files = Set.of(written.filter_map(name => identity(path_in(out, name))))
-  var leftovers = List<Text>()
-  for subfolder in (io.list_names(out.path()) catch _ { [] }) {
-    for file in names_in(path_in(out, subfolder)) {
-      name = "{subfolder}/{file}"
-      if not folder.is_page_file(file) or written_names.has(name) { continue }
-      path = path_in(out, name)
-      if identity(path) is some(id) and written_files.has(id) { continue }
-      if (is_marked(path) catch _ { false }) { leftovers.push(name) }
-    }
-  }
-
-  leftovers.sorted()
-}
-
-// These two pass over a link, and anything that can't be read.
-fn names_in(path: Path) -> List<Text> {
-  (if io.stat_no_follow(path)?.kind == :folder { io.list_names(path) } else { [] }) catch _ { [] }
-}
-
-fn identity(path: Path) -> (Int, Int)? {
-  stat = try (io.stat_no_follow(path) catch _ { none })
-  (stat.device, stat.inode)
-}
-
-fn path_in(out: cli.File, name: Str) -> Path {
-  out.path().inside(name) else panic("a page's name stays in its folder")
-}
-
-// `write` makes only plain files, and reading a pipe could wait for ever. The mark may be anywhere
-// in the file, since someone may have edited it.
-fn is_marked(path: Path) -> Bool {
-  io.stat_no_follow(path)?.kind == :file and io.read(path).contains(pages.mark.text())
-}
-
-// Returns none if nothing has this name. A link isn't followed, since it may lead anywhere.
-fn kind_at(path: Path) -> system.FileKind? {
-  io.stat_no_follow(path)?.kind catch io.Error { reason: :not_folder, .. } { none }
-}
-
-// Returns the instrument's folder that a page goes in, or none for the index.
-fn subfolder_of(name: Str, out: cli.File) -> Path? {
-  if name.cut('/') is (subfolder, some(_)) { path_in(out, subfolder) } else { none }
-}
-
-fn in_the_way(path: Path, why: Str) -> Text {
-  "\"{path.display()}\" {why}, so move it or choose another folder"
-}
-
-// Returns why a page mustn't be saved under this name, or none if it may be.
-fn refusal_to_save(name: Str, out: cli.File, source: cli.File) -> Text? {
-  path = path_in(out, name)
-  {
-    if subfolder_of(name, out) is some(parent) and kind_at(parent) is some(kind) {
-      if kind is :link { return in_the_way(parent, "is a link") }
-      if kind is not :folder { return in_the_way(parent, "isn't a folder") }
-    }
-
-    if kind_at(path) == :link { return in_the_way(path, "is a link") }
-    if io.is_same_file(path, source.path()) {
-      return "{name} would replace the syllabus, so choose another folder"
-    }
-
-    if not io.exists(path) or is_marked(path) { return none }
-  } catch e {
-    return "{e}"
-  }
-
-  in_the_way(path, "lacks the mark of a page that write made")
-}
-
-// A page can be made again from the syllabus, so it isn't synced. Its place is checked again here,
-// since someone may have put a file there while the earlier pages were drawn.
-fn save(document: Document, out: cli.File, source: cli.File) {
-  claim before io.save(saved, _, _) { last io.is_same_file(saved, source.path()) returned false }
-  claim before io.save(saved, _, _) {
-    last io.exists(saved) returned false
-      or (last io.read(saved, _) returned contents and contents.contains(pages.mark.text()))
-  }
-
-  // The page's place and its instrument's folder are both looked at, and no link is found.
-  claim before io.save(saved, _, _) {
-    every io.stat_no_follow(_) returned stat { stat?.kind != :link }
-      and io.stat_no_follow(saved) called
-      and io.make_folders called
-  }
-
-  claim before io.make_folders(parent, _) {
-    not document.name.has('/') or io.stat_no_follow(parent) called
-  }
-
-  claim never uses files except [files.read, io.make_folders, io.save]
-
-  if refusal_to_save(document.name, out, source) is some(why) { fail stop(write_failed, why) }
-
-  {
-    io.make_folders(subfolder_of(document.name, out) else out.path(), durable: false)
-    io.save(path_in(out, document.name), document.html.text(), durable: false)
-  } catch io.Error(e) {
-    fail stop(write_failed, "{e}")
-  }
 }
 
 fn main() -> u8 {
@@ -257,7 +150,9 @@ fn main() -> u8 {
   misfits = match command {
     :check(file) => check(file)
     :show(file, selection) => show(file, selection)
-    :write(file, out) => write(file, out)
+    :write(file, out) => write(file, out) catch folder.NotSaved(e) {
+      fail stop(write_failed, e.message)
+    }
   } catch stopped {
     return stopped.exit_code
   }
