@@ -1,12 +1,26 @@
-// The files that make up the output folder: a folder of pages for each instrument, and an index.
+// What the output folder holds: a subfolder of pages for each instrument, and an index. This is
+// the one list of pages. `write` checks it, saves it and makes the index's links from it.
 import markup
 import ./book { Book, are_one_course }
+import ./course { Course }
 import ./instrument { slug }
 import ./pages
 import ./syllabus { Syllabus }
 
-// `name` is relative to the output folder.
-pub data Document { name: Text, html: Html }
+// These are in the order that they're saved, with the index last.
+pub data Contents { subfolders: List<Subfolder>, index: Place }
+pub data Subfolder { name: Text, course: read Course, pages: List<Page> }
+pub data Page { place: Place, subject: Subject }
+
+// `at` is a position among the course's grades, and so among its books.
+pub type Subject = book(at: Size) | cards(at: Size) | additions
+
+// Where a page goes in the output folder. Only the index has no subfolder.
+pub data Place { subfolder: Text?, file: Text }
+
+pub fn Place.text(self) -> Text {
+  if @subfolder is some(name) { "{name}/{@file}" } else { @file }
+}
 
 fn book_file(grade: Int) -> Text { "grade-{grade}-book.html" }
 
@@ -21,70 +35,59 @@ pub fn is_page_file(file: Str) -> Bool {
   file == book_file(grade) or file == cards_file(grade)
 }
 
-fn book_name(instrument: Str, grade: Int) -> Text { "{slug(instrument)}/{book_file(grade)}" }
-
-fn cards_name(instrument: Str, grade: Int) -> Text { "{slug(instrument)}/{cards_file(grade)}" }
-
-fn additions_name(instrument: Str) -> Text { "{slug(instrument)}/{additions_file}" }
-
-const index_name = "index.html"
-
-// Names every document, so that their places can be checked before any is drawn.
-pub fn document_names(syllabus: Syllabus) -> List<Text> {
-  var names = List<Text>()
-  for course in syllabus.courses {
-    for grade in course.grades {
-      names.push(book_name(course.instrument, grade.number))
-      names.push(cards_name(course.instrument, grade.number))
-    }
-
-    names.push(additions_name(course.instrument))
-  }
-
-  names.push(index_name)
-  names
+// Draws nothing, so that every place can be checked before any page is made.
+pub fn Contents.new(syllabus: Syllabus) -> Contents {
+  var subfolders = List<Subfolder>()
+  for course in syllabus.courses { subfolders.push(subfolder_for(course)) }
+  Contents { subfolders, index: Place { subfolder: none, file: "index.html" } }
 }
 
-pub fn instrument_documents(title: Str, instrument: Str, books: [Book]) -> List<Document> {
+fn subfolder_for(course: Course) -> Subfolder {
+  name = slug(course.instrument)
+  var files = List<(Text, Subject)>()
+  for at, grade in course.grades {
+    files.push((book_file(grade.number), :book(at)))
+    files.push((cards_file(grade.number), :cards(at)))
+  }
+
+  files.push((additions_file, :additions))
+  Subfolder {
+    name,
+    course,
+    pages: files.map(((file, subject)) => Page { place: Place { subfolder: name, file }, subject }),
+  }
+}
+
+pub fn Contents.places(self) -> List<Place> {
+  @subfolders.flat_map(subfolder => subfolder.pages.map(page => page.place)) + [@index]
+}
+
+// `books` are those of this subfolder's course.
+pub fn Subfolder.draw(self, page: Page, title: Str, books: [Book]) -> Html {
   proved require are_one_course(books)
 
-  var documents = List<Document>()
-  for one in books {
-    grade = one.grade.number
-    documents.push(Document {
-      name: book_name(instrument, grade),
-      html: pages.candidate_book(title, one),
-    })
-
-    documents.push(Document {
-      name: cards_name(instrument, grade),
-      html: pages.examiner_cards(title, one),
-    })
+  match page.subject {
+    :book(at) => pages.candidate_book(title, books[at])
+    :cards(at) => pages.examiner_cards(title, books[at])
+    :additions => pages.additions_list(title, @course.instrument, books)
   }
-
-  documents.push(Document {
-    name: additions_name(instrument),
-    html: pages.additions_list(title, instrument, books),
-  })
-
-  documents
 }
 
-pub fn index(syllabus: Syllabus) -> Document {
-  var sections = List<Html>()
-  for course in syllabus.courses {
-    items: List<Html> = course.grades.map(grade => {
-      (book, cards) =
-        (book_name(course.instrument, grade.number), cards_name(course.instrument, grade.number))
-      "<li>Grade {grade.number}: <a href='{book}'>candidate's book</a>, <a href='{cards}'>examiner's cards</a></li>\n"
-    })
+pub fn Contents.draw_index(self, title: Str) -> Html {
+  sections: List<Html> = @subfolders.map(subfolder => {
+    links = subfolder.pages.map(page => subfolder.link_to(page))
+    "<section><h2>{subfolder.course.instrument}</h2><ul>\n{links}</ul></section>\n"
+  })
 
-    sections.push("""
-      <section><h2>{course.instrument}</h2><ul>
-      {items}<li><a href='{additions_name(course.instrument)}'>What each grade adds</a></li></ul></section>
+  pages.page(title, "Scale books", "", "{sections}")
+}
 
-      """)
+// A grade's book opens an item of the list, and its cards close it.
+fn Subfolder.link_to(self, page: Page) -> Html {
+  href = page.place.text()
+  match page.subject {
+    :book(at) => "<li>Grade {@course.grades[at].number}: <a href='{href}'>candidate's book</a>, "
+    :cards(_) => "<a href='{href}'>examiner's cards</a></li>\n"
+    :additions => "<li><a href='{href}'>What each grade adds</a></li>"
   }
-
-  Document { name: index_name, html: pages.page(syllabus.title, "Scale books", "", "{sections}") }
 }

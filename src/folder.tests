@@ -170,8 +170,8 @@ const places: List<Text> = [
   "oboe/grade-1-book.html", "oboe/grade-1-cards.html", "oboe/additions.html", "index.html",
 ]
 
-type Place = Int where 0 <= it < 9
-type Clutter = List<(Place, Occupant)> where it.size <= 5
+type PlaceIndex = Int where 0 <= it < 9
+type Clutter = List<(PlaceIndex, Occupant)> where it.size <= 5
 
 test "write names all that's in the way of a page or its folder, and then changes nothing" (
   clutter: Clutter,
@@ -207,6 +207,18 @@ test "write names all that's in the way of a page or its folder, and then change
       expect run == CommandResult { exit_code: 3, stderr }
       expect disk_changes() == changes_before
     }
+  })
+}
+
+test "places whose paths are too long to tell apart in a message share one line" with scenarios {
+  out = List.filled(6, "x".repeat(200)).join("/")
+  with_syllabus(two_players, () => {
+    scenarios.main_host().edit_disk(disk => { disk.denied = ["{out}/flute", "{out}/oboe"] })
+    Occupant.folder.put_at(out)
+    for name in ["flute", "oboe"] { Occupant.folder.put_at("{out}/{name}") }
+    run = run_command("write in {out}")
+    expect run.exit_code == 3
+    expect run.stderr.lines() is [line] and line.ends_with("...\": access is denied")
   })
 }
 

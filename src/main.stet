@@ -3,7 +3,7 @@ import cli
 import io
 import system
 import ./book { Book }
-import ./contents
+import ./contents { Contents }
 import ./folder { Folder }
 import ./instrument { slug }
 import ./syllabus { Syllabus }
@@ -111,38 +111,39 @@ fn show(file: cli.File, selection: Selection) -> Int {
 }
 
 fn write(file: cli.File, out: cli.File) -> Int {
-  claim before Folder.save(target, _) { identical(target.source, file) }
+  claim before Folder.save(target, _, _) { identical(target.source, file) }
 
   parsed = read_syllabus(file)
   report_gaps(file, parsed)
-  target = Folder { out, source: file }
-  names = contents.document_names(parsed)
-  var refusals = names.filter_map(name => target.refusal_to_save(name))
-  refusals.dedup()  // Whatever is in a folder's place is in the way of all its pages.
-  for why in refusals { report(why) }
-  if not refusals.is_empty() { fail Stop { exit_code: write_failed } }
+  (target, contents) = (Folder { out, source: file }, Contents(parsed))
+  stop_if_refused(target.refusals(contents))
 
   var misfits = 0, book_count = 0
-  for course in parsed.courses {
-    books = book.books_of(course)
+  for subfolder in contents.subfolders {
+    books = book.books_of(subfolder.course)
     for one in books { misfits += report_misfits(file, one) }
-    for document in contents.instrument_documents(parsed.title, course.instrument, books) {
-      target.save(document)
+    for page in subfolder.pages {
+      target.save(page.place, subfolder.draw(page, parsed.title, books))
     }
 
     book_count += books.size
   }
 
-  index = contents.index(parsed)
-  target.save(index)
-  Console.print(
-    "Wrote {book_count.with_noun("book", "books")}. Open {out.text().trim_suffix("/")}/{index.name}"
-  )
-  for path in target.leftovers(names) {
+  target.save(contents.index, contents.draw_index(parsed.title))
+  index = "{out.text().trim_suffix("/")}/{contents.index.text()}"
+  Console.print("Wrote {book_count.with_noun("book", "books")}. Open {index}")
+  for path in target.leftovers(contents) {
     report("\"{system.unquoted_line(path.display())}\" is no longer in the syllabus")
   }
 
   misfits
+}
+
+fn stop_if_refused(take refusals: List<Text>) {
+  // A message cuts a very long path short, so that different places can give the same line.
+  refusals.dedup()
+  for why in refusals { report(why) }
+  if not refusals.is_empty() { fail Stop { exit_code: write_failed } }
 }
 
 fn main() -> u8 {
