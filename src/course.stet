@@ -25,7 +25,7 @@ pub spec fn Course.follows(self, headings: [Heading], player: Instrument) -> Boo
       grade.follows(headings, player) and is_set_for(player, grade.number, headings)
     })
     and every heading in headings {
-      if heading.audience.covers(player.name) and not player.has_range(heading.grade, none) {
+      if heading.audience.covers(player.name) and not player.is_not_offered(heading.grade) {
         any grade in @grades { grade.number == heading.grade }
       }
     }
@@ -81,10 +81,10 @@ pub fn Course.new(player: Instrument, headings: [Heading]) -> Course {
     }
 
     invariant every earlier in numbers[..done] {
-      not player.is_offered_at(earlier) or any grade in grades { grade.number == earlier }
+      not player.has_any_range(earlier) or any grade in grades { grade.number == earlier }
     }
 
-    range = player.stage_at(number)?.range else continue
+    range = player.range_at(number) else continue
     grades.push(build_grade(player, number, range, headings))
   }
 

@@ -10,10 +10,10 @@ import ./problems { Problem, stop_if_any }
 pub spec fn is_provided_for(player: Instrument, headings: [Heading]) -> Bool {
   player.transposition is not none
     and (every heading in headings {
-      if heading.is_for(player) { player.is_offered_at(heading.grade) }
+      if heading.is_for(player) { player.has_any_range(heading.grade) }
     })
     and every heading in headings {
-      if player.is_offered_at(heading.grade) { is_set_for(player, heading.grade, headings) }
+      if player.has_any_range(heading.grade) { is_set_for(player, heading.grade, headings) }
     }
 }
 
@@ -77,7 +77,7 @@ fn instrument_problems(declared: Declared, headings: [Heading]) -> List<Problem>
   name = player.name
   grades = grades_set_for(player, headings)
   var problems = grades.flat_map(grade => grade_problems(declared, grade, headings))
-  if problems.is_empty() and grades.all(grade => player.stage_at(grade)?.range is none) {
+  if problems.is_empty() and grades.all(grade => player.range_at(grade) is none) {
     problems.push(Problem(line, "no grade sets any scales for {name}"))
   }
 
@@ -121,18 +121,18 @@ fn grades_set_for(player: Instrument, headings: [Heading]) -> List<Int> {
 // unless a heading there asks for it by name.
 fn grade_problems(declared: Declared, grade: Int, headings: [Heading]) -> List<Problem> {
   claim if result.size == 0 {
-    declared.instrument.is_offered_at(grade) or declared.instrument.has_range(grade, none)
+    declared.instrument.has_any_range(grade) or declared.instrument.is_not_offered(grade)
   }
 
   name = declared.instrument.name
-  stage = declared.instrument.stage_at(grade) else return [
+  offer = declared.instrument.offers.at(grade) else return [
     Problem(
       declared.line,
       "{name} needs a line \"range at grade {grade}: …\" or \"not offered at grade {grade}\"",
     ),
   ]
 
-  if stage.range is not none { return [] }
+  if offer is :within(_) { return [] }
   headings
     .filter(heading => heading.audience is :only(_) and heading.applies_to(name, grade))
     .map(heading => Problem(heading.line, "{name} isn't offered at grade {grade}"))
@@ -143,14 +143,14 @@ fn grade_problems(declared: Declared, grade: Int, headings: [Heading]) -> List<P
 fn grades_that_miss(player: Instrument, headings: [Heading], set_for_player: [Int]) -> List<Int> {
   claim if result.size == 0 {
     every heading in headings {
-      if player.is_offered_at(heading.grade) { set_for_player.has(heading.grade) }
+      if player.has_any_range(heading.grade) { set_for_player.has(heading.grade) }
     }
   }
 
   covered = Set.of(set_for_player)
   missed = headings
     .map(heading => heading.grade)
-    .filter(grade => not covered.has(grade) and player.stage_at(grade)?.range is not none)
+    .filter(grade => not covered.has(grade) and player.range_at(grade) is not none)
 
   Set.of(missed).keys()
 }

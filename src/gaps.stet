@@ -1,6 +1,7 @@
 // Finds the grades that the headings skip. A gap may come from a mistyped heading, but it's no
 // mistake, since the writer may come back to it.
 import ./draft { Draft }
+import ./stages { GradeRun }
 
 // A run of grades with no heading, between two that have one. `grade` is its lowest with a range,
 // and `line` is the first heading of the grade above it.
@@ -8,7 +9,7 @@ pub data Gap { grade: Int, line: Int }
 
 // Whether the grade has a range and no heading, though a lower and a higher grade have headings.
 spec fn skips(draft: Draft, grade: Int) -> Bool {
-  (any declared in draft.instruments.values() { declared.instrument.is_offered_at(grade) })
+  (any declared in draft.instruments.values() { declared.instrument.has_any_range(grade) })
     and (every heading in draft.headings { heading.grade != grade })
     and (any heading in draft.headings { heading.grade < grade })
     and any heading in draft.headings { heading.grade > grade }
@@ -41,9 +42,9 @@ pub fn gaps_in(draft: Draft) -> List<Gap> {
 
     (below, (above, line)) = (rising[i - 1].0, rising[i])
     if above - below < 2 { continue }
-    firsts = draft.instruments.filter_map(
-      (_, declared) => declared.instrument.first_with_range(below + 1, above - 1)
-    )
+    between = GradeRun { first: below + 1, last: above - 1 }
+    firsts =
+      draft.instruments.filter_map((_, declared) => declared.instrument.first_with_range(between))
     if firsts.min() is some(grade) { gaps.push(Gap { grade, line }) }
   }
 

@@ -1,6 +1,6 @@
 // A grade's heading: which instruments it covers, and the keys that are set below it.
 import ./choice { Choice }
-import ./instrument { Instrument, Stage }
+import ./instrument { Instrument }
 import ./wording { sets_scales }
 import ./words { Words }
 
@@ -83,14 +83,14 @@ pub fn Heading.applies_to(self, name: Str, grade: Int) -> Bool {
 }
 
 pub spec fn Heading.is_for(self, player: Instrument) -> Bool {
-  @audience.covers(player.name) and not player.has_range(@grade, none)
+  @audience.covers(player.name) and not player.is_not_offered(@grade)
 }
 
 // An instrument with no line for the grade counts, since that mistake is reported at its own line.
 pub fn Heading.reaches(self, player: Instrument) -> Bool {
   claim result == @is_for(player)
 
-  if player.stage_at(@grade) is some(Stage { range: none, .. }) { return false }
+  if player.offers.at(@grade) is some(:not_offered) { return false }
   @audience.includes(player.name)
 }
 

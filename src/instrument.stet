@@ -5,28 +5,26 @@ import ./degree { semitones_in, steps_in }
 import ./distances
 import ./exercise { Range, Transposition }
 import ./pitch { Pitch }
-import ./wording {
-  RangeLine, StartLine, grades_stated, names_clef, range_line, shift_stated, sounds_line,
-  start_line,
-}
+import ./stages { GradeRun, Stage, Stages }
+import ./wording { grades_stated, names_clef, range_line, shift_stated, sounds_line, start_line }
 import ./words { Mistake, Words }
 
-// `range` is none at grades where the instrument isn't offered.
-pub data Stage { first_grade: Int, last_grade: Int, range: Range? } where first_grade <= last_grade
+// What a line such as "range at grade 2: C4 to A5" or "not offered at grade 1" says of its grades.
+pub type Offer = within(Range) | not_offered
 
-pub spec fn Stage.is_as_stated(self, stated: RangeLine) -> Bool {
-  @first_grade == stated.grades.first
-    and @last_grade == stated.grades.last
-    and @range == stated.range
+spec fn is_offer_stated(stage: Stage<Offer>, line: Words) -> Bool {
+  range_line(line) is some(stated)
+    and stage.grades.is_as_stated(stated.grades)
+    and match stage.value {
+      :within(range) => stated.range == range
+      :not_offered => stated.range is none
+    }
 }
 
-// At these grades, scales start on the first tonic at or above `pitch`.
-pub data Start { first_grade: Int, last_grade: Int, pitch: Pitch } where first_grade <= last_grade
-
-pub spec fn Start.is_as_stated(self, stated: StartLine) -> Bool {
-  @first_grade == stated.grades.first
-    and @last_grade == stated.grades.last
-    and @pitch == stated.pitch
+spec fn is_start_stated(stage: Stage<Pitch>, line: Words) -> Bool {
+  start_line(line) is some(stated)
+    and stage.grades.is_as_stated(stated.grades)
+    and stage.value == stated.pitch
 }
 
 pub data KnownClef { clef: Clef, from_grade: Int }
@@ -47,22 +45,10 @@ spec fn has_clef(clefs: [KnownClef], clef: Clef, from_grade: Int) -> Bool {
 pub type Instrument {
   pub readonly name: Text,
   pub readonly transposition: Transposition? = none,
-  pub readonly stages: List<Stage> = [],
-  pub readonly starts: List<Start> = [],
+  pub readonly offers: Stages<Offer> = Stages(),
+  pub readonly starts: Stages<Pitch> = Stages(),  // scales start on the first tonic from this pitch
   pub readonly clefs: List<KnownClef> = [],
 }
-  // No grade has two ranges.
-  claim every i, stage in @stages {
-    every j in 0..i {
-      stage.last_grade < @stages[j].first_grade or @stages[j].last_grade < stage.first_grade
-    }
-  }
-  // Nor has any two pitches to start from.
-  claim every i, start in @starts {
-    every j in 0..i {
-      start.last_grade < @starts[j].first_grade or @starts[j].last_grade < start.first_grade
-    }
-  }
 
 pub fn Instrument.new(name: Str) -> Instrument { Instrument { name } }
 
@@ -85,57 +71,53 @@ pub fn read_name(edit line: Words) -> Text {
   name
 }
 
-// With none for `range`, this says that the instrument isn't offered at the grade.
-pub spec fn Instrument.has_range(self, grade: Int, range: Range?) -> Bool {
-  any stage in @stages {
-    stage.first_grade <= grade <= stage.last_grade and stage.range == range
-  }
+pub spec fn Instrument.has_range(self, grade: Int, range: Range) -> Bool {
+  any stage in @offers.items { stage.grades.covers(grade) and stage.value == :within(range) }
 }
 
-pub fn Instrument.stage_at(self, grade: Int) -> Stage? {
-  claim if result is some(stage) {
-    @stages.has(stage) and stage.first_grade <= grade <= stage.last_grade
-  }
-
-  claim every stage in @stages {
-    if stage.first_grade <= grade <= stage.last_grade { result == stage }
-  }
-
-  try @stages.first_where(stage => stage.first_grade <= grade <= stage.last_grade)
+pub spec fn Instrument.has_any_range(self, grade: Int) -> Bool {
+  any stage in @offers.items { stage.grades.covers(grade) and stage.value is :within(_) }
 }
 
-pub spec fn Instrument.is_offered_at(self, grade: Int) -> Bool {
-  any stage in @stages {
-    stage.first_grade <= grade <= stage.last_grade and stage.range is not none
-  }
+// Whether a "not offered" line has the grade. A grade may have neither that nor a range.
+pub spec fn Instrument.is_not_offered(self, grade: Int) -> Bool {
+  any stage in @offers.items { stage.grades.covers(grade) and stage.value is :not_offered }
 }
 
-// Returns the lowest grade from `low` to `high` at which the instrument has a range.
-pub fn Instrument.first_with_range(self, low: Int, high: Int) -> Int? {
-  claim if result is some(first) { low <= first <= high and @is_offered_at(first) }
-  claim every grade in low..=high {
-    if @is_offered_at(grade) { result is some(first) and first <= grade }
+pub fn Instrument.range_at(self, grade: Int) -> Range? {
+  claim (result is not none) == @has_any_range(grade)
+  claim every range: Range { (result == range) == @has_range(grade, range) }
+
+  if @offers.at(grade) is some(:within(range)) { range } else { none }
+}
+
+// Returns the lowest of these grades at which the instrument has a range.
+pub fn Instrument.first_with_range(self, grades: GradeRun) -> Int? {
+  claim if result is some(first) { grades.covers(first) and @has_any_range(first) }
+  claim every grade in grades.first..=grades.last {
+    if @has_any_range(grade) { result is some(first) and first <= grade }
   }
 
-  @stages
-    .filter_map(stage => {
-      first = max(stage.first_grade, low)
-      if stage.range is not none and first <= min(stage.last_grade, high) { first } else { none }
+  @offers.items
+    .filter_map(stage => if stage.value is :within(_) {
+      stage.grades.first_shared(grades)
+    } else {
+      none
     })
     .min()
 }
 
 // With none for `from`, this says that no "start" line covers the grade.
 pub spec fn Instrument.starts_from(self, grade: Int, from: Pitch?) -> Bool {
-  (every start in @starts {
-    if start.first_grade <= grade <= start.last_grade { from == start.pitch }
-  }) and (from is none or any start in @starts { start.first_grade <= grade <= start.last_grade })
+  (every stage in @starts.items {
+    if stage.grades.covers(grade) { from == stage.value }
+  }) and (from is none or any stage in @starts.items { stage.grades.covers(grade) })
 }
 
 pub fn Instrument.start_at(self, grade: Int) -> Pitch? {
   claim @starts_from(grade, result)
 
-  @starts.first_where(start => start.first_grade <= grade <= start.last_grade)?.pitch
+  try @starts.at(grade)
 }
 
 // Whether it sounds as written or whole octaves away, in letters and in semitones.
@@ -177,23 +159,21 @@ pub spec fn Instrument.obeys(self, line: Words) -> Bool {
     "sounds" => sounds_line(line) is some(stated)
       and @transposition is some(read)
       and stated.is_shift_of(read)
-    "range" | "not" => range_line(line) is some(stated)
-      and any stage in @stages { stage.is_as_stated(stated) }
-    "start" => start_line(line) is some(stated)
-      and any start in @starts { start.is_as_stated(stated) }
+    "range" | "not" => any stage in @offers.items { is_offer_stated(stage, line) }
+    "start" => any stage in @starts.items { is_start_stated(stage, line) }
     "clef" | "clefs" => are_named_by(@clefs, line)
     else => false
   }
 }
 
 // What a line about an instrument can state.
-pub spec type Fact = sounds | stage(Stage) | start(Start) | clefs
+pub spec type Fact = sounds | offer(Stage<Offer>) | start(Stage<Pitch>) | clefs
 
 pub spec fn Instrument.has_fact(self, fact: Fact) -> Bool {
   match fact {
     :sounds => @transposition is not none
-    :stage(stage) => @stages.has(stage)
-    :start(start) => @starts.has(start)
+    :offer(stage) => @offers.items.has(stage)
+    :start(stage) => @starts.items.has(stage)
     :clefs => @clefs.size > 0
   }
 }
@@ -202,8 +182,8 @@ pub spec fn Fact.is_stated_by(self, line: Words) -> Bool {
   opaque
   match self {
     :sounds => line.word(0) == "sounds"
-    :stage(stage) => range_line(line) is some(stated) and stage.is_as_stated(stated)
-    :start(start) => start_line(line) is some(stated) and start.is_as_stated(stated)
+    :offer(stage) => is_offer_stated(stage, line)
+    :start(stage) => is_start_stated(stage, line)
     :clefs => line.word(0) is "clef" | "clefs"
   }
 }
@@ -235,19 +215,13 @@ pub fn Instrument.read_line(edit self, edit line: Words) {
 
   // A line about a range adds just what it states, and no other line changes the ranges.
   claim if succeeds and (old line).word(0) is "range" | "not" {
-    range_line(old line) is some(stated)
-      and @stages.size == old @stages.size + 1
-      and (old @stages).is_prefix_of(@stages)
-      and @stages[@stages.size - 1].is_as_stated(stated)
+    @offers.added_to(old @offers) is some(stage) and is_offer_stated(stage, old line)
   } else if succeeds {
-    @stages == old @stages
+    @offers == old @offers
   }
 
   claim if succeeds and (old line).word(0) == "start" {
-    start_line(old line) is some(stated)
-      and @starts.size == old @starts.size + 1
-      and (old @starts).is_prefix_of(@starts)
-      and @starts[@starts.size - 1].is_as_stated(stated)
+    @starts.added_to(old @starts) is some(stage) and is_start_stated(stage, old line)
   } else if succeeds {
     @starts == old @starts
   }
@@ -264,17 +238,16 @@ pub fn Instrument.read_line(edit self, edit line: Words) {
     }
 
     @transposition = read_transposition(edit line)
-  } else if line.eat("range at") {
-    proof wording.means_the_same(old line, line)
-    (first_grade, last_grade) = read_grades(edit line)
-    line.skip(":")
-    @add_stage(Stage { first_grade, last_grade, range: read_range(edit line) })
-  } else if line.eat("not offered at") {
-    proof wording.means_the_same(old line, line)
-    (first_grade, last_grade) = read_grades(edit line)
-    @add_stage(Stage { first_grade, last_grade, range: none })
+  } else if line.is_at("range at") or line.is_at("not offered at") {
+    stage = read_offer(edit line)
+    @offers.add(stage) catch overlap {
+      fail Mistake { message: "{@name} already has a line for grade {overlap.grade}" }
+    }
   } else if line.is_at("start from") {
-    @add_start(read_start(edit line))
+    stage = read_start(edit line)
+    @starts.add(stage) catch overlap {
+      fail Mistake { message: "{@name} already has a \"start\" line for grade {overlap.grade}" }
+    }
   } else if line.eat("clef") or line.eat("clefs") {
     if not @clefs.is_empty() {
       fail Mistake { message: "{@name} already has a \"clefs\" line" }
@@ -289,32 +262,6 @@ pub fn Instrument.read_line(edit self, edit line: Words) {
   }
 
   line.finish()
-}
-
-fn Instrument.add_stage(edit self, stage: Stage) {
-  claim if succeeds { @stages == old @stages + [stage] }
-
-  for other in @stages {
-    shared_grade = max(stage.first_grade, other.first_grade)
-    if shared_grade <= min(stage.last_grade, other.last_grade) {
-      fail Mistake { message: "{@name} already has a line for grade {shared_grade}" }
-    }
-  }
-
-  @stages.push(stage)
-}
-
-fn Instrument.add_start(edit self, start: Start) {
-  claim if succeeds { @starts == old @starts + [start] }
-
-  for other in @starts {
-    shared_grade = max(start.first_grade, other.first_grade)
-    if shared_grade <= min(start.last_grade, other.last_grade) {
-      fail Mistake { message: "{@name} already has a \"start\" line for grade {shared_grade}" }
-    }
-  }
-
-  @starts.push(start)
 }
 
 fn read_transposition(edit line: Words) -> Transposition {
@@ -342,12 +289,10 @@ pub fn read_grade_number(edit line: Words) -> Int {
 }
 
 // Reads "grade 3" or "grades 1 to 3".
-fn read_grades(edit line: Words) -> (Int, Int) {
+fn read_grades(edit line: Words) -> GradeRun {
   claim if succeeds {
     grades_stated(old line, 0) is some(stated)
-      and result.0 == stated.first
-      and result.1 == stated.last
-      and result.0 <= result.1
+      and result.is_as_stated(stated)
       and line.is_past(old line, stated.word_count)
   }
 
@@ -355,7 +300,20 @@ fn read_grades(edit line: Words) -> (Int, Int) {
   first = read_grade_number(edit line)
   last = if line.eat("to") { read_grade_number(edit line) } else { first }
   if last < first { fail Mistake { message: "give the lower grade first" } }
-  (first, last)
+  GradeRun { first, last }
+}
+
+// Reads "range at grades 1 to 2: C4 to A5" or "not offered at grade 1".
+fn read_offer(edit line: Words) -> Stage<Offer> {
+  claim if succeeds { is_offer_stated(result, old line) }
+
+  is_offered = line.eat("range at")
+  if not is_offered { line.skip("not offered at") }
+  proof wording.means_the_same(old line, line)
+  grades = read_grades(edit line)
+  if not is_offered { return Stage { grades, value: :not_offered } }
+  line.skip(":")
+  Stage { grades, value: :within(read_range(edit line)) }
 }
 
 fn read_range(edit line: Words) -> Range {
@@ -372,17 +330,14 @@ fn read_range(edit line: Words) -> Range {
 }
 
 // Reads "start from D4 at grades 1 to 2".
-fn read_start(edit line: Words) -> Start {
-  claim if succeeds {
-    start_line(old line) is some(stated) and result.is_as_stated(stated)
-  }
+fn read_start(edit line: Words) -> Stage<Pitch> {
+  claim if succeeds { is_start_stated(result, old line) }
 
   line.skip("start from")
   from = read_pitch(edit line)
   line.skip("at")
   proof wording.means_the_same(old line, line)
-  (first_grade, last_grade) = read_grades(edit line)
-  Start { first_grade, last_grade, pitch: from }
+  Stage { grades: read_grades(edit line), value: from }
 }
 
 fn read_pitch(edit line: Words) -> Pitch {

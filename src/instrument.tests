@@ -25,10 +25,10 @@ test "each grade has its own range" {
     "range at grades 2 to 4: C2 to D4",
     "range at grade 5: C2 to F#4",
   ])
-  expect cello.stage_at(each(0, 6)) is none
-  expect cello.stage_at(1) is some(Stage { range: none, .. })
-  expect cello.stage_at(each(2, 3, 4))?.range == range("C2", "D4")
-  expect cello.stage_at(5)?.range == range("C2", "F#4")
+  expect cello.offers.at(each(0, 6)) is none
+  expect cello.offers.at(1) is some(:not_offered)
+  expect cello.range_at(each(2, 3, 4)) == range("C2", "D4")
+  expect cello.range_at(5) == range("C2", "F#4")
 }
 
 test "a start line covers just its own grades, whatever the ranges are" {
