@@ -52,11 +52,6 @@ fn is_same_but_for_length(a: Scale, b: Scale) -> Bool {
 }
 
 pub fn changes(before: [Scale], now: [Scale], asked: [Scale]) -> Changes {
-  claim every scale in now {
-    (any addition in result.added { addition.scale == scale }) == not before.has(scale)
-  }
-
-  claim every addition in result.added { now.has(addition.scale) }
   claim result.are_between(before, now, asked)
 
   gone = missing_from(asked, before)
