@@ -1,5 +1,6 @@
 // What a grade adds to an instrument's grade before, and what it no longer asks for.
 import ./book { Book, are_one_course }
+import ./grade { scales_set_for }
 import ./scale { Scale }
 
 // `replaces` has the same scale at other lengths, which the book before had and this grade doesn't
@@ -27,10 +28,6 @@ pub spec fn Changes.are_between(self, before: [Scale], now: [Scale], asked: [Sca
 }
 
 spec fn scales_in(one: Book) -> List<Scale> { one.exercises.map(placed => placed.scale) }
-
-spec fn scales_set_for(one: Book) -> List<Scale> {
-  one.grade.requirements.map(set => set.scale) + one.grade.longer_misfits
-}
 
 // Whether `earlier` has the highest grade that's below `later`'s.
 spec fn is_book_before(earlier: Book, later: Book, books: [Book]) -> Bool {
@@ -87,7 +84,7 @@ pub fn by_grade(books: [Book]) -> List<Changes> {
   claim every i, one in books {
     every earlier in books {
       if is_book_before(earlier, one, books) {
-        result[i].are_between(scales_in(earlier), scales_in(one), scales_set_for(one))
+        result[i].are_between(scales_in(earlier), scales_in(one), scales_set_for(one.grade))
       }
     }
   }
@@ -95,20 +92,20 @@ pub fn by_grade(books: [Book]) -> List<Changes> {
   // At an instrument's first grade, every scale is new.
   claim every i, one in books {
     if every other in books { other.grade.number >= one.grade.number } {
-      result[i].are_between([], scales_in(one), scales_set_for(one))
+      result[i].are_between([], scales_in(one), scales_set_for(one.grade))
     }
   }
 
   // No one is told to stop learning a scale that the syllabus still sets, even if it doesn't fit.
   claim every i, one in books {
-    every scale in scales_set_for(one) {
+    every scale in scales_set_for(one.grade) {
       not result[i].dropped.has(scale)
         and every addition in result[i].added { not addition.replaces.has(scale) }
     }
   }
 
   scales = books.map(one => one.exercises.map(placed => placed.scale))
-  asked = books.map(one => one.grade.requirements.map(set => set.scale) + one.grade.longer_misfits)
+  asked = books.map(one => one.grade.scales_set())
   List.filled_by(
     books.size,
     i => changes(if i == 0 { [] } else { scales[i - 1] }, scales[i], asked[i]),

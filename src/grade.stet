@@ -6,17 +6,29 @@ import ./instrument { Instrument }
 import ./pitch { Pitch }
 import ./scale { Scale }
 
-pub data Grade {
-  number: Int,
-  range: Range,
-  start_from: Pitch?,  // none if no "start" line covers the grade
-  clefs: Clefs,
-  requirements: List<Requirement>,  // each scale once, at the length that was chosen for this range
-  longer_misfits: List<Scale>,      // the earlier lengths of each key that fits at none
-  fallbacks: List<Requirement>,     // each key that took a later length, even if it's a repeat
+pub type Grade {
+  pub readonly number: Int,
+  pub readonly range: Range,
+  pub readonly start_from: Pitch?,  // none if no "start" line covers the grade
+  pub readonly clefs: Clefs,
+  pub readonly requirements: List<Requirement>,  // each scale once, at its chosen length
+  pub readonly fallbacks: List<Requirement>,  // each key that took a later length, even a repeat
+  longer_misfits: List<Scale>,  // the earlier lengths of each key that fits at none
 }
 
 pub data Requirement { scale: Scale, line: Int }
+
+pub spec fn scales_set_for(grade: Grade) -> List<Scale> {
+  grade.requirements.map(set => set.scale) + grade.longer_misfits
+}
+
+// Returns all that the grade sets, whether or not it fits. A key that fits at none of its line's
+// lengths is set at all of them, though only the last is reported.
+pub fn Grade.scales_set(self) -> List<Scale> {
+  claim identical(result, scales_set_for(self))
+
+  @requirements.map(set => set.scale) + @longer_misfits
+}
 
 spec fn has_scale(requirements: [Requirement], scale: Scale) -> Bool {
   any set in requirements { set.scale == scale }
@@ -46,8 +58,7 @@ spec fn Grade.is_made_of(self, entries: [Entry]) -> Bool {
       any entry in entries { comes_to(entry, set, @range) }
     })
     and every scale: Scale {
-      (has_scale(@requirements, scale) or @longer_misfits.has(scale))
-        == any entry in entries { entry.choice.sets(scale, @range) }
+      scales_set_for(self).has(scale) == any entry in entries { entry.choice.sets(scale, @range) }
     }
 }
 
