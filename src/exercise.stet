@@ -109,7 +109,7 @@ pub fn place(
   scale: Scale,
   range: Range,
   transposition: Transposition,
-  start_from: Pitch? = none,
+  start_from: Pitch?,
 ) -> Exercise? {
   claim if result is none {
     every octave: Int { not fits_from(scale, octave, range) }

@@ -6,7 +6,8 @@ fn arpeggio(tonic: Str, octaves: Octaves) -> Scale {
 }
 
 fn start(tonic: Str, octaves: Octaves, low: Str, high: Str) -> Text? {
-  placed = try place(arpeggio(tonic, octaves), Range { low: at(low), high: at(high) }, as_written)
+  range = Range { low: at(low), high: at(high) }
+  placed = try place(arpeggio(tonic, octaves), range, as_written, start_from: none)
   placed.written[0].text()
 }
 
@@ -60,7 +61,8 @@ fn sounded(tonic: Str, octaves: Octaves, degree: Str, is_lower: Bool) -> Text? {
     is_lower,
   }
 
-  placed = try place(arpeggio(tonic, 1), Range { low: at("C4"), high: at("C7") }, transposition)
+  range = Range { low: at("C4"), high: at("C7") }
+  placed = try place(arpeggio(tonic, 1), range, transposition, start_from: none)
   names(placed.sounding[..4])
 }
 

@@ -29,10 +29,8 @@ pub fn score_of(text: Str, low: Str) -> Score {
   var line = Words(text)
   scales = scale_line.read_scales(edit line, pattern_names.standard_patterns())[0].scales
   range = exercise.Range { low: at(low), high: at("B9") }
-  Score(exercise.place(scales[0], range, exercise.as_written) else panic("too high"), [
-    :treble,
-    :bass,
-  ])
+  placed = exercise.place(scales[0], range, exercise.as_written, start_from: none)
+  Score(placed else panic("too high"), [:treble, :bass])
 }
 
 // The three lines that declare an instrument, for a test that adds its own headings.

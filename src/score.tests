@@ -18,7 +18,7 @@ table Shape | up: Str                        | down: Str                      | 
 fn from(start: Pitch, shape: Shape, octaves: Octaves) -> Exercise {
   pattern = Pattern { ..pattern_of(shape.up, shape.down), mode: shape.mode }
   scale = Scale(start.note, pattern, Distance { octaves }) else panic("no top note")
-  exercise.place(scale, Range { low: start, high: at("B9") }, exercise.as_written)
+  exercise.place(scale, Range { low: start, high: at("B9") }, exercise.as_written, start_from: none)
     else panic("too high")
 }
 
