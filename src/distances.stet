@@ -48,13 +48,18 @@ pub fn read_distance(edit line: Words) -> Distance {
     fails
   }
 
-  if line.is_at("octaves") {
-    fail Mistake { message: "how many octaves? Put a count first, as in \"two octaves\"" }
-  }
-
   var ahead = copy line
-  count = if eat_article(edit ahead) { 1 } else { ahead.eat_with(words.parse_count) else 1 }
-  if not (ahead.eat("octave") or ahead.eat("octaves")) { return read_interval(edit line) }
+  typed_count: Int? = if eat_article(edit ahead) { 1 } else { ahead.eat_with(words.parse_count) }
+  is_singular = ahead.eat("octave")
+  if not (is_singular or ahead.eat("octaves")) { return read_interval(edit line) }
+
+  // Only the singular says how many by itself.
+  count = typed_count
+    else if is_singular {
+      1
+    } else {
+      fail Mistake { message: "how many octaves? Put a count first, as in \"two octaves\"" }
+    }
 
   line = ahead
   extra = if line.eat("and") { read_interval(edit line) } else { Distance { octaves: 0 } }
