@@ -64,11 +64,11 @@ pub spec fn has_every_book(grades: [Grade], headings: [Heading], player: Instrum
   }
 }
 
-pub fn Course.new(player: Instrument, headings: [Heading]) -> Course {
-  proved require is_provided_for(player, headings)
+// `numbers` are the same for every player, so the caller works them out once.
+pub fn Course.new(player: Instrument, headings: [Heading], numbers: [Int]) -> Course {
+  proved require is_provided_for(player, headings) and are_grades_of(numbers, headings)
   claim result.follows(headings, player) and has_every_book(result.grades, headings, player)
 
-  numbers = grades_with_headings(headings)
   var grades = List<Grade>()
   for done, number in numbers {
     // The grades so far are right and in order, and only one with no range has been skipped.
@@ -92,14 +92,16 @@ pub fn Course.new(player: Instrument, headings: [Heading]) -> Course {
   Course { instrument: player.name, transposition, grades }
 }
 
-fn grades_with_headings(headings: [Heading]) -> List<Int> {
-  claim every number: Int {
-    result.has(number) == any heading in headings { heading.grade == number }
+// Whether these are the grades that have headings, in rising order.
+pub spec fn are_grades_of(numbers: [Int], headings: [Heading]) -> Bool {
+  (every heading in headings { numbers.has(heading.grade) }) and every i, number in numbers {
+    (any heading in headings { heading.grade == number })
+      and every j in 0..i { numbers[j] < number }
   }
+}
 
-  claim every i, number in result {
-    every j in 0..i { result[j] < number }
-  }
+pub fn grades_with_headings(headings: [Heading]) -> List<Int> {
+  claim are_grades_of(result, headings)
 
   var numbers = headings.map(heading => heading.grade)
   numbers.sort()

@@ -1,6 +1,6 @@
 // Turns a syllabus's text into what it asks of each instrument at each grade. draft.stet reads it,
 // coverage.stet checks it, and course.stet builds each instrument's part.
-import ./course { Course, has_every_book, heading_reaches_course }
+import ./course { Course, grades_with_headings, has_every_book, heading_reaches_course }
 import ./coverage
 import ./draft { Draft, read_draft, split_lines }
 import ./gaps { Gap, gaps_in, has_gaps }
@@ -52,7 +52,8 @@ fn expand(draft: Draft) -> Syllabus {
   claim has_gaps(draft, result.gaps)
 
   players = draft.instruments.values()
-  courses = players.map(declared => Course(declared.instrument, draft.headings))
+  numbers = grades_with_headings(draft.headings)
+  courses = players.map(declared => Course(declared.instrument, draft.headings, numbers))
   prove every heading in draft.headings {
     any course in courses {
       heading.audience.covers(course.instrument) and course.has_scales_of(heading)
