@@ -39,7 +39,12 @@ pub fn check(draft: Draft) {
 
   stop_if_any(heading_problems(draft))
   var problems = List<Problem>()
-  for declared in draft.instruments.values() {
+  players = draft.instruments.values()
+  for done, declared in players {
+    invariant if problems.size == 0 {
+      every i in 0..done { is_provided_for(players[i].instrument, draft.headings) }
+    }
+
     problems.append(instrument_problems(declared, draft.headings))
   }
 
@@ -76,19 +81,39 @@ fn instrument_problems(declared: Declared, headings: [Heading]) -> List<Problem>
   Declared { line, instrument: player } = declared
   name = player.name
   grades = grades_set_for(player, headings)
-  var problems = grades.flat_map(grade => grade_problems(declared, grade, headings))
+  var problems = List<Problem>()
+  for done, grade in grades {
+    invariant if problems.size == 0 {
+      every earlier in grades[..done] {
+        player.has_any_range(earlier) or player.is_not_offered(earlier)
+      }
+    }
+
+    problems.append(grade_problems(declared, grade, headings))
+  }
+
+  // Each heading that covers the player has one of those grades.
+  prove every heading in headings {
+    if problems.size == 0 and heading.is_for(player) { player.has_any_range(heading.grade) }
+  } by {
+    prove if heading.is_for(player) {
+      is_set_for(player, heading.grade, headings) and grades.has(heading.grade)
+    }
+  }
+
   if problems.is_empty() and grades.all(grade => player.range_at(grade) is none) {
     problems.push(Problem(line, "no grade sets any scales for {name}"))
   }
 
-  for grade in grades_that_miss(player, headings, grades) {
-    problems.push(
-      Problem(
+  missed = grades_that_miss(player, headings, grades)
+  problems.append(
+    missed.map(
+      grade => Problem(
         line,
         "{name} has a range at grade {grade}, but no heading there covers it. Add a heading \"grade {grade} for {name}\", or say \"not offered at grade {grade}\" in place of that range",
       )
     )
-  }
+  )
 
   if player.transposition is none {
     problems.push(

@@ -54,6 +54,7 @@ fn expand(draft: Draft) -> Syllabus {
   players = draft.instruments.values()
   numbers = grades_with_headings(draft.headings)
   courses = players.map(declared => Course(declared.instrument, draft.headings, numbers))
+  prove every i, course in courses { course.follows(draft.headings, players[i].instrument) }
   prove every heading in draft.headings {
     any course in courses {
       heading.audience.covers(course.instrument) and course.has_scales_of(heading)
