@@ -130,6 +130,9 @@ fn instrument_problems(declared: Declared, headings: [Heading]) -> List<Problem>
 // Returns the grades whose headings cover the player, in rising order.
 fn grades_set_for(player: Instrument, headings: [Heading]) -> List<Int> {
   claim every grade: Int { result.has(grade) == is_set_for(player, grade, headings) }
+  claim every i, grade in result {
+    every j in 0..i { result[j] < grade }
+  }
 
   var grades = headings.filter_map(heading => if heading.audience.includes(player.name) {
     heading.grade
